@@ -1,0 +1,62 @@
+// whylocked STORY
+//
+// Shows a branching story on the terminal until the user quits.
+import cli
+import io
+import screen_io { ScreenIo }
+import system { unquoted_line }
+import terminal
+import extra/term_ui as ui
+import ./source { Mistake }
+import ./story { Story }
+import ./story_file
+import ./view
+
+// Shows a branching story.
+data Options {
+  story: cli.File,  // the scenes, with their conditions and effects
+}
+
+Options is cli.Cli { story as "STORY" }
+
+// How long the program has to finish after a signal such as SIGTERM.
+const time_to_stop = 5s
+
+type Failure { message: LogLine }
+
+// Reads a file and parses it. A mistake is reported as FILE:ROW, which an editor can jump to.
+fn load<T: Owned>(file: cli.File, parse: fn(Str) -> T fails Mistake) -> T {
+  text = io.read_text(file.path()) catch e { fail Failure { message: "{e}" } }
+  parse(text) catch e {
+    fail Failure { message: unquoted_line("{file.text()}:{e.row_number}: {e.message}") }
+  }
+}
+
+// Takes over the terminal, runs the view until it ends, and then puts the terminal back.
+fn run_on_screen(edit story: Story) -> ui.Ending {
+  (ending, received) = terminal.full_screen(time_to_stop, screen => with ScreenIo = screen.io() {
+    ui.run(edit story, (edit draft, edit provider) => with ui.View = edit provider {
+      view.show(draft)
+    })
+  }) catch e {
+    fail Failure { message: "can't use the terminal: {e}" }
+  }
+
+  // If a signal stopped the program, it exits by that signal once main has returned.
+  if received is some(signal) { Signals.exit_with_signal(signal) }
+  ending
+}
+
+fn run(options: Options) -> ui.Ending {
+  var story = load(options.story, story_file.parse)
+  run_on_screen(edit story)
+}
+
+fn main() -> u8 {
+  options = cli.read<Options>("whylocked") catch e { return cli.report(e) }
+  ending = run(options) catch failure { return io.report(1, "whylocked: {failure.message}") }
+  match ending {
+    :quit => 0
+    :interrupted => 130  // as a shell reports Ctrl-C
+  }
+}

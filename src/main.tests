@@ -1,0 +1,55 @@
+// These tests run the real main on a fake terminal. Time is simulated, so waiting takes no time.
+import sockets { FakeSignals }
+import system { FakeDisk, FakeEnv, FakeLog, FakeStdin, FakeStdout }
+import unix { FakeTerminal }
+
+fn disk_with_story() -> FakeDisk {
+  var disk = FakeDisk.new()
+  disk.files["a.story"] = copy "scene dock: Dockside\n> Mist.".bytes
+  disk
+}
+
+with Env = FakeEnv { vars: Map(), arguments: ["a.story"] },
+  Fs, Disk = disk_with_story(),
+  Log = FakeLog.new(),
+  Signals = FakeSignals.new(),
+  Stdin = FakeStdin { input: [], stays_open: true },
+  Stdout, Console = FakeStdout.new(),
+  Terminal = FakeTerminal.new()
+
+test "q quits, and the terminal is put back" {
+  // If the q were lost, the program would rightly keep running.
+  run_as_written()
+  Stdin.after(2s, "q")
+  expect main() == 0 and Terminal.mode is :normal
+  expect Stdout.out.contains("Dockside")
+}
+
+test "Ctrl-C isn't a success" {
+  run_as_written()
+  Stdin.after(1s, "\x03")
+  expect main() == 130
+}
+
+test "the terminal is put back after SIGTERM" {
+  run_as_written()  // If the signal were lost, the program would rightly keep running.
+  Signals.after(1s, :term)
+  _ = main()
+  expect Terminal.mode is :normal and Signals.exit_signal == :term
+}
+
+test "it says so if there's no terminal" {
+  Terminal.attached = false
+  expect main() == 1 and Log.lines.any(line => line.contains("can't use the terminal"))
+}
+
+test "a mistake in the story is reported with its file and row" {
+  Fs.files["a.story"] = copy "scene a: A\nscene a: B".bytes
+  Stdin.after(1s, "q")
+  expect main() == 1 and Log.lines == ["whylocked: a.story:2: there's already a scene `a`"]
+}
+
+test "it says so if the story is missing" {
+  _ = Fs.files.swap_remove("a.story")
+  expect main() == 1 and Log.lines == [`whylocked: "a.story": no such file or folder`]
+}
