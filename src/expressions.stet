@@ -1,0 +1,107 @@
+// Parses the conditions in a story's file.
+import scan { Scanner }
+import ./condition { Comparison, Condition, Operand, Test, VariableId }
+import ./source { Row, name_letters }
+import ./variables { Variables }
+
+const digits = ascii_set("0123456789")
+
+// `text` is the part of the row that holds the condition.
+pub fn parse_condition(row: Row, text: Str, known: Variables) -> Condition {
+  var input = scan.new(text)
+  parsed = alternatives(edit input, known) catch e {
+    fail match e {
+      scan.ParseError(error) => row.mistake(error.message)
+      TooDeep(_) => row.mistake("this condition is nested too deeply")
+    }
+  }
+
+  if input.skip_to_token() is not none { fail row.mistake("didn't expect `{input.rest}`") }
+  parsed
+}
+
+// `not` binds tightest, then `and`, then `or`.
+fn alternatives(edit input: Scanner, known: Variables) -> Condition {
+  var parts: List<Condition> = [conjunction(edit input, known)]
+  while input.eat_keyword("or", name_letters) { parts.push(conjunction(edit input, known)) }
+  if parts.size == 1 { parts.remove(0) } else { :any_of(parts) }
+}
+
+fn conjunction(edit input: Scanner, known: Variables) -> Condition {
+  var parts: List<Condition> = [term(edit input, known)]
+  while input.eat_keyword("and", name_letters) { parts.push(term(edit input, known)) }
+  if parts.size == 1 { parts.remove(0) } else { :all_of(parts) }
+}
+
+fn term(edit input: Scanner, known: Variables) -> Condition {
+  max_depth 1000  // Far beyond anything readable, and well within the stack.
+
+  if input.eat_keyword("not", name_letters) { return :negated(term(edit input, known)) }
+  if not input.eat_token("(") { return :test(single_test(edit input, known)) }
+  inner = alternatives(edit input, known)
+  input.expect_token(")")
+  inner
+}
+
+fn single_test(edit input: Scanner, known: Variables) -> Test {
+  variable = read_variable(edit input, known)
+  name = known.all[variable].name
+  written = read_comparison(edit input)
+  if not known.all[variable].kind.is_number {
+    if written is not none {
+      fail input.error("write `{name}` or `not {name}` to test a flag")
+    }
+
+    return Test { variable, comparison: :unequal, against: :number(0), text: name }
+  }
+
+  comparison = written else fail input.error("`{name}` is a number, so compare it with one")
+  (against, other) = read_operand(edit input, known)
+  Test { variable, comparison, against, text: "{name} {comparison.symbol} {other}" }
+}
+
+fn read_comparison(edit input: Scanner) -> Comparison? {
+  for comparison in Comparison.all {
+    if input.eat_token(comparison.symbol) { return comparison }
+  }
+
+  none
+}
+
+// Also returns the operand's text.
+fn read_operand(edit input: Scanner, known: Variables) -> (Operand, Text) {
+  if not (input.skip_to_token() is some(first) and first.is_letter()) {
+    number = read_number(edit input)
+    return (:number(number), "{number}")
+  }
+
+  variable = read_variable(edit input, known)
+  other = known.all[variable]
+  if not other.kind.is_number {
+    fail input.error("`{other.name}` is a flag, and not a number")
+  }
+
+  (:variable(variable), other.name)
+}
+
+// Reads a name such as `trust`, `visits(landing)` or `heard(landing.greet)`.
+fn read_variable(edit input: Scanner, known: Variables) -> VariableId {
+  var name: Text = input.eat_word(name_letters)
+  if not source.is_name(name) { fail input.error("expected the name of a score or a flag") }
+  if input.eat_token("(") {
+    name.add("({input.eat_until(')').trim()})")
+    input.expect_token(")")
+  }
+
+  known.find(name) else fail input.error("the story has no `{name}`")
+}
+
+// A written number has 32 bits and a score has 64, so no playthrough that fits in memory can
+// overflow one.
+fn read_number(edit input: Scanner) -> i32 {
+  sign = if input.eat_token("-") { "-" } else { "" }
+  magnitude = input.eat_word(digits)
+  if magnitude.is_empty() { fail input.error("expected a whole number") }
+  if "{sign}{magnitude}".to_int() is some(wide) and i32.of(wide) is some(number) { return number }
+  fail input.error("a number has to be from {i32.min_value()} to {i32.max_value()}")
+}
