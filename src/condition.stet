@@ -72,6 +72,11 @@ pub fn Test.passes(self, values: [Int]) -> Bool {
   }
 }
 
+// Makes this condition require another as well.
+pub fn Condition.add(edit self, take other: Condition) {
+  if edit self is :all_of(parts) { parts.push(other) } else { self = :all_of([self, other]) }
+}
+
 pub fn Condition.holds(self, values: [Int]) -> Bool {
   claim result == is_true(self, values)
 

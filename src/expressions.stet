@@ -1,15 +1,36 @@
-// Parses the conditions in a story's file.
+// Parses the conditions, effects and values in a story's file.
 import scan { Scanner }
 import ./condition { Comparison, Condition, Operand, Test, VariableId }
 import ./source { Row, name_letters }
-import ./variables { Variables }
+import ./story { Effect }
+import ./variables { Kind, Variable, Variables }
 
 const digits = ascii_set("0123456789")
 
-// `text` is the part of the row that holds the condition.
+pub const reserved_words = ["and", "or", "not", "true", "false"]
+
+// In each of these, `text` is the part of the row that's to be parsed.
+
 pub fn parse_condition(row: Row, text: Str, known: Variables) -> Condition {
+  parse_all(row, text, (edit input) => alternatives(edit input, known))
+}
+
+// Parses `trust += 1`, `trust -= 1`, `trust = 0` or `lied = true`.
+pub fn parse_effect(row: Row, text: Str, known: Variables) -> Effect {
+  parse_all(row, text, (edit input) => read_effect(edit input, known))
+}
+
+pub fn parse_value(row: Row, text: Str, kind: Kind) -> i32 {
+  parse_all(row, text, (edit input) => read_value(edit input, kind))
+}
+
+fn parse_all<T: Owned>(
+  row: Row,
+  text: Str,
+  read: fn(edit Scanner) -> T fails scan.ParseError | TooDeep,
+) -> T {
   var input = scan.new(text)
-  parsed = alternatives(edit input, known) catch e {
+  parsed = read(edit input) catch e {
     fail match e {
       scan.ParseError(error) => row.mistake(error.message)
       TooDeep(_) => row.mistake("this condition is nested too deeply")
@@ -82,6 +103,33 @@ fn read_operand(edit input: Scanner, known: Variables) -> (Operand, Text) {
   }
 
   (:variable(variable), other.name)
+}
+
+fn read_effect(edit input: Scanner, known: Variables) -> Effect {
+  variable = read_variable(edit input, known)
+  Variable { name, kind, .. } = known.all[variable]
+  if not kind.is_declared {
+    fail input.error("`{name}` keeps itself up to date, and can't be set")
+  }
+
+  if input.eat_token("=") {
+    return Effect { variable, operation: :set(read_value(edit input, kind)) }
+  }
+
+  if not kind.is_number { fail input.error("expected `=`") }
+  if input.eat_token("+=") {
+    return Effect { variable, operation: :add(read_number(edit input)) }
+  }
+
+  if not input.eat_token("-=") { fail input.error("expected `=`, `+=` or `-=`") }
+  Effect { variable, operation: :subtract(read_number(edit input)) }
+}
+
+fn read_value(edit input: Scanner, kind: Kind) -> i32 {
+  if kind.is_number { return read_number(edit input) }
+  if input.eat_keyword("true", name_letters) { return 1 }
+  if input.eat_keyword("false", name_letters) { return 0 }
+  fail input.error("expected `true` or `false`")
 }
 
 // Reads a name such as `trust`, `visits(landing)` or `heard(landing.greet)`.

@@ -19,3 +19,61 @@ test "a mistake in a scene is reported with its row" {
   expect mistake_in("scene a: A\nMist lay.")
     == "2: a row can't begin with `Mist`. If it's prose, put `>` before it"
 }
+
+test "a line has conditions, effects, a reply and a destination, which may be declared later" {
+  read = parse("""
+    score trust = -2
+    scene dock: The Dock
+      set trust = 5
+      line lie: I'm a pilgrim.
+        once
+        if trust > 0
+        set trust -= 1
+        set lied = true
+        > He frowns.
+        go sea
+    scene sea: At Sea
+    flag lied
+    """)
+
+  expect read.variables.all.map(variable => "{variable.name}={variable.initial}")
+    == ["trust=-2", "visits(dock)=0", "heard(dock.lie)=0", "visits(sea)=0", "lied=0"]
+  expect read.scenes[0].effects.map(it => (it.variable, it.operation))
+    == [(1, :add(1)), (0, :set(5))]
+
+  [line] = read.lines else panic("there's one line")
+  expect line.name == "dock.lie" and line.reply == ["He frowns."] and line.next == SceneId(1)
+  expect line.effects.map(it => (it.variable, it.operation))
+    == [(2, :set(1)), (0, :subtract(1)), (4, :set(1))]
+  expect line.condition.holds([1, 0, 0, 0, 0])
+  expect not line.condition.holds(each([0, 0, 0, 0, 0], [1, 0, 1, 0, 0]))
+}
+
+test "a mistake in a declaration is reported with its row" {
+  expect mistake_in("score not") == "1: `not` can't be the name of a score"
+  expect mistake_in("score a = true") == "1: expected a whole number"
+  expect mistake_in("flag a = 1") == "1: expected `true` or `false`"
+  expect mistake_in("flag a\nscore a") == "2: there's already a score or a flag `a`"
+  expect mistake_in("line a: A") == "1: this has to be inside a scene"
+  expect mistake_in("scene a: A\ngo a") == "2: `go` has to be under a `line`"
+}
+
+fn mistake_under_line(rows: Str) -> Text {
+  mistake_in("score trust\nflag lied\nscene a: A\nline b: B\n{rows}")
+}
+
+test "a mistake under a line is reported with its row" {
+  expect mistake_under_line("line b: Again") == "5: there's already a line `a.b`"
+  expect mistake_under_line("go sea") == "5: the story has no scene `sea`"
+  expect mistake_under_line("go a\ngo a") == "6: this line already has a `go`"
+  expect mistake_under_line("once more") == "5: didn't expect `more`"
+  expect mistake_under_line("if heard(a.c)") == "5: the story has no `heard(a.c)`"
+  expect mistake_under_line("set trust *= 2") == "5: expected `=`, `+=` or `-=`"
+  expect mistake_under_line("set lied += 1") == "5: expected `=`"
+  expect mistake_under_line("set visits(a) = 0")
+    == "5: `visits(a)` keeps itself up to date, and can't be set"
+}
+
+test "no rows make the reader panic" (rows: List<(Keyword, Text)>) {
+  _ = mistake_under_line(rows.map(((keyword, rest)) => "{keyword.word} {rest}").join("\n"))
+}
