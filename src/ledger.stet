@@ -1,0 +1,66 @@
+// The variables' values in a playthrough, and a record of each time that one was set.
+import ./condition { VariableId }
+import ./story { Effect, LineId, SceneId }
+
+// Where an effect came from. `step` counts the choices made, so it's 0 as the story opens. The line
+// is none for an effect of entering the scene.
+pub data Origin { step: Size, scene: SceneId, line: LineId? }
+
+// An effect that leaves a value as it was is recorded too, since it still set it.
+pub data Change { variable: VariableId, before: Int, after: Int, origin: Origin }
+
+pub type Ledger {
+  pub readonly initial: List<Int>,
+  pub readonly values: List<Int>,
+  pub readonly changes: List<Change>,
+}
+  // No value changes without a record: each is what its last change left.
+  claim @values.size == @initial.size and every variable, value in @values {
+    value == last_recorded(@changes, variable, @initial[variable])
+  }
+
+pub spec fn last_recorded(changes: [Change], variable: Int, initial: Int) -> Int {
+  last = changes.last() else return initial
+  if last.variable == variable { return last.after }
+  last_recorded(changes[..changes.size - 1], variable, initial)
+}
+
+// The values after these effects have happened in order.
+pub spec fn after_effects(values: [Int], effects: [Effect]) -> [Int] {
+  last = effects.last() else return values
+  earlier = after_effects(values, effects[..effects.size - 1])
+  value = earlier.get(last.variable) else return earlier
+  earlier.with_item_at(last.variable, match last.operation {
+    :set(number) => Int(number)
+    :add(number) => value + number
+    :subtract(number) => value - number
+  })
+}
+
+pub fn Ledger.new(take initial: List<Int>) -> Ledger {
+  claim result.values == initial and result.changes.is_empty()
+
+  Ledger { initial, values: initial, changes: [] }
+}
+
+pub fn Ledger.apply(edit self, effects: [Effect], origin: Origin) {
+  claim @values == after_effects(old @values, effects)
+
+  for at, effect in effects {
+    invariant @values == after_effects(old @values, effects[..at])
+
+    @apply_one(effect, origin)
+  }
+}
+
+fn Ledger.apply_one(edit self, effect: Effect, origin: Origin) {
+  before = @values[effect.variable]
+  after = match effect.operation {
+    :set(number) => Int(number)
+    :add(number) => before + number
+    :subtract(number) => before - number
+  }
+
+  @values[effect.variable] = after
+  @changes.push(Change { variable: effect.variable, before, after, origin })
+}

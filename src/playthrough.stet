@@ -1,0 +1,105 @@
+// Plays a story: which lines are offered, what choosing one does, and replaying a list of choices.
+import ./condition { is_true }
+import ./ledger { Ledger, Origin, after_effects }
+import ./story { LineId, SceneId, Story, opening_scene }
+
+pub type Playthrough {
+  pub readonly scene: SceneId,
+  // The choices that have been made so far.
+  pub readonly made: List<LineId>,
+  pub readonly ledger: Ledger,
+}
+
+// All that decides what can happen next.
+pub spec data Situation { scene: SceneId, values: List<Int> }
+
+pub spec fn Playthrough.situation(self) -> Situation {
+  Situation { scene: @scene, values: @ledger.values }
+}
+
+pub spec fn is_available(story: Story, situation: Situation, id: LineId) -> Bool {
+  story.lines.get(Int(id)) is some(line)
+    and line.scene == situation.scene
+    and is_true(line.condition, situation.values)
+}
+
+pub spec fn after_entering(story: Story, values: [Int], id: SceneId) -> Situation {
+  scene = story.scenes.get(Int(id)) else return Situation { scene: id, values }
+  Situation { scene: id, values: after_effects(values, scene.effects) }
+}
+
+pub spec fn after_choosing(story: Story, situation: Situation, id: LineId) -> Situation {
+  line = story.lines.get(Int(id)) else return situation
+  values = after_effects(situation.values, line.effects)
+  next = line.next else return Situation { scene: situation.scene, values }
+  after_entering(story, values, next)
+}
+
+// Where a new playthrough is after these choices, and no others.
+pub spec fn after_choices(story: Story, choices: [LineId]) -> Situation {
+  last = choices.last()
+    else return after_entering(story, story.variables.all.map(it => it.initial), opening_scene)
+  after_choosing(story, after_choices(story, choices[..choices.size - 1]), last)
+}
+
+// Whether each of these choices is available when its turn comes.
+pub spec fn can_be_played(story: Story, choices: [LineId]) -> Bool {
+  every at, choice in choices {
+    is_available(story, after_choices(story, choices[..at]), choice)
+  }
+}
+
+pub fn Playthrough.is_offered(self, story: Story, id: LineId) -> Bool {
+  claim result == is_available(story, @situation(), id)
+
+  line = story.lines[id]
+  line.scene == @scene and line.condition.holds(@ledger.values)
+}
+
+// Makes the choices in order, from the story's start, for as long as they're offered.
+pub fn replay(story: Story, choices: [LineId]) -> Playthrough {
+  // No choice is skipped or swapped for another, and none is made while it's unavailable.
+  claim result.made.is_prefix_of(choices) and can_be_played(story, result.made)
+
+  // It only stops early at a choice that's unavailable.
+  claim if choices.get(result.made.size) is some(next) {
+    not is_available(story, result.situation(), next)
+  }
+
+  claim result.situation() == after_choices(story, result.made)
+
+  var playthrough = start(story)
+  for at, choice in choices {
+    invariant playthrough.made == choices[..at] and can_be_played(story, playthrough.made)
+    invariant playthrough.situation() == after_choices(story, playthrough.made)
+
+    if not playthrough.is_offered(story, choice) { break }
+    playthrough.choose(story, choice)
+  }
+
+  playthrough
+}
+
+fn start(story: Story) -> Playthrough {
+  claim result.made.is_empty() and result.situation() == after_choices(story, [])
+
+  initial = story.variables.all.map(it => it.initial)
+  var playthrough = Playthrough { scene: opening_scene, made: [], ledger: Ledger.new(initial) }
+  playthrough.enter(story, opening_scene)
+  playthrough
+}
+
+fn Playthrough.choose(edit self, story: Story, id: LineId) {
+  claim @made == old @made + [id]
+  claim @situation() == after_choosing(story, (old self).situation(), id)
+
+  line = story.lines[id]
+  @made.push(id)
+  @ledger.apply(line.effects, Origin { step: @made.size, scene: @scene, line: id })
+  if line.next is some(next) { @enter(story, next) }
+}
+
+fn Playthrough.enter(edit self, story: Story, id: SceneId) {
+  @scene = id
+  @ledger.apply(story.scenes[id].effects, Origin { step: @made.size, scene: id, line: none })
+}

@@ -1,0 +1,41 @@
+// A small story that several modules' tests share.
+import ./choices_file
+import ./story { LineId, Story }
+import ./story_file
+
+pub fn boat_story() -> Story {
+  story_file.parse("""
+    score trust = 1
+    flag lied
+    flag has_coin
+
+    scene dock: The Dock
+      > Mist lies on the water.
+      line greet: Good evening.
+        once
+        set trust += 2
+        > He nods.
+      line lie: I'm a pilgrim.
+        set lied = true
+        set trust -= 2
+      line leave: Cast off.
+        go boat
+
+    scene boat: The Boat
+      set trust += 1
+      line confess: What happened here?
+        if trust >= 3 and not lied
+        go shore
+      line pay: Here's your fare.
+        if has_coin or visits(dock) > 1
+      line leave: Turn back.
+        go dock
+
+    scene shore: The Shore
+    """)
+}
+
+// The lines with these names, which are separated by spaces.
+pub fn lines_named(story: Story, names: Str) -> List<LineId> {
+  choices_file.parse(names.replace(" ", "\n"), story)
+}
