@@ -1,0 +1,55 @@
+// A list of choices, and a position in it that can move forward and back.
+//
+// Nothing is ever undone. Each move replays the story from its start, so there's no kind of state
+// that a rewind could forget to restore.
+import ./playthrough { Playthrough, after_choices, can_be_played, is_available, replay }
+import ./story { LineId, Story }
+
+// The fields are frozen because the interface copies its state for each key.
+pub type Timeline {
+  pub readonly story: Frozen<Story>,
+  pub readonly choices: Frozen<List<LineId>>,
+  // How many of the choices can be made before one is unavailable.
+  pub readonly playable: Size,
+  // The playthrough as it is at the current position.
+  pub readonly now: Frozen<Playthrough>,
+}
+  claim stops_after(@story.value, @choices.value, @playable)
+  claim @now.made.size <= @playable and @now.made.is_prefix_of(@choices.value)
+  // However we got here, every variable is as it would be if only the earlier choices were made.
+  claim @now.value.situation() == after_choices(@story.value, @now.made)
+
+// Whether the first `count` choices can be played, and the next one, if there is one, can't.
+pub spec fn stops_after(story: Story, choices: [LineId], count: Int) -> Bool {
+  0 <= count <= choices.size
+    and can_be_played(story, choices[..count])
+    and if choices.get(count) is some(next) {
+      not is_available(story, after_choices(story, choices[..count]), next)
+    } else {
+      true
+    }
+}
+
+// Begins before the first choice.
+pub fn Timeline.new(take story: Story, take choices: List<LineId>) -> Timeline {
+  claim result.choices.value == choices and result.position() == 0
+
+  playable = replay(story, choices).made.size
+  now = Frozen.of(replay(story, []))
+  Timeline { story: Frozen.of(story), choices: Frozen.of(choices), playable, now }
+}
+
+// How many choices have been made.
+pub fn Timeline.position(self) -> Size { @now.made.size }
+
+// The choice that the list makes from here, whether or not it's available.
+pub fn Timeline.next_choice(self) -> LineId? { try @choices.value.get(@position()) }
+
+pub fn Timeline.seek(edit self, position: Size) {
+  require position <= @playable
+
+  claim @position() == position
+  claim identical(self, Timeline { ..old self, now: @now })
+
+  @now = Frozen.of(replay(@story.value, @choices.value[..position]))
+}
