@@ -1,23 +1,26 @@
-// whylocked STORY
+// whylocked STORY [CHOICES]
 //
-// Shows a branching story on the terminal until the user quits.
+// Replays a playthrough of a branching story on the terminal, until the user quits.
 import cli
 import io
 import screen_io { ScreenIo }
 import system { unquoted_line }
 import terminal
 import extra/term_ui as ui
+import ./app { App }
+import ./choices_file
 import ./source { Mistake }
-import ./story { Story }
 import ./story_file
+import ./timeline { Timeline }
 import ./view
 
-// Shows a branching story.
+// Replays a playthrough of a branching story, and shows why a line was locked.
 data Options {
-  story: cli.File,  // the scenes, with their conditions and effects
+  story: cli.File,     // the scenes, with their conditions and effects
+  choices: cli.File?,  // the tester's choices, one SCENE.LINE on each row
 }
 
-Options is cli.Cli { story as "STORY" }
+Options is cli.Cli { story as "STORY", choices as "CHOICES" }
 
 // How long the program has to finish after a signal such as SIGTERM.
 const time_to_stop = 5s
@@ -33,10 +36,10 @@ fn load<T: Owned>(file: cli.File, parse: fn(Str) -> T fails Mistake) -> T {
 }
 
 // Takes over the terminal, runs the view until it ends, and then puts the terminal back.
-fn run_on_screen(edit story: Story) -> ui.Ending {
+fn run_on_screen(edit app: App) -> ui.Ending {
   (ending, received) = terminal.full_screen(time_to_stop, screen => with ScreenIo = screen.io() {
-    ui.run(edit story, (edit draft, edit provider) => with ui.View = edit provider {
-      view.show(draft)
+    ui.run(edit app, (edit draft, edit provider) => with ui.View = edit provider {
+      view.show(edit draft)
     })
   }) catch e {
     fail Failure { message: "can't use the terminal: {e}" }
@@ -48,8 +51,15 @@ fn run_on_screen(edit story: Story) -> ui.Ending {
 }
 
 fn run(options: Options) -> ui.Ending {
-  var story = load(options.story, story_file.parse)
-  run_on_screen(edit story)
+  story = load(options.story, story_file.parse)
+  choices = if options.choices is some(file) {
+    load(file, text => choices_file.parse(text, story))
+  } else {
+    []
+  }
+
+  var app = App.new(Timeline.new(story, choices))
+  run_on_screen(edit app)
 }
 
 fn main() -> u8 {

@@ -5,11 +5,12 @@ import unix { FakeTerminal }
 
 fn disk_with_story() -> FakeDisk {
   var disk = FakeDisk.new()
-  disk.files["a.story"] = copy "scene dock: Dockside\n> Mist.".bytes
+  disk.files["a.story"] = copy "scene dock: Dockside\n> Mist.\nline wait: Wait.".bytes
+  disk.files["a.choices"] = copy "dock.wait".bytes
   disk
 }
 
-with Env = FakeEnv { vars: Map(), arguments: ["a.story"] },
+with Env = FakeEnv { vars: Map(), arguments: ["a.story", "a.choices"] },
   Fs, Disk = disk_with_story(),
   Log = FakeLog.new(),
   Signals = FakeSignals.new(),
@@ -22,7 +23,7 @@ test "q quits, and the terminal is put back" {
   run_as_written()
   Stdin.after(2s, "q")
   expect main() == 0 and Terminal.mode is :normal
-  expect Stdout.out.contains("Dockside")
+  expect Stdout.out.contains("Dockside") and Stdout.out.contains("dock.wait")
 }
 
 test "Ctrl-C isn't a success" {
@@ -47,6 +48,12 @@ test "a mistake in the story is reported with its file and row" {
   Fs.files["a.story"] = copy "scene a: A\nscene a: B".bytes
   Stdin.after(1s, "q")
   expect main() == 1 and Log.lines == ["whylocked: a.story:2: there's already a scene `a`"]
+}
+
+test "a mistake in the choices is reported with its file and row" {
+  Fs.files["a.choices"] = copy "dock.wait\ndock.swim".bytes
+  Stdin.after(1s, "q")
+  expect main() == 1 and Log.lines == ["whylocked: a.choices:2: the story has no line `dock.swim`"]
 }
 
 test "it says so if the story is missing" {

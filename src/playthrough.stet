@@ -1,6 +1,6 @@
 // Plays a story: which lines are offered, what choosing one does, and replaying a list of choices.
 import ./condition { is_true }
-import ./ledger { Ledger, Origin, after_effects }
+import ./ledger { Change, Ledger, Origin, after_effects }
 import ./story { LineId, SceneId, Story, opening_scene }
 
 pub type Playthrough {
@@ -54,6 +54,11 @@ pub fn Playthrough.is_offered(self, story: Story, id: LineId) -> Bool {
 
   line = story.lines[id]
   line.scene == @scene and line.condition.holds(@ledger.values)
+}
+
+// The changes that the latest choice made, or the opening scene if none has been made.
+pub fn Playthrough.latest_changes(self) -> [Change] {
+  @ledger.changes[@ledger.changes.partition_point(change => change.origin.step < @made.size)..]
 }
 
 // Makes the choices in order, from the story's start, for as long as they're offered.

@@ -1,10 +1,122 @@
 // What the screen shows, and what each key does.
 import extra/term_ui as ui
-import ./story { Story }
+import extra/tui { Style }
+import ./app { App }
+import ./story { LineId }
+import ./wording
 
-pub fn show(story: Story) {
-  scene = story.scenes[0]
-  ui.panel(scene.title, height: :fill, () => for paragraph in scene.prose { ui.text(paragraph) })
+const plain = Style {}
+const muted = Style { dim: true }
+const changed = Style { color: :yellow }
+const failing = Style { color: :red }
+
+// This runs again after every key, so the state changes only inside a handler.
+pub fn show(edit app: App) {
+  ui.row(height: :fill, () => {
+    ui.column(width: :percent(35), () => {
+      choices_panel(edit app)
+      variables_panel(app)
+    })
+
+    ui.column(width: :fill, () => scene_panel(edit app))
+  })
+
+  ui.autofocus("lines")
+  status_row(app)
+
+  if ui.is_pressed(:left, help: "back") { app.step_back() }
+  if ui.is_pressed(:right, help: "forward") { app.step_forward() }
+  if ui.is_pressed(:char('s'), help: "start") { app.go_to(0) }
+  if ui.is_pressed(:char('e'), help: "end") { app.go_to(app.timeline.playable) }
   if ui.is_pressed(:char('q'), help: "quit") { ui.quit() }
   ui.key_help()
+}
+
+// The highlighted choice is the one that's about to be made, in the scene that's shown.
+fn choices_panel(edit app: App) {
+  ui.panel("Choices", height: :weighted(4), () => {
+    count = app.timeline.choices.value.size
+    app.go_to(ui.list("choices", count + 1, app.timeline.position(), row => choice_row(app, row)))
+  })
+}
+
+fn choice_row(app: App, row: Size) {
+  id = app.timeline.choices.value.get(row) else return ui.label("  (end)", style: muted)
+  (mark, style) = if row < app.timeline.position() {
+    ("✓", plain)
+  } else if row < app.timeline.playable {
+    (" ", plain)
+  } else if row == app.timeline.playable {
+    ("✗", failing)
+  } else {
+    ("·", muted)
+  }
+
+  ui.label("{mark} {row + 1} {app.line(id).name}", style: style)
+}
+
+fn variables_panel(app: App) {
+  latest = app.timeline.now.value.latest_changes()
+  ui.panel("Variables", height: :weighted(4), () => {
+    ui.scroll_list("variables", app.watched.value.size, row => {
+      variable = app.watched.value[row]
+      style = if latest.any(change => change.variable == variable) { changed } else { plain }
+      value = wording.value(app.story(), variable, app.timeline.now.ledger.values[variable])
+      ui.row(gap: 1, () => {
+        ui.label(app.story().variables.all[variable].name, style: style, width: :fill)
+        ui.label(value, style: style, width: :fixed(value.size))
+      })
+    })
+  })
+}
+
+fn scene_panel(edit app: App) {
+  title = copy app.scene().title
+  ui.panel(title, height: :weighted(4), () => {
+    // The position is in the name so that each step's text starts at its top.
+    ui.component("step {app.timeline.position()}", () => ui.scroll("prose", () => prose(app)))
+    ui.separator()
+
+    lines = app.scene().lines
+    height = ui.Length.at_most(6)
+    app.select(ui.list("lines", lines.size, app.selected, height: height, row => {
+      line_row(app, lines[row])
+    }))
+
+    if lines.is_empty() {
+      ui.label("The story ends here.", style: muted)
+    } else if not lines.any(id => app.is_offered(id)) {
+      ui.label("Dead end: every line is locked.", style: failing)
+    }
+  })
+}
+
+// The latest choice, its reply and what it changed, and then the scene's own text.
+fn prose(app: App) {
+  if app.timeline.now.made.last() is some(id) {
+    ui.text("› {app.line(id).text}", style: muted)
+    for paragraph in app.line(id).reply { ui.text(paragraph) }
+  }
+
+  changes = app.timeline.now.value.latest_changes()
+    .filter(change => app.story().variables.all[change.variable].kind.is_declared)
+    .map(change => wording.change(app.story(), change))
+  if not changes.is_empty() { ui.text(changes.join(", "), style: changed) }
+
+  for paragraph in app.scene().prose { ui.text(paragraph) }
+}
+
+fn line_row(app: App, id: LineId) {
+  is_offered = app.is_offered(id)
+  style = if is_offered { plain } else { failing }
+  ui.row(gap: 1, () => {
+    ui.label(if id == app.timeline.next_choice() { "▸" } else { " " }, width: :fixed(1))
+    ui.text(app.line(id).text, style: style, width: :fill)
+    if not is_offered { ui.label("locked", style: style, width: :fixed(6)) }
+  })
+}
+
+fn status_row(app: App) {
+  is_blocked = app.timeline.playable < app.timeline.choices.value.size
+  ui.text(wording.replay_outcome(app.timeline), style: if is_blocked { failing } else { muted })
 }

@@ -1,0 +1,60 @@
+// The state of the interface, and what the user can do to it.
+import ./condition { VariableId }
+import ./story { Line, LineId, Scene, Story }
+import ./timeline { Timeline }
+
+pub type App {
+  pub readonly timeline: Timeline,
+  // The variables that are listed beside the scene.
+  pub readonly watched: Frozen<List<VariableId>>,
+  // A position among the current scene's lines.
+  pub readonly selected: Size = 0,
+}
+
+pub fn App.new(take timeline: Timeline) -> App {
+  var app = App { watched: Frozen.of(watched_variables(timeline.story.value)), timeline }
+  app.select_next_choice()
+  app
+}
+
+// Scores, flags, visit counts, and then the lines that may be heard only once.
+fn watched_variables(story: Story) -> List<VariableId> {
+  var watched = List<VariableId>()
+  for id, variable in story.variables.all {
+    if variable.kind.is_declared { watched.push(id) }
+  }
+
+  watched
+    + story.scenes.map(scene => scene.visits)
+    + story.lines.filter_map(line => if line.is_once { line.heard } else { none })
+}
+
+pub fn App.story(self) -> read Story { @timeline.story.value }
+pub fn App.scene(self) -> read Scene { @timeline.story.scenes[@timeline.now.scene] }
+pub fn App.line(self, id: LineId) -> read Line { @timeline.story.lines[id] }
+
+pub fn App.is_offered(self, id: LineId) -> Bool { @timeline.now.value.is_offered(@story(), id) }
+
+// This is none in a scene that has no lines.
+pub fn App.selected_line(self) -> LineId? { try @scene().lines.get(@selected) }
+
+pub fn App.select(edit self, row: Size) { @selected = row }
+
+// Goes as far toward this position as the choices can be played.
+pub fn App.go_to(edit self, position: Size) {
+  reachable = min(position, @timeline.playable)
+  if reachable == @timeline.position() { return }
+  @timeline.seek(reachable)
+  @select_next_choice()
+}
+
+pub fn App.step_forward(edit self) { @go_to(@timeline.position() + 1) }
+
+pub fn App.step_back(edit self) {
+  if @timeline.position() > 0 { @go_to(@timeline.position() - 1) }
+}
+
+fn App.select_next_choice(edit self) {
+  next = @timeline.next_choice()
+  @selected = @scene().lines.find_where(id => id == next) else 0
+}

@@ -1,0 +1,58 @@
+// A Session runs the view with no terminal.
+import ./samples { boat_story, lines_named }
+import ./story_file
+import ./timeline { Timeline }
+
+const down = "\x1b[B"
+const right = "\x1b[C"
+const left = "\x1b[D"
+
+fn app_with(names: Str) -> App {
+  App.new(Timeline.new(boat_story(), lines_named(boat_story(), names)))
+}
+
+fn render(edit session: ui.Session, edit app: App) -> Text {
+  session.render((edit provider) => with ui.View = edit provider { show(edit app) }).text()
+}
+
+// Returns the screen after these keys are typed, with each run of spaces made into one.
+fn screen_after(take app: App, keys: Str) -> Text {
+  var session = ui.Session.new((100, 30))
+  session.send_keys(keys)
+  render(edit session, edit app).words().map(word => copy word).join(" ")
+}
+
+test "it opens on the first scene, with the tester's choice marked" {
+  screen = screen_after(app_with("dock.lie dock.leave"), "")
+  expect screen.contains("The Dock") and screen.contains("Mist lies on the water.")
+  expect screen.contains("▸ I'm a pilgrim.") and screen.contains("trust 1 │")
+  expect screen.contains("Every choice replays.")
+}
+
+test "a step shows the reply and what changed, and a step back restores it" {
+  app = app_with("dock.greet")
+  screen = screen_after(app, right)
+  expect screen.contains("He nods.") and screen.contains("trust 1 → 3")
+  expect screen.contains("Good evening. locked") and screen.contains("heard(dock.greet) true")
+  expect screen_after(app, right + left) == screen_after(app, "")
+}
+
+test "there's no step before the start or after the end" {
+  app = app_with("dock.greet dock.leave")
+  expect screen_after(app, each(left, "es")) == screen_after(app, "")
+  expect screen_after(app, right.repeat(5)) == screen_after(app, "e")
+}
+
+test "nothing steps past an unavailable choice" {
+  app = app_with("dock.leave boat.confess boat.leave")
+  screen = screen_after(app, each("e", right.repeat(3), "\t{down.repeat(3)}"))
+  expect screen.contains("✗ 2 boat.confess") and screen.contains("· 3 boat.leave")
+  expect screen.contains("▸ What happened here? locked")
+  expect screen.contains("The replay stops at choice 2 of 3: boat.confess isn't available.")
+}
+
+test "an ending is told apart from a dead end" {
+  expect screen_after(app_with("dock.greet dock.leave boat.confess"), "e").contains("story ends")
+  stuck = story_file.parse("flag key\nscene a: A\nline open: Open\nif key")
+  expect screen_after(App.new(Timeline.new(stuck, [])), "").contains("Dead end")
+}
