@@ -14,15 +14,20 @@ pub type Ledger {
   pub readonly values: List<Int>,
   pub readonly changes: List<Change>,
 }
-  // No value changes without a record: each is what its last change left.
-  claim @values.size == @initial.size and every variable, value in @values {
-    value == last_recorded(@changes, variable, @initial[variable])
-  }
+  // No value changes without a record.
+  claim @values == values_after(@initial, @changes)
 
-pub spec fn last_recorded(changes: [Change], variable: Int, initial: Int) -> Int {
+// The values after these changes, in order.
+pub spec fn values_after(initial: [Int], changes: [Change]) -> [Int] {
+  claim result.size == initial.size
+
   last = changes.last() else return initial
-  if last.variable == variable { return last.after }
-  last_recorded(changes[..changes.size - 1], variable, initial)
+  earlier = values_after(initial, changes[..changes.size - 1])
+  if last.variable < earlier.size {
+    earlier.with_item_at(last.variable, last.after)
+  } else {
+    earlier
+  }
 }
 
 // The values after these effects have happened in order.
@@ -63,4 +68,36 @@ fn Ledger.apply_one(edit self, effect: Effect, origin: Origin) {
 
   @values[effect.variable] = after
   @changes.push(Change { variable: effect.variable, before, after, origin })
+}
+
+// The position of the change that last set this variable, or none if nothing has.
+pub fn Ledger.last_change(self, variable: VariableId) -> Size? {
+  require variable < @values.size
+
+  claim if result is some(at) { at < @changes.size and @changes[at].variable == variable }
+  claim every at, change in @changes {
+    if change.variable == variable { result is some(last) and at <= last }
+  }
+
+  // That change accounts for the value that the variable has now.
+  claim @values[variable]
+    == if result is some(at) { @changes[at].after } else { @initial[variable] }
+
+  proof last_change_decides(@initial, @changes, variable)
+  @changes.find_last_where(change => change.variable == variable)
+}
+
+proof fn last_change_decides(initial: [Int], changes: [Change], variable: VariableId) {
+  require variable < initial.size
+
+  claim values_after(initial, changes)[variable]
+    == if changes.find_last_where(change => change.variable == variable) is some(at) {
+      changes[at].after
+    } else {
+      initial[variable]
+    }
+
+  if not changes.is_empty() {
+    last_change_decides(initial, changes[..changes.size - 1], variable)
+  }
 }
