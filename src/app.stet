@@ -1,5 +1,6 @@
 // The state of the interface, and what the user can do to it.
 import ./condition { VariableId }
+import ./explanation { Clue }
 import ./story { Line, LineId, Scene, Story }
 import ./timeline { Timeline }
 
@@ -9,6 +10,10 @@ pub type App {
   pub readonly watched: Frozen<List<VariableId>>,
   // A position among the current scene's lines.
   pub readonly selected: Size = 0,
+  // The selected line's explanation. It's kept, since finding it reads the whole playthrough.
+  pub readonly clues: Frozen<List<Clue>> = Frozen.of([]),
+  pub readonly selected_clue: Size = 0,
+  pub readonly has_full_history: Bool = false,
 }
 
 pub fn App.new(take timeline: Timeline) -> App {
@@ -38,7 +43,28 @@ pub fn App.is_offered(self, id: LineId) -> Bool { @timeline.now.value.is_offered
 // This is none in a scene that has no lines.
 pub fn App.selected_line(self) -> LineId? { try @scene().lines.get(@selected) }
 
-pub fn App.select(edit self, row: Size) { @selected = row }
+pub fn App.select(edit self, row: Size) {
+  if row == @selected { return }
+  @selected = row
+  @explain()
+}
+
+pub fn App.select_clue(edit self, row: Size) { @selected_clue = row }
+
+// Selects a choice that closed the line, or else any that set a failing value.
+pub fn App.select_likeliest_clue(edit self) {
+  clues = @clues.value
+  closing = clues.find_where(clue => clue.kind is :closing and clue.position is not none)
+  @selected_clue = closing else clues.find_where(clue => clue.position is not none) else 0
+}
+
+// The position of the choice behind the selected clue, if there is one.
+pub fn App.clue_position(self) -> Size? { @clues.value.get(@selected_clue)?.position }
+
+pub fn App.toggle_full_history(edit self) {
+  @has_full_history = not @has_full_history
+  @explain()
+}
 
 // Goes as far toward this position as the choices can be played.
 pub fn App.go_to(edit self, position: Size) {
@@ -57,4 +83,16 @@ pub fn App.step_back(edit self) {
 fn App.select_next_choice(edit self) {
   next = @timeline.next_choice()
   @selected = @scene().lines.find_where(id => id == next) else 0
+  @explain()
+}
+
+fn App.explain(edit self) {
+  clues = if @selected_line() is some(id) {
+    explanation.explain(@story(), @timeline.now.ledger, @line(id), @has_full_history)
+  } else {
+    []
+  }
+
+  @clues = Frozen.of(clues)
+  @selected_clue = 0
 }

@@ -2,6 +2,7 @@
 import extra/term_ui as ui
 import extra/tui { Style }
 import ./app { App }
+import ./explanation { ClueKind }
 import ./story { LineId }
 import ./wording
 
@@ -18,7 +19,10 @@ pub fn show(edit app: App) {
       variables_panel(app)
     })
 
-    ui.column(width: :fill, () => scene_panel(edit app))
+    ui.column(width: :fill, () => {
+      scene_panel(edit app)
+      why_panel(edit app)
+    })
   })
 
   ui.autofocus("lines")
@@ -28,13 +32,14 @@ pub fn show(edit app: App) {
   if ui.is_pressed(:right, help: "forward") { app.step_forward() }
   if ui.is_pressed(:char('s'), help: "start") { app.go_to(0) }
   if ui.is_pressed(:char('e'), help: "end") { app.go_to(app.timeline.playable) }
+  if ui.is_pressed(:char('h'), help: "history") { app.toggle_full_history() }
   if ui.is_pressed(:char('q'), help: "quit") { ui.quit() }
   ui.key_help()
 }
 
 // The highlighted choice is the one that's about to be made, in the scene that's shown.
 fn choices_panel(edit app: App) {
-  ui.panel("Choices", height: :weighted(4), () => {
+  ui.panel("Choices", height: :fill, () => {
     count = app.timeline.choices.value.size
     app.go_to(ui.list("choices", count + 1, app.timeline.position(), row => choice_row(app, row)))
   })
@@ -57,7 +62,7 @@ fn choice_row(app: App, row: Size) {
 
 fn variables_panel(app: App) {
   latest = app.timeline.now.value.latest_changes()
-  ui.panel("Variables", height: :weighted(4), () => {
+  ui.panel("Variables", height: :fill, () => {
     ui.scroll_list("variables", app.watched.value.size, row => {
       variable = app.watched.value[row]
       style = if latest.any(change => change.variable == variable) { changed } else { plain }
@@ -72,7 +77,7 @@ fn variables_panel(app: App) {
 
 fn scene_panel(edit app: App) {
   title = copy app.scene().title
-  ui.panel(title, height: :weighted(4), () => {
+  ui.panel(title, height: :fill, () => {
     // The position is in the name so that each step's text starts at its top.
     ui.component("step {app.timeline.position()}", () => ui.scroll("prose", () => prose(app)))
     ui.separator()
@@ -87,6 +92,12 @@ fn scene_panel(edit app: App) {
       ui.label("The story ends here.", style: muted)
     } else if not lines.any(id => app.is_offered(id)) {
       ui.label("Dead end: every line is locked.", style: failing)
+    }
+
+    id = app.selected_line() else return
+    if not app.is_offered(id) and ui.is_pressed(:enter, help: "trace") {
+      app.select_likeliest_clue()
+      ui.focus("clues")
     }
   })
 }
@@ -113,6 +124,42 @@ fn line_row(app: App, id: LineId) {
     ui.label(if id == app.timeline.next_choice() { "▸" } else { " " }, width: :fixed(1))
     ui.text(app.line(id).text, style: style, width: :fill)
     if not is_offered { ui.label("locked", style: style, width: :fixed(6)) }
+  })
+}
+
+table clue_look(kind: ClueKind) -> (Str, Style) {
+  :rule    => ("", muted)
+  :failure => ("✗ ", failing)
+  :change  => ("  · ", plain)
+  :closing => ("  ! ", changed)
+  :remark  => ("    ", muted)
+}
+
+fn why_panel(edit app: App) {
+  is_locked = app.selected_line() is some(id) and not app.is_offered(id)
+  title = if is_locked { "Why that line is locked" } else { "Conditions" }
+  ui.panel(title, height: :fill, () => {
+    clues = app.clues
+    if not is_locked {
+      if app.selected_line() is not none { ui.text("That line is offered.") }
+      for clue in clues.value { ui.text(clue.text, style: muted) }
+      return
+    }
+
+    app.select_clue(ui.list("clues", clues.value.size, app.selected_clue, row => {
+      (mark, style) = clue_look(clues.value[row].kind)
+      ui.row(() => {
+        ui.label(mark, style: style, width: :fixed(mark.char_count()))
+        ui.text(clues.value[row].text, style: style, width: :fill)
+      })
+    }))
+
+    if app.clue_position() is some(position) and ui.is_pressed(:enter, help: "rewind to it") {
+      app.go_to(position)
+      ui.focus("lines")
+    }
+
+    if ui.is_pressed(:escape) { ui.focus("lines") }
   })
 }
 

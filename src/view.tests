@@ -3,6 +3,7 @@ import ./samples { boat_story, lines_named }
 import ./story_file
 import ./timeline { Timeline }
 
+const up = "\x1b[A"
 const down = "\x1b[B"
 const right = "\x1b[C"
 const left = "\x1b[D"
@@ -55,4 +56,24 @@ test "an ending is told apart from a dead end" {
   expect screen_after(app_with("dock.greet dock.leave boat.confess"), "e").contains("story ends")
   stuck = story_file.parse("flag key\nscene a: A\nline open: Open\nif key")
   expect screen_after(App.new(Timeline.new(stuck, [])), "").contains("Dead end")
+}
+
+test "selecting a locked line shows its failing conditions, and where they were set" {
+  app = app_with("dock.lie dock.leave boat.leave")
+  expect screen_after(app, right + right).contains("That line is offered.")
+
+  screen = screen_after(app, right + right + up + up)
+  expect screen.contains("Why that line is locked") and screen.contains("✗ not lied (lied is true)")
+  expect screen.contains("closed and last set in The Dock by choice 1")
+}
+
+test "h shows and hides the other changes" {
+  app = app_with("dock.greet dock.lie dock.leave")
+  expect screen_after(app, "eh").contains("set in The Dock by choice 1, dock.greet")
+  expect screen_after(app, "ehh").contains("h shows 1 more change")
+}
+
+test "Enter traces a locked line, and Enter again rewinds to the choice that closed it" {
+  app = app_with("dock.greet dock.lie dock.leave")
+  expect screen_after(app, "e\r\r") == screen_after(app, right)
 }
