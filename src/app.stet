@@ -4,6 +4,9 @@ import ./explanation { Clue }
 import ./story { Line, LineId, Scene, Story }
 import ./timeline { Timeline }
 
+// The choices as they were before a change, and where that change was made.
+type Version { choices: Frozen<List<LineId>>, position: Size }
+
 pub type App {
   pub readonly timeline: Timeline,
   // The variables that are listed beside the scene.
@@ -14,6 +17,7 @@ pub type App {
   pub readonly clues: Frozen<List<Clue>> = Frozen.of([]),
   pub readonly selected_clue: Size = 0,
   pub readonly has_full_history: Bool = false,
+  earlier_versions: List<Version> = [],
 }
 
 pub fn App.new(take timeline: Timeline) -> App {
@@ -78,6 +82,27 @@ pub fn App.step_forward(edit self) { @go_to(@timeline.position() + 1) }
 
 pub fn App.step_back(edit self) {
   if @timeline.position() > 0 { @go_to(@timeline.position() - 1) }
+}
+
+// Choosing the line that the list already has just takes that step.
+pub fn App.choose(edit self, id: LineId) {
+  if id == @timeline.next_choice() { return @step_forward() }
+  @remember_version()
+  @timeline.replace_next(id)
+  @select_next_choice()
+}
+
+pub fn App.change_count(self) -> Size { @earlier_versions.size }
+
+pub fn App.undo(edit self) {
+  version = @earlier_versions.pop() else return
+  @timeline.replay_with(version.choices.value)
+  @timeline.seek(version.position)
+  @select_next_choice()
+}
+
+fn App.remember_version(edit self) {
+  @earlier_versions.push(Version { choices: @timeline.choices, position: @timeline.position() })
 }
 
 fn App.select_next_choice(edit self) {

@@ -53,3 +53,34 @@ pub fn Timeline.seek(edit self, position: Size) {
 
   @now = Frozen.of(replay(@story.value, @choices.value[..position]))
 }
+
+// Makes this choice in place of the next one, or after the last, and replays the rest.
+pub fn Timeline.replace_next(edit self, id: LineId) {
+  require @now.value.is_offered(@story.value, id)
+
+  spec at = old @position()
+  claim @choices.value == (old self).choices_made() + [id] + (old self).choices_after_next()
+
+  // The new choice is made, and the replay goes on as far as it can.
+  claim @position() > at and @position() == @playable
+  claim identical(@story, old @story)
+
+  @replay_with(@choices_made() + [id] + @choices_after_next())
+}
+
+pub fn Timeline.choices_made(self) -> [LineId] { @choices.value[..@position()] }
+
+pub fn Timeline.choices_after_next(self) -> [LineId] {
+  @choices.value[min(@position() + 1, @choices.value.size)..]
+}
+
+// Takes a new list of choices, and plays as many of them as it can.
+pub fn Timeline.replay_with(edit self, take choices: List<LineId>) {
+  claim @choices.value == choices and @position() == @playable
+  claim identical(@story, old @story)
+
+  now = replay(@story.value, choices)
+  @playable = now.made.size
+  @now = Frozen.of(now)
+  @choices = Frozen.of(choices)
+}

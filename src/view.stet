@@ -32,6 +32,7 @@ pub fn show(edit app: App) {
   if ui.is_pressed(:right, help: "forward") { app.step_forward() }
   if ui.is_pressed(:char('s'), help: "start") { app.go_to(0) }
   if ui.is_pressed(:char('e'), help: "end") { app.go_to(app.timeline.playable) }
+  if app.change_count() > 0 and ui.is_pressed(:char('u'), help: "undo") { app.undo() }
   if ui.is_pressed(:char('h'), help: "history") { app.toggle_full_history() }
   if ui.is_pressed(:char('q'), help: "quit") { ui.quit() }
   ui.key_help()
@@ -39,7 +40,8 @@ pub fn show(edit app: App) {
 
 // The highlighted choice is the one that's about to be made, in the scene that's shown.
 fn choices_panel(edit app: App) {
-  ui.panel("Choices", height: :fill, () => {
+  title = if app.change_count() == 0 { "Choices" } else { "Choices (altered)" }
+  ui.panel(title, height: :fill, () => {
     count = app.timeline.choices.value.size
     app.go_to(ui.list("choices", count + 1, app.timeline.position(), row => choice_row(app, row)))
   })
@@ -94,12 +96,17 @@ fn scene_panel(edit app: App) {
       ui.label("Dead end: every line is locked.", style: failing)
     }
 
-    id = app.selected_line() else return
-    if not app.is_offered(id) and ui.is_pressed(:enter, help: "trace") {
-      app.select_likeliest_clue()
-      ui.focus("clues")
-    }
+    if app.selected_line() is some(id) { line_keys(edit app, id) }
   })
+}
+
+fn line_keys(edit app: App, id: LineId) {
+  if app.is_offered(id) {
+    if ui.is_pressed(:enter, help: "choose") { app.choose(id) }
+  } else if ui.is_pressed(:enter, help: "trace") {
+    app.select_likeliest_clue()
+    ui.focus("clues")
+  }
 }
 
 // The latest choice, its reply and what it changed, and then the scene's own text.

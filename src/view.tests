@@ -49,7 +49,8 @@ test "nothing steps past an unavailable choice" {
   screen = screen_after(app, each("e", right.repeat(3), "\t{down.repeat(3)}"))
   expect screen.contains("✗ 2 boat.confess") and screen.contains("· 3 boat.leave")
   expect screen.contains("▸ What happened here? locked")
-  expect screen.contains("The replay stops at choice 2 of 3: boat.confess isn't available.")
+  expect screen.contains("The replay stops at choice 2 of 3: boat.confess is locked.")
+  expect screen_after(app, "").contains("choice 2 of 3: boat.confess isn't available.")
 }
 
 test "an ending is told apart from a dead end" {
@@ -76,4 +77,37 @@ test "h shows and hides the other changes" {
 test "Enter traces a locked line, and Enter again rewinds to the choice that closed it" {
   app = app_with("dock.greet dock.lie dock.leave")
   expect screen_after(app, "e\r\r") == screen_after(app, right)
+}
+
+test "after a choice is changed, the rest replay, and can open a line" {
+  screen = screen_after(app_with("dock.lie dock.leave boat.confess"), up + "\r")
+  expect screen.contains("Choices (altered)") and screen.contains("✓ 1 dock.greet")
+  expect screen.contains("✓ 3 boat.confess") and screen.contains("The Shore")
+}
+
+test "an altered replay stops at a choice that's now locked, and shows why" {
+  screen = screen_after(app_with("dock.greet dock.leave boat.confess"), down + "\r")
+  expect screen.contains("The replay stops at choice 3 of 3: boat.confess is locked.")
+  expect screen.contains("✗ not lied (lied is true)")
+}
+
+test "an altered replay stops at a choice in another scene, and keeps the later ones" {
+  screen = screen_after(app_with("dock.lie dock.leave boat.leave"), down + "\r")
+  expect screen.contains("choice 2 of 3: dock.leave isn't in this scene.")
+  expect screen.contains("✗ 2 dock.leave") and screen.contains("· 3 boat.leave")
+}
+
+test "choosing the tester's own line is just a step" {
+  app = app_with("dock.lie dock.leave")
+  expect screen_after(app, "\r") == screen_after(app, right)
+}
+
+test "a story can be played with no list" {
+  screen = screen_after(app_with(""), "\r{down}{down}\r\r")
+  expect screen.contains("✓ 3 boat.confess") and screen.contains("The story ends here.")
+}
+
+test "u undoes each change, and goes back to where it was made" {
+  app = app_with("dock.greet dock.lie dock.leave")
+  expect screen_after(app, "{right}{down}\r" + "s{down}\r" + "uuu") == screen_after(app, right)
 }

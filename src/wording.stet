@@ -21,6 +21,14 @@ pub fn replay_outcome(timeline: Timeline) -> Text {
     return if count == 0 { "There are no choices yet." } else { "Every choice replays." }
   }
 
-  name = timeline.story.lines[blocked].name
-  "The replay stops at choice {timeline.playable + 1} of {count}: {name} isn't available."
+  line = timeline.story.lines[blocked]
+  reason = if timeline.position() < timeline.playable {
+    "isn't available"
+  } else if line.scene == timeline.now.scene {
+    "is locked"
+  } else {
+    "isn't in this scene"
+  }
+
+  "The replay stops at choice {timeline.playable + 1} of {count}: {line.name} {reason}."
 }
