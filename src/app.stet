@@ -1,6 +1,7 @@
 // The state of the interface, and what the user can do to it.
 import ./condition { VariableId }
 import ./explanation { Clue }
+import ./playthrough { is_available }
 import ./story { Line, LineId, Scene, Story }
 import ./timeline { Timeline }
 
@@ -42,7 +43,15 @@ pub fn App.story(self) -> read Story { @timeline.story.value }
 pub fn App.scene(self) -> read Scene { @timeline.story.scenes[@timeline.now.scene] }
 pub fn App.line(self, id: LineId) -> read Line { @timeline.story.lines[id] }
 
-pub fn App.is_offered(self, id: LineId) -> Bool { @timeline.now.value.is_offered(@story(), id) }
+pub spec fn App.can_choose(self, id: LineId) -> Bool {
+  is_available(@timeline.story.value, @timeline.now.value.situation(), id)
+}
+
+pub fn App.is_offered(self, id: LineId) -> Bool {
+  claim result == @can_choose(id)
+
+  @timeline.now.value.is_offered(@story(), id)
+}
 
 // This is none in a scene that has no lines.
 pub fn App.selected_line(self) -> LineId? { try @scene().lines.get(@selected) }
@@ -86,9 +95,25 @@ pub fn App.step_back(edit self) {
 
 // Choosing the line that the list already has just takes that step.
 pub fn App.choose(edit self, id: LineId) {
+  proved require @can_choose(id)
+
   if id == @timeline.next_choice() { return @step_forward() }
   @remember_version()
   @timeline.replace_next(id)
+  @select_next_choice()
+}
+
+pub fn App.insert(edit self, id: LineId) {
+  proved require @can_choose(id)
+
+  @remember_version()
+  @timeline.insert(id)
+  @select_next_choice()
+}
+
+pub fn App.remove_next(edit self) {
+  @remember_version()
+  @timeline.remove_next()
   @select_next_choice()
 }
 

@@ -56,10 +56,11 @@ pub fn Timeline.seek(edit self, position: Size) {
 
 // Makes this choice in place of the next one, or after the last, and replays the rest.
 pub fn Timeline.replace_next(edit self, id: LineId) {
-  require @now.value.is_offered(@story.value, id)
+  proved require is_available(@story.value, @now.value.situation(), id)
 
   spec at = old @position()
-  claim @choices.value == (old self).choices_made() + [id] + (old self).choices_after_next()
+  spec list = old @choices.value
+  claim @choices.value == if at < list.size { list.with_item_at(at, id) } else { list + [id] }
 
   // The new choice is made, and the replay goes on as far as it can.
   claim @position() > at and @position() == @playable
@@ -68,9 +69,33 @@ pub fn Timeline.replace_next(edit self, id: LineId) {
   @replay_with(@choices_made() + [id] + @choices_after_next())
 }
 
-pub fn Timeline.choices_made(self) -> [LineId] { @choices.value[..@position()] }
+// Makes this choice before the next one, and replays the rest.
+pub fn Timeline.insert(edit self, id: LineId) {
+  proved require is_available(@story.value, @now.value.situation(), id)
 
-pub fn Timeline.choices_after_next(self) -> [LineId] {
+  spec at = old @position()
+  claim @choices.value == (old @choices.value)[..at] + [id] + (old @choices.value)[at..]
+  claim @position() > at and @position() == @playable
+  claim identical(@story, old @story)
+
+  @replay_with(@choices_made() + [id] + @choices.value[@position()..])
+}
+
+// Leaves the next choice out, and replays the rest.
+pub fn Timeline.remove_next(edit self) {
+  require @next_choice() is not none
+
+  spec at = old @position()
+  claim @choices.value == (old @choices.value).without(at)
+  claim @position() >= at and @position() == @playable
+  claim identical(@story, old @story)
+
+  @replay_with(@choices_made() + @choices_after_next())
+}
+
+fn Timeline.choices_made(self) -> [LineId] { @choices.value[..@position()] }
+
+fn Timeline.choices_after_next(self) -> [LineId] {
   @choices.value[min(@position() + 1, @choices.value.size)..]
 }
 

@@ -28,14 +28,21 @@ pub fn show(edit app: App) {
   ui.autofocus("lines")
   status_row(app)
 
-  if ui.is_pressed(:left, help: "back") { app.step_back() }
-  if ui.is_pressed(:right, help: "forward") { app.step_forward() }
-  if ui.is_pressed(:char('s'), help: "start") { app.go_to(0) }
-  if ui.is_pressed(:char('e'), help: "end") { app.go_to(app.timeline.playable) }
+  if ui.is_pressed(:left) { app.step_back() }
+  if ui.is_pressed(:right) { app.step_forward() }
+  if ui.is_pressed(:char('s')) { app.go_to(0) }
+  if ui.is_pressed(:char('e')) { app.go_to(app.timeline.playable) }
+  if app.timeline.next_choice() is not none and ui.is_pressed(:char('x'), help: "remove") {
+    app.remove_next()
+  }
+
   if app.change_count() > 0 and ui.is_pressed(:char('u'), help: "undo") { app.undo() }
-  if ui.is_pressed(:char('h'), help: "history") { app.toggle_full_history() }
-  if ui.is_pressed(:char('q'), help: "quit") { ui.quit() }
-  ui.key_help()
+  if ui.is_pressed(:char('h')) { app.toggle_full_history() }
+  if ui.is_pressed(:char('q')) { ui.quit() }
+
+  // One row has the keys that depend on the selection, and the other has those that always work.
+  ui.column(height: :fixed(1), () => ui.key_help())
+  ui.label("←→ step  ↑↓ select  tab panel  s start  e end  h history  q quit", style: muted)
 }
 
 // The highlighted choice is the one that's about to be made, in the scene that's shown.
@@ -101,11 +108,15 @@ fn scene_panel(edit app: App) {
 }
 
 fn line_keys(edit app: App, id: LineId) {
-  if app.is_offered(id) {
-    if ui.is_pressed(:enter, help: "choose") { app.choose(id) }
-  } else if ui.is_pressed(:enter, help: "trace") {
-    app.select_likeliest_clue()
-    ui.focus("clues")
+  if not app.is_offered(id) {
+    if ui.is_pressed(:enter, help: "trace") {
+      app.select_likeliest_clue()
+      ui.focus("clues")
+    }
+  } else if ui.is_pressed(:enter, help: "choose") {
+    app.choose(id)
+  } else if ui.is_pressed(:char('i'), help: "insert") {
+    app.insert(id)
   }
 }
 

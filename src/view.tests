@@ -111,3 +111,21 @@ test "u undoes each change, and goes back to where it was made" {
   app = app_with("dock.greet dock.lie dock.leave")
   expect screen_after(app, "{right}{down}\r" + "s{down}\r" + "uuu") == screen_after(app, right)
 }
+
+test "i adds a choice before the next one" {
+  screen = screen_after(app_with("dock.leave boat.confess"), up + up + "i")
+  expect screen.contains("✓ 1 dock.greet") and screen.contains("✓ 3 boat.confess")
+}
+
+test "a locked line can't be inserted" {
+  app = app_with("dock.leave")
+  expect screen_after(app, "ei") == screen_after(app, "e")
+}
+
+test "x leaves out the next choice, so that the replay can go on" {
+  app = app_with("dock.greet dock.greet dock.leave")
+  screen = screen_after(app, "ex")
+  expect screen.contains("✓ 2 dock.leave") and screen.contains("Every choice replays.")
+  expect screen_after(app, "exx") == screen
+  expect screen_after(app, "exu") == screen_after(app, "e")
+}
