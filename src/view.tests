@@ -129,3 +129,19 @@ test "x leaves out the next choice, so that the replay can go on" {
   expect screen_after(app, "exx") == screen
   expect screen_after(app, "exu") == screen_after(app, "e")
 }
+
+test "no keys or clicks cause a panic, on a screen of any size" (
+  columns: u8,
+  rows: u8,
+  picks: List<u8>,
+) {
+  var app = app_with("dock.greet dock.lie dock.leave boat.confess boat.leave")
+  var session = ui.Session.new((Int(columns) / 2, Int(rows) / 4))
+  _ = render(edit session, edit app)
+  for pick in picks.first_items(40) {
+    events = session.active_events()
+    session.send_event(events[pick % events.size])
+    _ = render(edit session, edit app)
+    expect app.scene().lines.is_empty() or app.selected_line() is not none
+  }
+}
