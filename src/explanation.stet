@@ -5,6 +5,9 @@ import ./ledger { Change, Ledger }
 import ./story { Effect, Line, Story }
 import ./wording
 
+// A flag may be set in hundreds of places, and naming them all would bury the other clues.
+const max_setters_named = 5
+
 pub type ClueKind =
   | rule     // a condition, as it was written
   | failure  // a part of it that fails
@@ -103,7 +106,9 @@ fn never_set_text(story: Story, variable: VariableId) -> Text {
   }
 
   if setters.is_empty() { return "nothing in the story sets {name}" }
-  "{name} hasn't been set yet. It's set by {setters.join(", ")}"
+  named = setters.first_items(max_setters_named)
+  others = if named.size < setters.size { " and {setters.size - named.size} more" } else { "" }
+  "{name} hasn't been set yet. It's set by {named.join(", ")}{others}"
 }
 
 fn sets(effects: [Effect], variable: VariableId) -> Bool {

@@ -72,3 +72,10 @@ test "a comparison of two scores explains both" {
 test "an offered line has only its rules" {
   expect texts("dock.greet dock.leave", "boat.confess") == ["if trust >= 3 and not lied"]
 }
+
+test "only the first few places that could set a flag are named" {
+  var file = "flag key\nscene a: A\nline open: Open\nif key\n"
+  for number in 1..=7 { file.add("line n{number}: Look\nset key = true\n") }
+  expect clues_in(story_file.parse(file), "", "a.open")[2].text
+    == "key hasn't been set yet. It's set by a.n1, a.n2, a.n3, a.n4, a.n5 and 2 more"
+}
