@@ -1,6 +1,4 @@
 // Types into the built program, PROGRAM, on a terminal of its own, and checks what it draws.
-//
-// Keep this to starting, a key or two and quitting. Test whole screens with a ui.Session.
 import exec
 import io
 import net
@@ -8,15 +6,17 @@ import settings
 import tasks
 import extra/tui
 
-// Plays the program's output on `screen`, which is a terminal emulator, until that shows `text`.
-fn wait_for(terminal: net.Conn, edit screen: tui.Pane, text: Str) {
-  while not screen.frame(0).text().contains(text) {
-    output = tasks.limit_waits(10s, () => terminal.next()) catch _ { none }
-    _ = screen.push(output else panic("it didn't show {text}, but {screen.frame(0).text()}"))
-  }
-}
+const ferryman: [u8] = embed "../examples/ferryman.story"
+const report: [u8] = embed "../examples/report.choices"
 
-fn main() {
+const up = "\x1b[A"
+const left = "\x1b[D"
+
+// Runs the program on a story and its choices. For each step, it types the keys and then waits for
+// the screen to show the text.
+fn play(story: [u8], choices: [u8], steps: [(Str, Str)]) {
+  io.save("a.story", story)
+  io.save("a.choices", choices)
   program = settings.program("PROGRAM") else panic("PROGRAM isn't set")
   options = exec.Start {
     input: :terminal,
@@ -26,14 +26,62 @@ fn main() {
     input_permit: exec.any_input(),
   }
 
-  io.save("a.story", "scene dock: Dockside\n> Mist.")
-  :started(child) = exec.start("{program} a.story", options) else panic("it didn't start")
+  :started(child) = exec.start("{program} a.story a.choices", options) else panic("it didn't start")
   terminal = Exec.stream(child, :input) else panic("it has no terminal")
   var screen = tui.Pane.new(80, 24, 0)
-  wait_for(terminal, edit screen, "Mist.")
-  terminal.add("q".bytes)
+  for (keys, expected) in steps {
+    terminal.add(keys.bytes)
+    wait_for(terminal, edit screen, expected)
+  }
 
   // Read to the end, since it can't end while the terminal's buffer is full.
+  terminal.add("q".bytes)
   while tasks.limit_waits(10s, () => terminal.next()) is not none {}
   if not exec.wait_for_end(child) is :exited(0) { panic("it didn't end cleanly") }
+  if io.read("a.story") != story or io.read("a.choices") != choices { panic("it changed a file") }
+}
+
+// Plays the program's output on `screen`, which is a terminal emulator, until that shows `text`.
+fn wait_for(terminal: net.Conn, edit screen: tui.Pane, text: Str) {
+  while not screen.frame(0).text().contains(text) {
+    output = tasks.limit_waits(10s, () => terminal.next()) catch _ { none }
+    _ = screen.push(output else panic("it didn't show {text}, but {screen.frame(0).text()}"))
+  }
+}
+
+// This is the walk-through in README.md.
+fn find_the_confession() {
+  play(ferryman, report, [
+    ("", "The Landing"),
+    ("e{left}{up}{up}", "closed and last set in The Toll by choice 6"),
+    ("\r\r", "He holds out a palm"),
+    ("{up}\r", "✓ 6 toll.pay"),
+    ("{left}{up}{up}\r", "The Confession"),
+  ])
+}
+
+// 10,000 scenes in a ring, with 30,000 lines, and 100,000 choices that go ten times around it.
+fn trace_a_long_playthrough() {
+  var story = "score trust\nflag lied\n", choices = "s0.lie\n"
+  for at in 0..10_000 {
+    story.add("scene s{at}: Scene {at}\n> Mist.\n")
+    story.add("line confess: Well?\nif not lied and trust < 0\n")
+    story.add("line lie: Lie.\nset lied = true\n")
+    story.add("line walk: Walk on.\nset trust += 1\ngo s{(at + 1) % 10_000}\n")
+  }
+
+  for step in 0..100_000 { choices.add("s{step % 10_000}.walk\n") }
+  play(story, choices, [
+    ("", "Scene 0"),
+    ("e", "closed and last set in Scene 0 by choice 1,"),
+    ("h", "set in Scene 9998 by choice 100000"),
+    (left.repeat(10) + up + up, "trust is 99990"),
+    ("sx", "✓ 100000 s9999.walk"),
+    ("u", "▸ Lie."),
+  ])
+}
+
+fn main() {
+  find_the_confession()
+  trace_a_long_playthrough()
 }
