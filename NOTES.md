@@ -16,3 +16,20 @@
 5. The conditions that I'm shown for a locked line really fail, and they're why it's locked.
 6. The scene that I'm told last set a value is the one that did.
 7. My story and the tester's list are never written to.
+
+## Other rules
+- A line's effects happen in the order written, and then those of the scene that it leads to.
+- Entering a scene counts as a visit before its effects happen. That includes the opening scene, and
+  a `go` to the scene that the story is already in. A line with no `go` isn't another visit.
+- An effect that leaves a value as it was still counts as setting it.
+- A comparison is "closed" by the latest effect before which it was met, even if it was met only
+  between two effects of one choice. That's judged for each comparison, and not for the whole line.
+- A part of a condition that's satisfied isn't blamed. If an `or` fails, each of its sides is.
+- For a value that has never been set, the explanation names up to five places that could set it.
+- Choosing the line that the list already has is just a step. After a real change, the screen goes
+  to where the replay ended. Undo goes back to where the change was made.
+- The first mistake in a file is reported with its row, and the program exits with 1. That includes
+  a choice that names no line of the story.
+- A number in a story has to fit in 32 bits, though a score can grow past that. A condition can be
+  nested 1,000 deep. `and`, `or`, `not`, `true` and `false` can't name a variable.
+- Ctrl-C exits with 130.

@@ -1,3 +1,95 @@
 # Why That Line Was Locked
 Replays a playthrough of a branching story with its variables in view, and traces an unavailable
-dialogue option back to the choices that closed it.
+dialogue option back to the choices that closed it. It runs in a terminal of 80 by 24 or larger.
+
+    stet release -o out/whylocked
+    out/whylocked examples/ferryman.story examples/report.choices
+
+Leave out the second file to play the story from its start. Neither file is ever changed.
+
+## Why doesn't the ferryman confess?
+1. Press `e` for the end of the tester's choices, and `←` to step back to Midstream.
+2. Press `↑` twice to select the locked line. The panel below it says why it's locked:
+
+       ✗ trust >= 4 (trust is 3)
+         · last set in Midstream by choice 8, midstream.mara: trust 2 → 3
+           h shows 3 more changes
+       ✗ not lied (lied is true)
+         ! closed and last set in The Toll by choice 6, toll.plead: lied false → true
+
+3. Press Enter to move to the choice that closed it, and Enter again to rewind to The Toll.
+4. Press `↑` and Enter to pay him instead. The remaining choices replay.
+5. Press `←`. The confession is now offered.
+
+| Key | What it does |
+|-|-|
+| `←` `→` | Step back or forward by one choice. `▸` marks the line that the list chooses next. |
+| `s` `e` | Go to the start, or as far as the choices can be played. |
+| `↑` `↓` Tab | Select or scroll, and move between panels. The mouse works too. |
+| Enter | On an offered line, choose it in place of the next choice, and replay the rest. On a locked line, move to its explanation. There, rewind to the selected choice, or go back with Esc. |
+| `i` `x` | Insert the selected line before the next choice, or remove the next choice, and replay the rest. |
+| `u` | Undo the last change to the choices. |
+| `h` | Show or hide every change to the values in a failing condition. |
+| `q` | Quit. |
+
+A replay stops at the first choice that's locked or belongs to another scene, and marks it `✗`. The
+later choices stay in the list, and replay again once you've changed or removed that one.
+
+## The files
+Both are UTF-8 text. Indentation, blank rows and rows that begin with `#` are ignored. A story:
+
+    score trust = 1
+    flag lied
+
+    scene dock: The Dock
+      > Mist lies on the water.
+      line greet: "Good evening."
+        once
+        set trust += 2
+        > He nods.
+      line board: Step aboard.
+        if trust >= 3 and not lied
+        go boat
+
+    scene boat: The Boat
+      set trust -= 1
+
+| Row | Meaning |
+|-|-|
+| `score NAME = 1`, `flag NAME = true` | Declares a variable. Without a value, it starts at 0 or false. |
+| `scene NAME: TITLE` | Begins a scene. The story opens in the first, and ends in one that has no lines. |
+| `line NAME: TEXT` | Begins a dialogue option in that scene. The rows below it belong to it. |
+| `> TEXT` | A paragraph of the scene, or of the reply to the line. |
+| `set NAME += 1` | An effect of entering the scene or choosing the line. There are also `-=` and `=`. |
+| `if CONDITION` | The line is offered only while this holds. If there are several, all of them have to. |
+| `once` | The line may be heard only once. |
+| `go SCENE` | Where the line leads. Without it, the story stays in the scene. |
+
+A condition tests a flag or `heard(SCENE.LINE)`, or compares a score or `visits(SCENE)` with a number
+or another of those, by `<`, `<=`, `==`, `!=`, `>=` or `>`. Combine them with `not`, `and` and `or`,
+which bind in that order, and parentheses. A name is an ASCII letter, and then letters, digits or `_`.
+
+The tester's list has one `SCENE.LINE` on each row:
+
+    dock.greet
+    dock.board
+
+## What's proved and what's tested
+These are proved, for any story and choices once they've been read:
+- A line counts as offered exactly when the story is in its scene and its condition holds, and no
+  other line can be chosen or inserted.
+- After any steps, rewinds and changes, the scene and every variable are what they'd be in a new
+  playthrough of just the choices up to that point. Visit counts and heard lines are variables too.
+- A replay makes the choices in order, skips and substitutes none, and stops early only at the first
+  that's unavailable.
+- Replacing, inserting or removing a choice leaves all the others in the list.
+- Each comparison that's found to lock a line does fail, and the line stays locked until one of them
+  is met.
+- The change that's found to have last set a value is the last one recorded for it, and left the
+  value that it has now. The one that closed a comparison is the last before which it was met.
+
+The rest is only tested: reading the files, which includes turning `once` into a condition and
+giving scenes and lines the effects that count visits and hearings; which scene and choice a change
+is credited to; undo; the keys; and all that's worded and drawn. One test compares the program with
+a plain model on generated stories. A script runs the example above in the built program, and a
+story of 10,000 scenes with 100,000 choices.
