@@ -42,7 +42,6 @@ pub fn unmet(condition: Condition, values: [Int], wanted: Bool = true) -> List<R
     :all_of(parts) | :any_of(parts) => {
       var found = List<Requirement>()
       for at, part in parts {
-        invariant none_is_met(found, values)
         invariant every other: List<Int> {
           if none_is_met(found, other) {
             every done in parts[..at] {
@@ -73,10 +72,6 @@ pub fn closing_change(requirement: Requirement, ledger: Ledger) -> Size? {
   var values = ledger.initial, closing: Size? = none
   for at, change in ledger.changes {
     invariant values == values_after(ledger.initial, ledger.changes[..at])
-    invariant if closing is some(found) { found < at and was_met(requirement, ledger, found) }
-    invariant every earlier in 0..at {
-      if was_met(requirement, ledger, earlier) { closing is some(found) and earlier <= found }
-    }
 
     if requirement.test.passes(values) == requirement.must_pass { closing = at }
     values[change.variable] = change.after

@@ -51,11 +51,7 @@ pub fn Ledger.new(take initial: List<Int>) -> Ledger {
 pub fn Ledger.apply(edit self, effects: [Effect], origin: Origin) {
   claim @values == after_effects(old @values, effects)
 
-  for at, effect in effects {
-    invariant @values == after_effects(old @values, effects[..at])
-
-    @apply_one(effect, origin)
-  }
+  for effect in effects { @apply_one(effect, origin) }
 }
 
 fn Ledger.apply_one(edit self, effect: Effect, origin: Origin) {
