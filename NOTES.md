@@ -1,11 +1,4 @@
 # Notes
-## Open questions
-- The spec names no story format, so the program has a small one of its own, which README.md
-  describes. Should it read an existing one, such as Ink or Yarn?
-- "Lines that may be heard only once" is taken to mean dialogue options, like the spec's "locked
-  line". A scene's prose is shown on every visit. Should prose have conditions too?
-- The spec doesn't ask to save an altered list of choices, so it lasts only until the program ends.
-
 ## Rules that must always hold
 1. A line is offered exactly when the story is in its scene and its condition holds.
 2. Rewinding puts everything back: scores, flags, visit counts and lines that may be heard only once.
@@ -18,6 +11,8 @@
 7. My story and the tester's list are never written to.
 
 ## Other rules
+- Prose has no conditions, and is shown on every visit. Only a dialogue option can be heard once.
+- An altered list of choices isn't saved, so it lasts only until the program ends.
 - A line's effects happen in the order written, and then those of the scene that it leads to.
 - Entering a scene counts as a visit before its effects happen. That includes the opening scene, and
   a `go` to the scene that the story is already in. A line with no `go` isn't another visit.
