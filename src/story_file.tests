@@ -77,3 +77,34 @@ test "a mistake under a line is reported with its row" {
 test "no rows make the reader panic" (rows: List<(Keyword, Text)>) {
   _ = mistake_under_line(rows.map(((keyword, rest)) => "{keyword.word} {rest}").join("\n"))
 }
+
+// Takes a story with ` / ` between its rows.
+fn mistake_among(rows: Str) -> Text { mistake_in(rows.replace(" / ", "\n")) }
+
+test "the mistake on the lowest-numbered row is reported, whatever its kind" {
+  expect mistake_among(
+    "scene dock: The Dock / line ask: Ask. / if trusted / go dock / Mist lies on the water."
+  ) == "3: the story has no `trusted`"
+  expect mistake_among("scene dock: The Dock / line board: Board. / go boat / scene dock: Again")
+    == "3: the story has no scene `boat`"
+  expect mistake_among("score trust = high / scene dock: The Dock / Mist.")
+    == "1: expected a whole number"
+}
+
+// These rows are numbered from 3.
+fn mistake_at_dock(rows: Str) -> Text {
+  mistake_among("scene dock: The Dock / line board: Board. / {rows}")
+}
+
+test "a slip in a declaration isn't blamed on a row that uses the name" {
+  expect mistake_among("scene dock: The Dock / line ask: Ask. / if lied / flag lied = ture")
+    == "4: expected `true` or `false`"
+  expect mistake_at_dock("go boat / scene boat") == "4: expected `scene NAME: TEXT`"
+  expect mistake_at_dock("go boat / scen boat: The Boat")
+    == "4: a row can't begin with `scen`. If it's prose, put `>` before it"
+}
+
+test "a name can be declared below a faulty row" {
+  expect mistake_at_dock("go boat / Mist. / scene boat: The Boat")
+    == "4: a row can't begin with `Mist.`. If it's prose, put `>` before it"
+}
