@@ -1,4 +1,9 @@
 # Notes
+## Open questions
+- In README.md's rule for passing over a row, "a faulty row" is taken to mean one with any mistake.
+  So of two `go boat` rows with no such scene, the lower is reported, since `boat` is its second
+  word. Should a row that only uses the name, by `go`, `if` or `set`, be left out of that rule?
+
 ## Rules that must always hold
 1. A line is offered exactly when the story is in its scene and its condition holds.
 2. Rewinding puts everything back: scores, flags, visit counts and lines that may be heard only once.
@@ -9,6 +14,8 @@
 5. The conditions that I'm shown for a locked line really fail, and they're why it's locked.
 6. The scene that I'm told last set a value is the one that did.
 7. My story and the tester's list are never written to.
+8. The mistake that I'm told of is the first in the file, apart from the rows that README.md's rule
+   passes over. Passing over a row never lets a faulty story load.
 
 ## Other rules
 - Prose has no conditions, and is shown on every visit. Only a dialogue option can be heard once.
@@ -23,8 +30,10 @@
 - For a value that has never been set, the explanation names up to five places that could set it.
 - Choosing the line that the list already has is just a step. After a real change, the screen goes
   to where the replay ended. Undo goes back to where the change was made.
-- The first mistake in a file is reported with its row, and the program exits with 1. That includes
-  a choice that names no line of the story.
+- A choice that names no line of the story is a mistake in the tester's list.
+- A row is passed over as a whole, even if it has another mistake as well.
+- A faulty row declares no name, but a faulty `scene` or `line` row still owns the rows below it.
+- "The story has no scenes" is reported, on row 1, only if no row is faulty.
 - A number in a story has to fit in 32 bits, though a score can grow past that. A condition can be
   nested 1,000 deep. `and`, `or`, `not`, `true` and `false` can't name a variable.
 - Ctrl-C exits with 130.

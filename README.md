@@ -74,6 +74,15 @@ The tester's list has one `SCENE.LINE` on each row:
     dock.greet
     dock.board
 
+If a file has mistakes, the program reports the one on the lowest-numbered row, and exits with 1.
+
+A name may be used above the row that declares it. So that a slip in a declaration isn't blamed on
+a row that uses the name, a row that uses an undeclared name is passed over if a faulty row further
+down has that name as its second word, up to any `:` or `=`. In `visits(...)` and `heard(...)`, the
+scene's name and the line's each count as a name. So with `go boat` above `scen boat: The Boat`,
+it's `scen` that's reported. A row with any mistake is faulty, so if `lied` is never declared, an
+`if lied` is also passed over for a `set lied = true` below it.
+
 ## What's proved and what's tested
 These are proved, for any story and choices once they've been read:
 - A line counts as offered exactly when the story is in its scene and its condition holds, and no
@@ -88,8 +97,9 @@ These are proved, for any story and choices once they've been read:
 - The change that's found to have last set a value is the last one recorded for it, and left the
   value that it has now. The one that closed a comparison is the last before which it was met.
 
-The rest is only tested: reading the files, which includes turning `once` into a condition and
-giving scenes and lines the effects that count visits and hearings; which scene and choice a change
-is credited to; undo; the keys; and all that's worded and drawn. One test compares the program with
-a plain model on generated stories. A script runs the example above in the built program, and a
-story of 10,000 scenes with 100,000 choices.
+The rest is only tested: reading the files, which includes turning `once` into a condition, giving
+scenes and lines the effects that count visits and hearings, and choosing which mistake to report;
+which scene and choice a change is credited to; undo; the keys; and all that's worded and drawn. One
+test compares the program with a plain model on generated stories, and another does so for the
+mistake that's reported in generated drafts. A script runs the example above in the built program,
+and a story of 10,000 scenes with 100,000 choices.

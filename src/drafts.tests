@@ -106,9 +106,10 @@ fn declares(rows: [Row], fact: Fact) -> Bool {
 fn undeclared_names(rows: [Row], row: Row) -> List<Name> {
   var names = List<Name>()
   if row is :go(scene) and not rows.has(:scene(scene)) { names.push(scene) }
-  for fact in row.facts().filter(fact => not declares(rows, fact)) {
-    if fact is :flag(name) | :visited(name) | :heard(_, name) { names.push(name) }
+  for fact in row.facts() {
     if fact is :heard(scene, _) and not rows.has(:scene(scene)) { names.push(scene) }
+    if declares(rows, fact) { continue }
+    if fact is :flag(name) | :visited(name) | :heard(_, name) { names.push(name) }
   }
 
   names
@@ -215,11 +216,25 @@ const rows_and_slips: List<(Text, Text)> = [
   ("flag lied", "flg lied"),
 ]
 
-// This says what the writer needs, without the rule about second words.
-test "of any slips in a sound story, the top one is reported" (picks: List<u8>) {
-  slipped = picks.first_items(4).map(pick => Int(pick) % rows_and_slips.size)
-  var rows = rows_and_slips.map(pair => pair.0)
-  for at in slipped { rows[at] = rows_and_slips[at].1 }
-  expected = if slipped.min() is some(top) { "{top + 1}" } else { "no mistake" }
-  expect report(rows).cut(':').0 == expected
+// The slip on the first row of each pair uses a name that's the second word of the other's slip, so
+// it's passed over if both are there.
+const passed_over_for: List<(Int, Int)> = [(3, 12), (6, 8), (7, 9)]
+
+// This says what the writer needs, without the model.
+test "of any slips in a sound story, the top one is reported" {
+  count = rows_and_slips.size
+  for bits in 0..1 << count {
+    var rows = List<Text>(), slipped = List<Int>()
+    for at, (sound, slip) in rows_and_slips {
+      has_slip = (bits >> at) & 1 == 1
+      rows.push(if has_slip { slip } else { sound })
+      if has_slip { slipped.push(at + 1) }
+    }
+
+    top = slipped.first_where(number => {
+      not slipped.any(other => passed_over_for.has((number, other)))
+    })
+
+    expect report(rows).cut(':').0 == (top.map(number => "{number}") else "no mistake")
+  }
 }

@@ -24,6 +24,42 @@ pub fn parse_value(row: Row, text: Str, kind: Kind) -> i32 {
   parse_all(row, text, (edit input) => read_value(edit input, kind))
 }
 
+// A name that a row uses. A line's comes after its scene's.
+pub type Use = variable(Text) | scene(Text) | line(Text, Text)
+
+// Finds the names in all of a condition, even past a mistake at which parsing would stop.
+pub fn uses_in_condition(text: Str) -> List<Use> {
+  var input = scan.new(text), used = List<Use>()
+  while input.skip_to_token() is some(first) {
+    if not name_letters.has(first) {
+      _ = input.next()
+    } else if not ["and", "or", "not"].any(word => input.eat_keyword(word, name_letters)) {
+      used.append(read_uses(edit input))
+    }
+  }
+
+  used
+}
+
+// An effect's value is never a name.
+pub fn uses_in_effect(text: Str) -> List<Use> {
+  var input = scan.new(text)
+  read_uses(edit input)
+}
+
+// Reads what `read_variable` would, and returns the names in it.
+fn read_uses(edit input: Scanner) -> List<Use> {
+  word = input.eat_word(name_letters)
+  if not source.is_name(word) { return [] }
+  if not input.eat_token("(") { return [:variable(word)] }
+  inside = input.eat_until(')').trim()
+  match (word, inside.cut('.')) {
+    ("heard", (scene, some(line))) => [:scene(scene), :line(scene, line)]
+    ("heard" | "visits", _) => [:scene(inside)]
+    else => []
+  }
+}
+
 fn parse_all<T: Owned>(
   row: Row,
   text: Str,

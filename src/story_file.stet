@@ -1,5 +1,6 @@
 // Reads a story's file, whose format README.md describes.
-import ./expressions
+import ./expressions { Use }
+import ./faults { Fault }
 import ./source { Mistake, Row }
 import ./story { Effect, Line, LineId, Scene, SceneId, Story }
 import ./variables { Kind, Variable }
@@ -23,30 +24,45 @@ type Statement { row: Row, keyword: Keyword, rest: Str }
 // What a row belongs to: the nearest scene or line above it.
 type Owner = nothing | scene(SceneId) | line(LineId)
 
-type Reader { story: Story = Story {}, scene_ids: Map<Text, SceneId> = Map() }
+type Reader {
+  story: Story = Story {},
+  scene_ids: Map<Text, SceneId> = Map(),
+  owner: Owner = :nothing,
+  // This includes a line whose `go` names no scene, since a second `go` is still a mistake.
+  lines_with_go: Set<LineId> = Set(),
+}
 
-// All the names are declared first, so that a row can use one from further down.
+// All the names are declared first, so that a row can use one from further down. So mistakes aren't
+// found in the order of their rows, and every row is read before one is reported.
 pub fn parse(file: Str) -> Story {
-  statements = source.rows(file).map(to_statement)
-  var reader = Reader {}, owner = Owner.nothing, details = List<(Owner, Statement)>()
-  for statement in statements {
-    match statement.keyword {
-      :score => reader.declare_variable(statement, :score)
-      :flag => reader.declare_variable(statement, :flag)
-      :scene => owner = :scene(reader.declare_scene(statement))
-      :line => owner = :line(reader.declare_line(statement))
-      :prose | :effect | :condition | :once | :destination => details.push((owner, statement))
+  var reader = Reader {}, details = List<(Owner, Statement)>(), found = List<Fault>()
+  for row in source.rows(file) {
+    {
+      statement = to_statement(row)
+      match statement.keyword {
+        :score => reader.declare_variable(statement, :score)
+        :flag => reader.declare_variable(statement, :flag)
+        :scene => reader.begin_scene(statement)
+        :line => reader.begin_line(statement)
+        :prose | :effect | :condition | :once | :destination => {
+          details.push((reader.owner, statement))
+        }
+      }
+    } catch mistake {
+      found.push(Fault { row, mistake })
     }
   }
 
-  for (belongs_to, statement) in details {
-    match belongs_to {
-      :nothing => fail statement.row.mistake("this has to be inside a scene")
-      :scene(id) => reader.add_to_scene(id, statement)
-      :line(id) => reader.add_to_line(id, statement)
+  for (owner, statement) in details {
+    reader.add_detail(owner, statement) catch mistake {
+      undeclared = reader.undeclared_names(statement)
+      found.push(Fault { row: statement.row, mistake, undeclared })
     }
   }
 
+  if faults.first_mistake(found) is some(mistake) { fail mistake }
+
+  // This comes last, since a faulty row may have been meant as a scene.
   if reader.story.scenes.is_empty() {
     fail Mistake { row_number: 1, message: "the story has no scenes" }
   }
@@ -91,29 +107,53 @@ fn Reader.declare_variable(edit self, statement: Statement, kind: Kind) {
   }
 }
 
-fn Reader.declare_scene(edit self, statement: Statement) -> SceneId {
+// A faulty `scene` or `line` row declares no name, but a stand-in keeps the rows below it from
+// being taken for part of the one above. The story will be refused, so a stand-in's fields are
+// dummies.
+fn Reader.begin_scene(edit self, statement: Statement) {
+  @owner = :scene(SceneId(@story.scenes.size))
+  @declare_scene(statement) catch mistake {
+    name = faults.intended_name(statement.row)
+    @story.scenes.push(Scene { name, title: "", visits: 0, effects: [] })
+    fail mistake
+  }
+}
+
+fn Reader.begin_line(edit self, statement: Statement) {
+  if @story.scenes.is_empty() { fail statement.row.mistake("this has to be inside a scene") }
+  scene = SceneId(@story.scenes.size - 1)
+  @owner = :line(LineId(@story.lines.size))
+  @declare_line(scene, statement) catch mistake {
+    @story.lines.push(Line { name: "", scene, text: "", heard: 0, effects: [] })
+    fail mistake
+  }
+}
+
+fn Reader.declare_scene(edit self, statement: Statement) {
   (name, title) = statement.name_and_text()
   visits = @story.variables.add(Variable { name: "visits({name})", kind: :visits })
     else fail statement.row.mistake("there's already a scene `{name}`")
-  id = SceneId(@story.scenes.size)
-  @scene_ids[name] = id
+  @scene_ids[name] = SceneId(@story.scenes.size)
   count_visit = Effect { variable: visits, operation: :add(1) }
   @story.scenes.push(Scene { name, title, visits, effects: [count_visit] })
-  id
 }
 
-fn Reader.declare_line(edit self, statement: Statement) -> LineId {
-  if @story.scenes.is_empty() { fail statement.row.mistake("this has to be inside a scene") }
-  scene = SceneId(@story.scenes.size - 1)
+fn Reader.declare_line(edit self, scene: SceneId, statement: Statement) {
   (short_name, text) = statement.name_and_text()
   name = "{@story.scenes[scene].name}.{short_name}"
   heard = @story.variables.add(Variable { name: "heard({name})", kind: :heard })
     else fail statement.row.mistake("there's already a line `{name}`")
-  id = LineId(@story.lines.size)
-  @story.scenes[scene].lines.push(id)
+  @story.scenes[scene].lines.push(LineId(@story.lines.size))
   mark_heard = Effect { variable: heard, operation: :set(1) }
   @story.lines.push(Line { name, scene, text, heard, effects: [mark_heard] })
-  id
+}
+
+fn Reader.add_detail(edit self, owner: Owner, statement: Statement) {
+  match owner {
+    :nothing => fail statement.row.mistake("this has to be inside a scene")
+    :scene(id) => @add_to_scene(id, statement)
+    :line(id) => @add_to_line(id, statement)
+  }
 }
 
 fn Reader.add_to_scene(edit self, id: SceneId, statement: Statement) {
@@ -144,9 +184,26 @@ fn Reader.add_to_line(edit self, id: LineId, statement: Statement) {
       line.is_once = true
     }
     :destination => {
-      if line.next is not none { fail row.mistake("this line already has a `go`") }
+      if @lines_with_go.has(id) { fail row.mistake("this line already has a `go`") }
+      @lines_with_go.add(id)
       line.next = @scene_ids.get(rest) else fail row.mistake("the story has no scene `{rest}`")
     }
     :score | :flag | :scene | :line => panic("a declaration has no owner")
   }
+}
+
+fn Reader.undeclared_names(self, statement: Statement) -> List<Text> {
+  used: List<Use> = match statement.keyword {
+    :condition => expressions.uses_in_condition(statement.rest)
+    :effect => expressions.uses_in_effect(statement.rest)
+    :destination => [:scene(statement.rest)]
+    :score | :flag | :scene | :line | :prose | :once => []
+  }
+
+  used.filter_map(use => match use {
+    :variable(name) if @story.variables.find(name) is none => name
+    :scene(name) if not @scene_ids.has(name) => name
+    :line(scene, name) if @story.variables.find("heard({scene}.{name})") is none => name
+    else => none
+  })
 }

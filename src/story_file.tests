@@ -108,3 +108,62 @@ test "a name can be declared below a faulty row" {
   expect mistake_at_dock("go boat / Mist. / scene boat: The Boat")
     == "4: a row can't begin with `Mist.`. If it's prose, put `>` before it"
 }
+
+test "a row is passed over for any undeclared name that it uses, wherever that is in the row" {
+  row = each(
+    "if lied",
+    "if not(lied)",
+    "if trusted and lied",
+    "if (visits(dock) >= lied",
+    "if 3 < lied",
+    "set lied=true",
+  )
+
+  expect mistake_at_dock("{row} / flag lied=ture") == "4: expected `true` or `false`"
+}
+
+test "a scene's name and a line's each count in `visits` and `heard`" {
+  expect mistake_at_dock("if {each("visits( boat ) > 0", "heard(boat.pay)")} / scene boat")
+    == "4: expected `scene NAME: TEXT`"
+  expect mistake_at_dock("if (heard(boat.pay) / scene boat / line pay: Pay.")
+    == "4: expected `scene NAME: TEXT`"
+  expect mistake_at_dock("if heard(dock.pay) / line pay") == "4: expected `line NAME: TEXT`"
+}
+
+test "a row isn't passed over for a word that isn't an undeclared name" {
+  expect mistake_at_dock("if heard(dock.pay) / scene dock: Again")
+    == "3: the story has no `heard(dock.pay)`"
+  expect mistake_at_dock("if not lied / Do not go.") == "3: the story has no `lied`"
+  expect mistake_at_dock("if visits(sea) > 0 / He visits her.")
+    == "3: the story has no `visits(sea)`"
+  expect mistake_at_dock("set trust = high / Too high / score trust")
+    == "3: expected a whole number"
+  expect mistake_at_dock("go / Mist.") == "3: the story has no scene ``"
+}
+
+test "a row is passed over only for the second word of a faulty row" {
+  below = each("flag boat", "> boat", "# boat", "The old boat", "scene boats", "The boat.")
+  expect mistake_at_dock("go boat / {below}") == "3: the story has no scene `boat`"
+}
+
+test "a later use of the same undeclared name is a faulty row too" {
+  expect mistake_at_dock("if lied / set lied = true") == "4: the story has no `lied`"
+}
+
+test "a mistake between a passed-over row and the slip is reported" {
+  expect mistake_at_dock("go boat / if lied / scene boat") == "4: the story has no `lied`"
+  expect mistake_at_dock("go boat / go dock / scene boat") == "4: this line already has a `go`"
+}
+
+test "the rows below a faulty scene or line belong to it" {
+  expect mistake_at_dock("if heard(dock.pay) / scene boat / line pay: Pay.")
+    == "3: the story has no `heard(dock.pay)`"
+  expect mistake_at_dock("if heard(dock.pay) / scene dock: Again / line pay: Pay.")
+    == "4: there's already a scene `dock`"
+  expect mistake_at_dock("if dock / go dock / line pay / go dock") == "3: the story has no `dock`"
+}
+
+test "a faulty row is reported before the lack of any scene" {
+  expect mistake_among("flag lied / scen dock: The Dock")
+    == "2: a row can't begin with `scen`. If it's prose, put `>` before it"
+}
