@@ -102,4 +102,4 @@ scenes and lines the effects that count visits and hearings, and choosing which 
 which scene and choice a change is credited to; undo; the keys; and all that's worded and drawn. One
 test compares the program with a plain model on generated stories, and another does so for the
 mistake that's reported in generated drafts. A script runs the example above in the built program,
-and a story of 10,000 scenes with 100,000 choices.
+a story of 10,000 scenes with 100,000 choices, and a draft with 100,000 faulty rows.

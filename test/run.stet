@@ -81,7 +81,24 @@ fn trace_a_long_playthrough() {
   ])
 }
 
+// 100,000 rows that use an undeclared name, all passed over for the slip at the end, except one.
+fn refuse_a_long_draft() {
+  var story = ""
+  for at in 0..100_000 {
+    story.add("scene s{at}: Scene {at}\nline ask: Well?\nif not lied\n")
+  }
+
+  io.save("a.story", story + "go boat\nflag lied = ture\n")
+  program = settings.program("PROGRAM") else panic("PROGRAM isn't set")
+  ended = exec.run("{program} a.story", timeout: 30s)
+  if not ended.status is :exited(1) { panic("it didn't exit with 1") }
+  if ended.error != "whylocked: a.story:300001: the story has no scene `boat`\n".bytes {
+    panic("it reported {ended.error.utf8_lossy()}")
+  }
+}
+
 fn main() {
   find_the_confession()
   trace_a_long_playthrough()
+  refuse_a_long_draft()
 }
