@@ -34,6 +34,7 @@
 - A row is passed over as a whole, even if it has another mistake as well.
 - A faulty row declares no name, but a faulty `scene` or `line` row still owns the rows below it.
 - "The story has no scenes" is reported, on row 1, only if no row is faulty.
-- A number in a story has to fit in 32 bits, though a score can grow past that. A condition can be
-  nested 1,000 deep. `and`, `or`, `not`, `true` and `false` can't name a variable.
+- A number in a story has to fit in 32 bits, though a score can grow past that.
+- A condition can be nested 1,000 deep. Each pair of parentheses is a level, and so is each `not`.
+- `and`, `or`, `not`, `true` and `false` can't name a variable.
 - Ctrl-C exits with 130.

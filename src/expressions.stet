@@ -91,7 +91,9 @@ fn conjunction(edit input: Scanner, known: Variables) -> Condition {
 }
 
 fn term(edit input: Scanner, known: Variables) -> Condition {
-  max_depth 1000  // Far beyond anything readable, and well within the stack.
+  // One call for each of 1,000 levels, and one for the test inside them. That's far beyond anything
+  // readable, and well within the stack.
+  max_depth 1001
 
   if input.eat_keyword("not", name_letters) { return :negated(term(edit input, known)) }
   if not input.eat_token("(") { return :test(single_test(edit input, known)) }

@@ -58,4 +58,15 @@ test "a mistake in a condition is explained" {
   expect mistake_in("(".repeat(5000)) == "this condition is nested too deeply"
 }
 
+test "a condition can be nested 1,000 deep, and no deeper" {
+  // What goes before and after the inner condition, and how many levels that adds.
+  (before, after, levels) =
+    each(("(", ")", 1), ("not ", "", 1), ("not (", ")", 2), ("(noted or trust == 0 and ", ")", 1))
+
+  deepest = "{before.repeat(1000 / levels)}order{after.repeat(1000 / levels)}"
+  parsed = condition_of("{deepest} and {deepest}")
+  expect parsed.holds([0, 0, 1, 0]) and not parsed.holds([0, 0, 0, 0])
+  expect mistake_in(each("({deepest})", "not {deepest}")) == "this condition is nested too deeply"
+}
+
 test "no text makes the parser panic" (text: Text) { _ = mistake_in(text) }

@@ -81,6 +81,17 @@ fn trace_a_long_playthrough() {
   ])
 }
 
+// The deepest condition that's allowed has to fit on the stack as it's read, tested and explained.
+fn trace_the_deepest_condition() {
+  nested = "(key or not lied and ".repeat(999) + "(lied)" + ")".repeat(999)
+  story = "flag key\nflag lied\nscene a: A\nline open: Open.\nif {nested}\n"
+  play(story + "line look: Look.\nset key = true\n", "a.look\n", [
+    (up, "Why that line is locked"),
+    ("\r\x1b[F", "✗ lied (lied is false)"),
+    ("e", "That line is offered."),
+  ])
+}
+
 // 100,000 rows that use an undeclared name, all passed over for the slip at the end, except one.
 fn refuse_a_long_draft() {
   var story = ""
@@ -100,5 +111,6 @@ fn refuse_a_long_draft() {
 fn main() {
   find_the_confession()
   trace_a_long_playthrough()
+  trace_the_deepest_condition()
   refuse_a_long_draft()
 }
