@@ -27,6 +27,8 @@
 - A comparison is "closed" by the latest effect before which it was met, even if it was met only
   between two effects of one choice. That's judged for each comparison, and not for the whole line.
 - A part of a condition that's satisfied isn't blamed. If an `or` fails, each of its sides is.
+- Enter on a locked line selects the first choice that's shown as closing it, or else the first that
+  set a failing value. Enter on that rewinds to just before it.
 - For a value that has never been set, the explanation names up to five places that could set it.
 - Choosing the line that the list already has is just a step. After a real change, the screen goes
   to where the replay ended. Undo goes back to where the change was made.

@@ -1,7 +1,6 @@
-// Compares the app with a plain model on generated stories, which it gets as the text of a file.
-import ./choices_file
-import ./model { Choice, ModelClue, ModelStory, Report, Slot, World }
-import ./story_file
+// Compares the app with a plain model on generated stories.
+import ./model { Choice, ModelClue, ModelStory, ModelTimeline, Report, Slot, World }
+import ./samples { app_for }
 
 fn expect_same_lines(take app: App, model: ModelStory, world: World) {
   for is_full in [false, true] {
@@ -24,68 +23,54 @@ fn expect_same_lines(take app: App, model: ModelStory, world: World) {
 type Action = back | forward | go_to(u8) | choose(Slot) | insert(Slot) | remove | undo
 type Actions = List<Action> where it.size <= 40
 
-test "the app agrees with a plain model" (model: ModelStory, report: Report, actions: Actions) {
-  var choices = report.choices(model), position = 0, versions = List<(List<Choice>, Int)>()
-  loaded = story_file.parse(model.written())
-  ids = choices_file.parse(choices.map(choice => choice.name()).join("\n"), loaded)
-  var app = App.new(Timeline.new(loaded, ids))
-
+test "the app agrees with a plain model" (story: ModelStory, report: Report, actions: Actions) {
+  var model = ModelTimeline.new(story, report)
+  var app = app_for(model)
   for action in actions {
-    place = model.play(choices[..position]).0.place
-    var altered: List<Choice>? = none
     match action {
       :back => {
         app.step_back()
-        position = max(position - 1, 0)
+        model.go_to(model.position - 1)
       }
       :forward => {
         app.step_forward()
-        position += 1
+        model.go_to(model.position + 1)
       }
       :go_to(target) => {
         app.go_to(target)
-        position = target
+        model.go_to(target)
       }
       :choose(slot) | :insert(slot) => {
-        (choice, id) = (Choice { place, slot }, app.scene().lines[Int(slot)])
+        (choice, id) = (Choice { place: model.world().place, slot }, app.scene().lines[Int(slot)])
         if not app.is_offered(id) { continue }
         if action is :insert(_) {
           app.insert(id)
-          altered = choices[..position] + [choice] + choices[position..]
+          model.insert(choice)
         } else {
           app.choose(id)
-          if choices.get(position) == choice {
-            position += 1
-          } else {
-            altered = choices[..position] + [choice] + choices[min(position + 1, choices.size)..]
-          }
+          model.choose(choice)
         }
       }
-      :remove => if position < choices.size {
-        app.remove_next()
-        altered = choices[..position] + choices[position + 1..]
+      :remove => {
+        if app.timeline.next_choice() is not none { app.remove_next() }
+        model.remove()
       }
       :undo => {
         app.undo()
-        if versions.pop() is some(version) { (choices, position) = version }
+        model.undo()
       }
     }
 
-    if altered is some(list) {
-      versions.push((choices, position))
-      (choices, position) = (list, list.size)
-    }
+    expect app.timeline.choices.value.map(id => app.line(id).name)
+      == model.choices.map(choice => choice.name())
+    expect app.timeline.playable == model.playable() and app.timeline.position() == model.position
 
-    (_, playable) = model.play(choices)
-    position = min(position, playable)
-    (world, _) = model.play(choices[..position])
-    expect app.timeline.choices.value.map(id => app.line(id).name) == choices.map(it => it.name())
-    expect app.timeline.playable == playable and app.timeline.position() == position
+    world = model.world()
     expect app.scene().name == world.place.name
     for id, variable in app.story().variables.all {
       expect app.timeline.now.ledger.values[id] == world.value(variable.name)
     }
 
-    expect_same_lines(app, model, world)
+    expect_same_lines(app, story, world)
   }
 }

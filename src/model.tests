@@ -112,7 +112,7 @@ pub fn ModelStory.written(self) -> Text {
     for outcome in @scenes[Int(place)].outcomes { rows.push(outcome.written()) }
     for slot in Slot.all {
       line = @line(Choice { place, slot })
-      rows.push("line {slot.name}: Well?")
+      rows.push("line {slot.name}: {slot.name}?")
       for lock in line.locks { rows.push(lock.written()) }
       if line.next is some(next) { rows.push("go {next.name}") }
       for outcome in line.outcomes { rows.push(outcome.written()) }
@@ -170,6 +170,9 @@ data Event { name: Text, before: Values, after: Values, setter: Setter }
 pub type World { pub readonly place: Place, values: Values, events: List<Event> = [] }
 
 pub fn World.value(self, name: Str) -> Int { @values.get(name) }
+
+// Such as `lied false`.
+pub fn World.shown(self, name: Str) -> Text { "{name} {@values.shown(name)}" }
 
 fn World.set(edit self, name: Str, value: Int, setter: Setter) {
   before = copy @values
@@ -316,4 +319,45 @@ pub fn Report.choices(self, story: ModelStory) -> List<Choice> {
 
   at = walked.size - @steps_after % (walked.size + 1)
   walked[..at] + @strays + walked[at..]
+}
+
+// The list of choices that the writer is working on, and her place in it.
+pub type ModelTimeline {
+  pub readonly story: ModelStory,
+  pub readonly choices: List<Choice>,
+  pub readonly position: Int = 0,
+  versions: List<(List<Choice>, Int)> = [],
+}
+
+pub fn ModelTimeline.new(take story: ModelStory, report: Report) -> ModelTimeline {
+  ModelTimeline { choices: report.choices(story), story }
+}
+
+pub fn ModelTimeline.world(self) -> World { @story.play(@choices[..@position]).0 }
+pub fn ModelTimeline.playable(self) -> Int { @story.play(@choices).1 }
+pub fn ModelTimeline.change_count(self) -> Int { @versions.size }
+
+pub fn ModelTimeline.go_to(edit self, position: Int) { @position = position.clamp(0, @playable()) }
+
+pub fn ModelTimeline.choose(edit self, choice: Choice) {
+  if @choices.get(@position) == choice { return @go_to(@position + 1) }
+  @alter(@choices[..@position] + [choice] + @choices[min(@position + 1, @choices.size)..])
+}
+
+pub fn ModelTimeline.insert(edit self, choice: Choice) {
+  @alter(@choices[..@position] + [choice] + @choices[@position..])
+}
+
+pub fn ModelTimeline.remove(edit self) {
+  if @position < @choices.size { @alter(@choices[..@position] + @choices[@position + 1..]) }
+}
+
+pub fn ModelTimeline.undo(edit self) {
+  if @versions.pop() is some(version) { (@choices, @position) = version }
+}
+
+fn ModelTimeline.alter(edit self, take choices: List<Choice>) {
+  @versions.push((@choices, @position))
+  @choices = choices
+  @position = @playable()
 }

@@ -1,7 +1,10 @@
-// A small story that several modules' tests share.
+// The stories that several modules' tests share.
+import ./app { App }
 import ./choices_file
+import ./model { ModelTimeline }
 import ./story { LineId, Story }
 import ./story_file
+import ./timeline { Timeline }
 
 pub fn boat_story() -> Story {
   story_file.parse("""
@@ -38,4 +41,11 @@ pub fn boat_story() -> Story {
 // The lines with these names, which are separated by spaces.
 pub fn lines_named(story: Story, names: Str) -> List<LineId> {
   choices_file.parse(names.replace(" ", "\n"), story)
+}
+
+// The app gets a generated story and its choices as the text of their files.
+pub fn app_for(model: ModelTimeline) -> App {
+  story = story_file.parse(model.story.written())
+  choices = choices_file.parse(model.choices.map(choice => choice.name()).join("\n"), story)
+  App.new(Timeline.new(story, choices))
 }

@@ -1,0 +1,150 @@
+// Types generated keys into the view, and compares the screen with a plain model after each one.
+import extra/term_ui as ui
+import extra/tui
+import ./app { App }
+import ./model { Choice, ModelClue, ModelStory, ModelTimeline, Report, Slot }
+import ./samples { app_for }
+import ./view
+
+table Key | typed: Str {
+  left    | "\x1b[D"
+  right   | "\x1b[C"
+  up      | "\x1b[A"
+  down    | "\x1b[B"
+  enter   | "\r"
+  escape  | "\x1b"
+  start   | "s"
+  end     | "e"
+  insert  | "i"
+  remove  | "x"
+  undo    | "u"
+  history | "h"
+}
+
+// `clue` is none unless the keys go to the explanation.
+data Screen { timeline: ModelTimeline, row: Int = 0, clue: Int? = none, is_full: Bool = false }
+
+fn Screen.choice(self, row: Int) -> Choice {
+  Choice { place: @timeline.world().place, slot: Slot.all[row] }
+}
+
+fn Screen.is_locked(self, row: Int) -> Bool {
+  not @timeline.world().offers(@timeline.story, @choice(row))
+}
+
+fn Screen.clues(self) -> List<ModelClue> {
+  @timeline.world().explain(@timeline.story, Slot.all[@row], @is_full)
+}
+
+fn Screen.select_next_choice(edit self) {
+  next = @timeline.choices.get(@timeline.position)
+  @row = Slot.all.find_where(slot => next == @choice(Int(slot))) else 0
+  @clue = if @clue is not none and @is_locked(@row) { 0 } else { none }
+}
+
+fn Screen.press(edit self, key: Key) {
+  before = (@timeline.position, @timeline.change_count())
+  match key {
+    :left => @timeline.go_to(@timeline.position - 1)
+    :right => @timeline.go_to(@timeline.position + 1)
+    :start => @timeline.go_to(0)
+    :end => @timeline.go_to(@timeline.choices.size)
+    :up => @move_selection(-1)
+    :down => @move_selection(1)
+    :enter => @press_enter()
+    :escape => @clue = none
+    :insert => if not @is_locked(@row) { @timeline.insert(@choice(@row)) }
+    :remove => @timeline.remove()
+    :undo => @timeline.undo()
+    :history => (@is_full, @clue) = (not @is_full, @clue.map(_ => 0))
+  }
+
+  if (@timeline.position, @timeline.change_count()) != before { @select_next_choice() }
+}
+
+fn Screen.move_selection(edit self, by: Int) {
+  if @clue is some(at) {
+    @clue = (at + by).clamp(0, @clues().size - 1)
+  } else {
+    @row = (@row + by).clamp(0, Slot.all.size - 1)
+  }
+}
+
+fn Screen.press_enter(edit self) {
+  clues = @clues()
+  if @clue is some(at) {
+    @timeline.go_to(clues[at].position else return)
+    @clue = none
+  } else if @is_locked(@row) {
+    @clue = clues.find_where(clue => clue.is_closing and clue.position is not none)
+      else clues.find_where(clue => clue.position is not none)
+      else 0
+  } else {
+    @timeline.choose(@choice(@row))
+  }
+}
+
+fn render(edit session: ui.Session, edit app: App) -> tui.Frame {
+  session.render((edit provider) => with ui.View = edit provider { view.show(edit app) })
+}
+
+// Makes each run of spaces into one.
+fn squeezed(text: Str) -> Text { text.words().map(word => copy word).join(" ") }
+
+fn expect_same_screen(frame: tui.Frame, app: App, screen: Screen) {
+  expect app.timeline.choices.value.map(id => app.line(id).name)
+    == screen.timeline.choices.map(choice => choice.name())
+  expect app.timeline.position() == screen.timeline.position
+
+  (text, world) = (squeezed(frame.text()), screen.timeline.world())
+  expect text.contains("╭ {world.place.title()} ─")
+  for name in ["trust", "fear", "lied", "paid", "visits(dock)", "visits(boat)", "visits(shore)"] {
+    expect text.contains("│{world.shown(name)} │")
+  }
+
+  for row, slot in Slot.all {
+    expect text.contains("{slot.name}? locked") == screen.is_locked(row)
+  }
+
+  selected = if screen.clue is some(at) {
+    screen.clues()[at].text
+  } else {
+    "{Slot.all[screen.row].name}?"
+  }
+
+  expect squeezed(ui.highlighted_text(frame)).contains(selected)
+}
+
+// A trace goes to a line, presses Enter, moves among its clues, and presses Enter again. Random
+// keys would seldom do that.
+type Stroke = key(Key) | trace(Slot, Moves)
+type Moves = Int where -2 <= it <= 2
+type Strokes = List<Stroke> where it.size <= 12
+
+fn Stroke.keys(self) -> List<Key> {
+  match self {
+    :key(key) => [key]
+    :trace(slot, moves) => {
+      to_line: List<Key> = [:escape, :up, :up]
+      to_clue = List.filled(moves.abs(), if moves < 0 { Key.up } else { Key.down })
+      to_line + List.filled(Int(slot), Key.down) + [Key.enter] + to_clue + [Key.enter]
+    }
+  }
+}
+
+test "the keys and the screen agree with a plain model" (
+  story: ModelStory,
+  report: Report,
+  strokes: Strokes,
+) {
+  var screen = Screen { timeline: ModelTimeline.new(story, report) }
+  var app = app_for(screen.timeline), session = ui.Session.new((140, 40))  // Every variable fits.
+  screen.select_next_choice()
+  expect_same_screen(render(edit session, edit app), app, screen)
+
+  for key in [Key.end] + strokes.flat_map(stroke => stroke.keys()) {
+    screen.press(key)
+    session.send_keys(key.typed)
+    expect_same_screen(render(edit session, edit app), app, screen)
+  }
+}
