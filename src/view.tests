@@ -79,6 +79,16 @@ test "Enter traces a locked line, and Enter again rewinds to the choice that clo
   expect screen_after(app, "e\r\r") == screen_after(app, right)
 }
 
+test "of two choices that closed a line, Enter picks the one that's shown first" {
+  app = app_with(
+    "dock.lie dock.greet dock.leave boat.leave dock.leave boat.leave dock.lie dock.leave"
+  )
+  screen = screen_after(app, "e")
+  expect screen.contains("closed in The Dock by choice 7, dock.lie: trust 3 → 1")
+  expect screen.contains("closed in The Dock by choice 1, dock.lie: lied")
+  expect screen_after(app, "e\r\r") == screen_after(app, right.repeat(6))
+}
+
 test "after a choice is changed, the rest replay, and can open a line" {
   screen = screen_after(app_with("dock.lie dock.leave boat.confess"), up + "\r")
   expect screen.contains("Choices (altered)") and screen.contains("✓ 1 dock.greet")
