@@ -53,6 +53,11 @@ pub spec fn is_true(condition: Condition, values: [Int]) -> Bool {
   }
 }
 
+// The test that a flag, or whether a line has been heard, is true.
+pub fn Test.of_flag(variable: VariableId, name: Str) -> Test {
+  Test { variable, comparison: :unequal, against: :number(0), text: name }
+}
+
 pub fn Test.passes(self, values: [Int]) -> Bool {
   claim result == test_is_true(self, values)
 
@@ -74,6 +79,10 @@ pub fn Test.passes(self, values: [Int]) -> Bool {
 
 // Makes this condition require another as well.
 pub fn Condition.add(edit self, take other: Condition) {
+  claim every values: List<Int> {
+    is_true(self, values) == (is_true(old self, values) and is_true(old other, values))
+  }
+
   if edit self is :all_of(parts) { parts.push(other) } else { self = :all_of([self, other]) }
 }
 

@@ -2,7 +2,7 @@
 import scan { Scanner }
 import ./condition { Comparison, Condition, Operand, Test, VariableId }
 import ./source { Row, name_letters }
-import ./story { Effect }
+import ./story { Effect, is_declared }
 import ./variables { Kind, Variable, Variables }
 
 const digits = ascii_set("0123456789")
@@ -17,6 +17,8 @@ pub fn parse_condition(row: Row, text: Str, known: Variables) -> Condition {
 
 // Parses `trust += 1`, `trust -= 1`, `trust = 0` or `lied = true`.
 pub fn parse_effect(row: Row, text: Str, known: Variables) -> Effect {
+  claim if succeeds { is_declared(result.variable, known.all) }
+
   parse_all(row, text, (edit input) => read_effect(edit input, known))
 }
 
@@ -111,7 +113,7 @@ fn single_test(edit input: Scanner, known: Variables) -> Test {
       fail input.error("write `{name}` or `not {name}` to test a flag")
     }
 
-    return Test { variable, comparison: :unequal, against: :number(0), text: name }
+    return Test.of_flag(variable, name)
   }
 
   comparison = written else fail input.error("`{name}` is a number, so compare it with one")

@@ -1,6 +1,6 @@
 // A story as its writer wrote it. Nothing here changes during a playthrough.
 import ./condition { Condition, VariableId }
-import ./variables { Variables }
+import ./variables { Kind, Variable, Variables }
 
 pub type SceneId = index of Story.scenes
 pub type LineId = index of Story.lines
@@ -43,3 +43,51 @@ pub data Story {
 }
 
 pub const opening_scene = SceneId(0)
+
+// Visits and hearings are counted by ordinary effects, and `once` is an ordinary condition. This
+// says that a story has those, and that nothing else touches the variables that they use.
+pub spec fn keeps_count(story: Story) -> Bool {
+  variables = story.variables.all
+  (every scene in story.scenes { counts_visits(scene, variables) })
+    and (every line in story.lines { marks_hearing(line, variables) and obeys_once(line) })
+    and (every at, scene in story.scenes {
+      every other in 0..at { story.scenes[other].visits != scene.visits }
+    })
+    and every at, line in story.lines {
+      every other in 0..at { story.lines[other].heard != line.heard }
+    }
+}
+
+pub spec fn counts_visits(scene: Scene, variables: [Variable]) -> Bool {
+  starts_at_zero(scene.visits, :visits, variables)
+    and scene.effects.first() == Effect { variable: scene.visits, operation: :add(1) }
+    and every at in 1..scene.effects.size { is_declared(scene.effects[at].variable, variables) }
+}
+
+pub spec fn marks_hearing(line: Line, variables: [Variable]) -> Bool {
+  starts_at_zero(line.heard, :heard, variables)
+    and line.effects.first() == Effect { variable: line.heard, operation: :set(1) }
+    and every at in 1..line.effects.size { is_declared(line.effects[at].variable, variables) }
+}
+
+pub spec fn obeys_once(line: Line) -> Bool {
+  not line.is_once
+    or line.condition is :all_of(parts) and any part in parts { is_unheard(part, line.heard) }
+}
+
+// Whether this is the condition that `once` stands for.
+pub spec fn is_unheard(condition: Condition, heard: VariableId) -> Bool {
+  condition is :negated(:test(test))
+    and test.variable == heard
+    and test.comparison is :unequal
+    and test.against is :number(0)
+}
+
+pub spec fn starts_at_zero(id: VariableId, kind: Kind, variables: [Variable]) -> Bool {
+  variables.get(id) is some(variable) and variable.kind == kind and variable.initial == 0
+}
+
+// Whether this is one of the writer's own scores and flags.
+pub spec fn is_declared(id: VariableId, variables: [Variable]) -> Bool {
+  variables.get(id) is some(variable) and variable.kind is :score | :flag
+}

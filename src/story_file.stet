@@ -1,8 +1,9 @@
 // Reads a story's file, whose format README.md describes.
+import ./condition { Test }
 import ./expressions { Use }
 import ./faults { Fault }
 import ./source { Mistake, Row }
-import ./story { Effect, Line, LineId, Scene, SceneId, Story }
+import ./story { Effect, Line, LineId, Scene, SceneId, Story, keeps_count }
 import ./variables { Kind, Variable }
 
 // Each row begins with one of these.
@@ -35,8 +36,12 @@ type Reader {
 // All the names are declared first, so that a row can use one from further down. So mistakes aren't
 // found in the order of their rows, and every row is read before one is reported.
 pub fn parse(file: Str) -> Story {
+  claim if succeeds { keeps_count(result) }
+
   var reader = Reader {}, details = List<(Owner, Statement)>(), found = List<Fault>()
   for row in source.rows(file) {
+    invariant if found.is_empty() { keeps_count(reader.story) }
+
     {
       statement = to_statement(row)
       match statement.keyword {
@@ -54,6 +59,8 @@ pub fn parse(file: Str) -> Story {
   }
 
   for (owner, statement) in details {
+    invariant if found.is_empty() { keeps_count(reader.story) }
+
     reader.add_detail(owner, statement) catch mistake {
       undeclared = reader.undeclared_names(statement)
       found.push(Fault { row: statement.row, mistake, undeclared })
@@ -95,6 +102,8 @@ fn Statement.name_and_text(self) -> (Str, Str) {
 }
 
 fn Reader.declare_variable(edit self, statement: Statement, kind: Kind) {
+  claim if succeeds and keeps_count(old @story) { keeps_count(@story) }
+
   (before, value) = statement.rest.cut('=')
   name = before.trim()
   if not source.is_name(name) or expressions.reserved_words.has(name) {
@@ -130,6 +139,8 @@ fn Reader.begin_line(edit self, statement: Statement) {
 }
 
 fn Reader.declare_scene(edit self, statement: Statement) {
+  claim if succeeds and keeps_count(old @story) { keeps_count(@story) }
+
   (name, title) = statement.name_and_text()
   visits = @story.variables.add(Variable { name: "visits({name})", kind: :visits })
     else fail statement.row.mistake("there's already a scene `{name}`")
@@ -139,6 +150,8 @@ fn Reader.declare_scene(edit self, statement: Statement) {
 }
 
 fn Reader.declare_line(edit self, scene: SceneId, statement: Statement) {
+  claim if succeeds and keeps_count(old @story) { keeps_count(@story) }
+
   (short_name, text) = statement.name_and_text()
   name = "{@story.scenes[scene].name}.{short_name}"
   heard = @story.variables.add(Variable { name: "heard({name})", kind: :heard })
@@ -157,6 +170,8 @@ fn Reader.add_detail(edit self, owner: Owner, statement: Statement) {
 }
 
 fn Reader.add_to_scene(edit self, id: SceneId, statement: Statement) {
+  claim if succeeds and keeps_count(old @story) { keeps_count(@story) }
+
   Statement { row, keyword, rest } = statement
   edit scene = @story.scenes[id]
   match keyword {
@@ -167,6 +182,11 @@ fn Reader.add_to_scene(edit self, id: SceneId, statement: Statement) {
 }
 
 fn Reader.add_to_line(edit self, id: LineId, statement: Statement) {
+  claim if succeeds and keeps_count(old @story) { keeps_count(@story) }
+  claim if succeeds {
+    @story.lines[id].is_once == ((old @story).lines[id].is_once or statement.keyword is :once)
+  }
+
   Statement { row, keyword, rest } = statement
   edit line = @story.lines[id]
   match keyword {
@@ -178,8 +198,7 @@ fn Reader.add_to_line(edit self, id: LineId, statement: Statement) {
     }
     :once => {
       if not rest.is_empty() { fail row.mistake("didn't expect `{rest}`") }
-      unheard = "not heard({line.name})"
-      line.condition.add(expressions.parse_condition(row, unheard, @story.variables))
+      line.condition.add(:negated(:test(Test.of_flag(line.heard, "heard({line.name})"))))
       line.condition_rows.push(row.text)
       line.is_once = true
     }
