@@ -32,6 +32,8 @@ pub spec fn values_after(initial: [Int], changes: [Change]) -> [Int] {
 
 // The values after these effects have happened in order.
 pub spec fn after_effects(values: [Int], effects: [Effect]) -> [Int] {
+  claim result.size == values.size
+
   last = effects.last() else return values
   earlier = after_effects(values, effects[..effects.size - 1])
   value = earlier.get(last.variable) else return earlier

@@ -37,6 +37,8 @@ pub spec fn after_choosing(story: Story, situation: Situation, id: LineId) -> Si
 
 // Where a new playthrough is after these choices, and no others.
 pub spec fn after_choices(story: Story, choices: [LineId]) -> Situation {
+  claim result.values.size == story.variables.all.size
+
   last = choices.last()
     else return after_entering(story, story.variables.all.map(it => it.initial), opening_scene)
   after_choosing(story, after_choices(story, choices[..choices.size - 1]), last)

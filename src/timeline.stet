@@ -2,8 +2,9 @@
 //
 // Nothing is ever undone. Each move replays the story from its start, so there's no kind of state
 // that a rewind could forget to restore.
+import ./counts
 import ./playthrough { Playthrough, after_choices, can_be_played, is_available, replay }
-import ./story { LineId, Story }
+import ./story { LineId, SceneId, Story, keeps_count }
 
 // The fields are frozen because the interface copies its state for each key.
 pub type Timeline {
@@ -14,6 +15,7 @@ pub type Timeline {
   // The playthrough as it is at the current position.
   pub readonly now: Frozen<Playthrough>,
 }
+  claim keeps_count(@story.value)
   claim stops_after(@story.value, @choices.value, @playable)
   claim @now.made.size <= @playable and @now.made.is_prefix_of(@choices.value)
   // However we got here, every variable is as it would be if only the earlier choices were made.
@@ -30,8 +32,38 @@ pub spec fn stops_after(story: Story, choices: [LineId], count: Int) -> Bool {
     }
 }
 
+// However we got here, only the choices before the position count as visits and hearings.
+pub proof fn counts_follow_the_position(timeline: Timeline) {
+  spec story = timeline.story.value
+  spec made = timeline.choices.value[..timeline.position()]
+  spec values = timeline.now.ledger.values
+
+  claim every id: SceneId, scene in story.scenes {
+    values.get(scene.visits) == counts.entries(story, made, id)
+  } by {
+    counts.each_entry_is_one_visit(story, made, id)
+  }
+
+  claim every id: LineId, line in story.lines {
+    values.get(line.heard) == if made.has(id) { 1 } else { 0 }
+  } by {
+    counts.heard_means_chosen(story, made, id)
+  }
+
+  // A line that may be heard only once is locked if it has been.
+  claim every id in made {
+    if story.lines.get(Int(id)) is some(line) and line.is_once {
+      not is_available(story, timeline.now.value.situation(), id)
+    }
+  } by {
+    counts.once_locks_a_heard_line(story, made, id)
+  }
+}
+
 // Begins before the first choice.
 pub fn Timeline.new(take story: Story, take choices: List<LineId>) -> Timeline {
+  proved require keeps_count(story)
+
   claim result.choices.value == choices and result.position() == 0
 
   playable = replay(story, choices).made.size
