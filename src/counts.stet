@@ -1,7 +1,7 @@
 // Proves what visit counts, heard lines and `once` mean in a playthrough. There's no code here.
 import ./condition { VariableId }
 import ./ledger { after_effects }
-import ./playthrough { after_choices, after_entering, is_available }
+import ./playthrough { after_choices, after_entering, initial_values, is_available }
 import ./story { Effect, LineId, SceneId, Story, is_declared, keeps_count, opening_scene }
 
 // How many times these choices enter the scene. The story's opening enters one too.
@@ -58,7 +58,7 @@ proof fn last_step(story: Story, choices: [LineId], variable: VariableId) {
       }
     }
   } else {
-    entering(story, story.variables.all.map(it => it.initial), opening_scene, variable)
+    entering(story, initial_values(story), opening_scene, variable)
   }
 }
 

@@ -16,6 +16,24 @@ pub type Ledger {
 }
   // No value changes without a record.
   claim @values == values_after(@initial, @changes)
+  // Each change starts from the value that those before it left.
+  claim every at, change in @changes {
+    values_after(@initial, @changes[..at]).get(change.variable) == change.before
+  }
+
+// An Origin and a Change as claims work them out, with no limit on their numbers.
+pub spec data ExactOrigin { step: Int, scene: SceneId, line: LineId? }
+pub spec data ExactChange { variable: VariableId, before: Int, after: Int, origin: ExactOrigin }
+
+pub spec fn Origin.exact(self) -> ExactOrigin {
+  ExactOrigin { step: @step, scene: @scene, line: @line }
+}
+
+pub spec fn Change.exact(self) -> ExactChange {
+  ExactChange { variable: @variable, before: @before, after: @after, origin: @origin.exact() }
+}
+
+pub spec fn Ledger.record(self) -> [ExactChange] { @changes.map(change => change.exact()) }
 
 // The values after these changes, in order.
 pub spec fn values_after(initial: [Int], changes: [Change]) -> [Int] {
@@ -44,16 +62,33 @@ pub spec fn after_effects(values: [Int], effects: [Effect]) -> [Int] {
   })
 }
 
+// One change for each of these effects, with its variable's value just before and after it.
+pub spec fn changes_by(values: [Int], effects: [Effect], origin: ExactOrigin) -> [ExactChange] {
+  last = effects.last() else return []
+  earlier = effects[..effects.size - 1]
+  before = after_effects(values, earlier).get(last.variable) else 0
+  after = after_effects(values, effects).get(last.variable) else 0
+  changes_by(values, earlier, origin)
+    + [ExactChange { variable: last.variable, before, after, origin }]
+}
+
 pub fn Ledger.new(take initial: List<Int>) -> Ledger {
-  claim result.values == initial and result.changes.is_empty()
+  claim result.initial == initial and result.values == initial and result.changes.is_empty()
 
   Ledger { initial, values: initial, changes: [] }
 }
 
 pub fn Ledger.apply(edit self, effects: [Effect], origin: Origin) {
-  claim @values == after_effects(old @values, effects)
+  claim @values == after_effects(old @values, effects) and @initial == old @initial
+  claim @record() == (old self).record() + changes_by(old @values, effects, origin.exact())
 
-  for effect in effects { @apply_one(effect, origin) }
+  for at, effect in effects {
+    invariant @values == after_effects(old @values, effects[..at])
+    invariant @record()
+      == (old self).record() + changes_by(old @values, effects[..at], origin.exact())
+
+    @apply_one(effect, origin)
+  }
 }
 
 fn Ledger.apply_one(edit self, effect: Effect, origin: Origin) {

@@ -1,6 +1,6 @@
 // Plays a story: which lines are offered, what choosing one does, and replaying a list of choices.
 import ./condition { is_true }
-import ./ledger { Change, Ledger, Origin, after_effects }
+import ./ledger { Change, ExactChange, ExactOrigin, Ledger, Origin, after_effects, changes_by }
 import ./story { LineId, SceneId, Story, opening_scene }
 
 pub type Playthrough {
@@ -35,13 +35,50 @@ pub spec fn after_choosing(story: Story, situation: Situation, id: LineId) -> Si
   after_entering(story, values, next)
 }
 
+pub spec fn initial_values(story: Story) -> [Int] { story.variables.all.map(it => it.initial) }
+
 // Where a new playthrough is after these choices, and no others.
 pub spec fn after_choices(story: Story, choices: [LineId]) -> Situation {
   claim result.values.size == story.variables.all.size
 
-  last = choices.last()
-    else return after_entering(story, story.variables.all.map(it => it.initial), opening_scene)
+  last = choices.last() else return after_entering(story, initial_values(story), opening_scene)
   after_choosing(story, after_choices(story, choices[..choices.size - 1]), last)
+}
+
+// Every change that a new playthrough makes with these choices, and what each is credited to.
+pub spec fn changes_after(story: Story, choices: [LineId]) -> [ExactChange] {
+  last =
+    choices.last() else return changes_on_entering(story, initial_values(story), opening_scene, 0)
+  earlier = choices[..choices.size - 1]
+  changes_after(story, earlier)
+    + changes_on_choosing(story, after_choices(story, earlier).values, last, choices.size)
+}
+
+pub spec fn changes_on_choosing(
+  story: Story,
+  values: [Int],
+  id: LineId,
+  step: Int,
+) -> [ExactChange] {
+  line = story.lines.get(Int(id)) else return []
+  own = changes_by(values, line.effects, ExactOrigin { step, scene: line.scene, line: id })
+  next = line.next else return own
+  own + changes_on_entering(story, after_effects(values, line.effects), next, step)
+}
+
+pub spec fn changes_on_entering(
+  story: Story,
+  values: [Int],
+  id: SceneId,
+  step: Int,
+) -> [ExactChange] {
+  scene = story.scenes.get(Int(id)) else return []
+  changes_by(values, scene.effects, ExactOrigin { step, scene: id, line: none })
+}
+
+// Whether its ledger has just what the choices that were made did.
+pub spec fn Playthrough.has_true_record(self, story: Story) -> Bool {
+  @ledger.initial == initial_values(story) and @ledger.record() == changes_after(story, @made)
 }
 
 // Whether each of these choices is available when its turn comes.
@@ -74,11 +111,13 @@ pub fn replay(story: Story, choices: [LineId]) -> Playthrough {
   }
 
   claim result.situation() == after_choices(story, result.made)
+  claim result.has_true_record(story)
 
   var playthrough = start(story)
   for at, choice in choices {
     invariant playthrough.made == choices[..at] and can_be_played(story, playthrough.made)
     invariant playthrough.situation() == after_choices(story, playthrough.made)
+    invariant playthrough.has_true_record(story)
 
     if not playthrough.is_offered(story, choice) { break }
     playthrough.choose(story, choice)
@@ -89,6 +128,7 @@ pub fn replay(story: Story, choices: [LineId]) -> Playthrough {
 
 fn start(story: Story) -> Playthrough {
   claim result.made.is_empty() and result.situation() == after_choices(story, [])
+  claim result.has_true_record(story)
 
   initial = story.variables.all.map(it => it.initial)
   var playthrough = Playthrough { scene: opening_scene, made: [], ledger: Ledger.new(initial) }
@@ -97,8 +137,12 @@ fn start(story: Story) -> Playthrough {
 }
 
 fn Playthrough.choose(edit self, story: Story, id: LineId) {
-  claim @made == old @made + [id]
+  proved require is_available(story, @situation(), id)
+
+  claim @made == old @made + [id] and @ledger.initial == old @ledger.initial
   claim @situation() == after_choosing(story, (old self).situation(), id)
+  claim @ledger.record()
+    == (old @ledger).record() + changes_on_choosing(story, old @ledger.values, id, @made.size)
 
   line = story.lines[id]
   @made.push(id)

@@ -20,6 +20,8 @@ pub type Timeline {
   claim @now.made.size <= @playable and @now.made.is_prefix_of(@choices.value)
   // However we got here, every variable is as it would be if only the earlier choices were made.
   claim @now.value.situation() == after_choices(@story.value, @now.made)
+  // And the record has just the changes that those made, each credited to its scene and choice.
+  claim @now.value.has_true_record(@story.value)
 
 // Whether the first `count` choices can be played, and the next one, if there is one, can't.
 pub spec fn stops_after(story: Story, choices: [LineId], count: Int) -> Bool {
