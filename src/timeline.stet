@@ -2,8 +2,10 @@
 //
 // Nothing is ever undone. Each move replays the story from its start, so there's no kind of state
 // that a rewind could forget to restore.
+import ./condition { VariableId }
 import ./counts
 import ./playthrough { Playthrough, after_choices, can_be_played, is_available, replay }
+import ./setters
 import ./story { LineId, SceneId, Story, keeps_count }
 
 // The fields are frozen because the interface copies its state for each key.
@@ -60,6 +62,26 @@ pub proof fn counts_follow_the_position(timeline: Timeline) {
   } by {
     counts.once_locks_a_heard_line(story, made, id)
   }
+}
+
+// However we got here, the change that's found to have last set a value is credited to the scene
+// and choice that did. None is found only if none did.
+pub proof fn last_change_names_the_last_setter(timeline: Timeline, variable: VariableId) {
+  require variable < timeline.now.ledger.values.size
+
+  spec ledger = timeline.now.ledger
+  spec setter = setters.last_setter(
+    timeline.story.value,
+    timeline.choices.value[..timeline.position()],
+    variable,
+  )
+  claim if ledger.last_change(variable) is some(at) {
+    setter == ledger.changes[at].origin.exact()
+  } else {
+    setter is none
+  }
+
+  setters.last_setter_is_credited(timeline.story.value, timeline.now.made, variable)
 }
 
 // Begins before the first choice.
