@@ -1,5 +1,5 @@
 // Explains why a line is locked, as a list of clues.
-import ./blame { Requirement }
+import ./blame { Cause, History, Requirement }
 import ./condition { VariableId }
 import ./ledger { Change, Ledger }
 import ./story { Effect, Line, Story }
@@ -47,32 +47,23 @@ fn failure_text(story: Story, ledger: Ledger, requirement: Requirement) -> Text 
 
 // The changes to the requirement's variables, with the latest first.
 fn history(story: Story, ledger: Ledger, requirement: Requirement, is_full: Bool) -> List<Clue> {
-  variables = requirement.variables()
-  latest = variables.filter_map(variable => ledger.last_change(variable))
-  closing = blame.closing_change(requirement, ledger)
-
-  var clues = List<Clue>(), hidden = 0
-  for at, change in reverse ledger.changes {
-    if not variables.has(change.variable) { continue }
-    (is_last, is_closing) = (latest.has(at), closing == at)
-    if not (is_full or is_last or is_closing) {
-      hidden += 1
-      continue
-    }
-
-    clues.push(Clue {
-      kind: if is_closing { :closing } else { :change },
-      text: "{role(is_last, is_closing)} {origin_text(story, change)}: {wording.change(story, change)}",
-      position: if change.origin.step == 0 { none } else { change.origin.step - 1 },
-    })
-  }
-
+  History { causes, hidden } = blame.history(requirement, ledger, is_full)
+  var clues = causes.map(cause => cause_clue(story, ledger.changes[cause.at], cause))
   if hidden > 0 {
     text = "h shows {hidden.with_noun("more change", "more changes")}"
     clues.push(Clue { kind: :remark, text })
   }
 
   clues
+}
+
+fn cause_clue(story: Story, change: Change, cause: Cause) -> Clue {
+  (what, origin) = (role(cause.is_last, cause.is_closing), origin_text(story, change))
+  Clue {
+    kind: if cause.is_closing { :closing } else { :change },
+    text: "{what} {origin}: {wording.change(story, change)}",
+    position: if change.origin.step == 0 { none } else { change.origin.step - 1 },
+  }
 }
 
 table role(is_last: Bool, is_closing: Bool) -> Str {
