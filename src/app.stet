@@ -1,7 +1,7 @@
 // The state of the interface, and what the user can do to it.
 import ./condition { VariableId }
 import ./explanation { Clue }
-import ./playthrough { is_available }
+import ./playthrough { can_be_played, is_available }
 import ./story { Line, LineId, Scene, Story }
 import ./timeline { Timeline }
 
@@ -20,8 +20,36 @@ pub type App {
   pub readonly has_full_history: Bool = false,
   earlier_versions: List<Version> = [],
 }
+  // Undo can always get back to where a change was made.
+  claim every version in @earlier_versions {
+    version.position <= version.choices.value.size
+      and can_be_played(@timeline.story.value, version.choices.value[..version.position])
+  }
+
+  // Nothing changes the story, and the choices change only in ways that can be undone, or by undo.
+  claim every method {
+    identical(@timeline.story, old @timeline.story)
+      and (@has_same_choices(old self)
+        or @is_one_change_after(old self)
+        or (old self).is_one_change_after(self))
+  }
+
+pub spec fn App.has_same_choices(self, other: App) -> Bool {
+  @timeline.choices.value == other.timeline.choices.value
+    and @earlier_versions == other.earlier_versions
+}
+
+// Whether the versions to go back to are those of `earlier`, and then its own choices and position.
+pub spec fn App.is_one_change_after(self, earlier: App) -> Bool {
+  @earlier_versions.last() is some(version)
+    and version.choices.value == earlier.timeline.choices.value
+    and version.position == earlier.timeline.position()
+    and @earlier_versions[..@earlier_versions.size - 1] == earlier.earlier_versions
+}
 
 pub fn App.new(take timeline: Timeline) -> App {
+  claim identical(result.timeline, timeline) and result.change_count() == 0
+
   var app = App { watched: Frozen.of(watched_variables(timeline.story.value)), timeline }
   app.select_next_choice()
   app
@@ -81,6 +109,8 @@ pub fn App.toggle_full_history(edit self) {
 
 // Goes as far toward this position as the choices can be played.
 pub fn App.go_to(edit self, position: Size) {
+  claim @timeline.position() == min(position, @timeline.playable) and @has_same_choices(old self)
+
   reachable = min(position, @timeline.playable)
   if reachable == @timeline.position() { return }
   @timeline.seek(reachable)
@@ -97,6 +127,16 @@ pub fn App.step_back(edit self) {
 pub fn App.choose(edit self, id: LineId) {
   proved require @can_choose(id)
 
+  spec at = old @timeline.position()
+  spec list = old @timeline.choices.value
+  claim @timeline.choices.value
+    == if at < list.size { list.with_item_at(at, id) } else { list + [id] }
+  claim if list.get(at) == id {
+    @has_same_choices(old self) and @timeline.position() == at + 1
+  } else {
+    @is_one_change_after(old self) and @timeline.position() == @timeline.playable
+  }
+
   if id == @timeline.next_choice() { return @step_forward() }
   @remember_version()
   @timeline.replace_next(id)
@@ -106,12 +146,22 @@ pub fn App.choose(edit self, id: LineId) {
 pub fn App.insert(edit self, id: LineId) {
   proved require @can_choose(id)
 
+  spec at = old @timeline.position()
+  spec list = old @timeline.choices.value
+  claim @timeline.choices.value == list[..at] + [id] + list[at..]
+  claim @is_one_change_after(old self) and @timeline.position() == @timeline.playable
+
   @remember_version()
   @timeline.insert(id)
   @select_next_choice()
 }
 
 pub fn App.remove_next(edit self) {
+  require @timeline.next_choice() is not none
+
+  claim @timeline.choices.value == (old @timeline.choices.value).without(old @timeline.position())
+  claim @is_one_change_after(old self) and @timeline.position() == @timeline.playable
+
   @remember_version()
   @timeline.remove_next()
   @select_next_choice()
@@ -120,6 +170,13 @@ pub fn App.remove_next(edit self) {
 pub fn App.change_count(self) -> Size { @earlier_versions.size }
 
 pub fn App.undo(edit self) {
+  // The choices and the position are as they were just before the latest change that's left.
+  claim if (old self).change_count() == 0 {
+    identical(self, old self)
+  } else {
+    (old self).is_one_change_after(self)
+  }
+
   version = @earlier_versions.pop() else return
   @timeline.replay_with(version.choices.value)
   @timeline.seek(version.position)

@@ -103,6 +103,7 @@ pub fn Timeline.next_choice(self) -> LineId? { try @choices.value.get(@position(
 
 pub fn Timeline.seek(edit self, position: Size) {
   require position <= @playable
+  proved require position <= @playable
 
   claim @position() == position
   claim identical(self, Timeline { ..old self, now: @now })
