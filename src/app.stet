@@ -8,18 +8,25 @@ import ./timeline { Timeline }
 // The choices as they were before a change, and where that change was made.
 type Version { choices: Frozen<List<LineId>>, position: Size }
 
+pub data Selection {
+  // A position among the current scene's lines.
+  row: Size = 0,
+  // That line's explanation. It's kept, since finding it reads the whole playthrough.
+  clues: Frozen<List<Clue>> = Frozen.of([]),
+  clue_row: Size = 0,
+  has_full_history: Bool = false,
+}
+
 pub type App {
   pub readonly timeline: Timeline,
   // The variables that are listed beside the scene.
   pub readonly watched: Frozen<List<VariableId>>,
-  // A position among the current scene's lines.
-  pub readonly selected: Size = 0,
-  // The selected line's explanation. It's kept, since finding it reads the whole playthrough.
-  pub readonly clues: Frozen<List<Clue>> = Frozen.of([]),
-  pub readonly selected_clue: Size = 0,
-  pub readonly has_full_history: Bool = false,
+  pub readonly selection: Selection,
   earlier_versions: List<Version> = [],
 }
+  // The explanation that's kept is never out of date.
+  claim @selection.clues.value == clues_for(@timeline, @selection.row, @selection.has_full_history)
+
   // Undo can always get back to where a change was made.
   claim every version in @earlier_versions {
     version.position <= version.choices.value.size
@@ -50,9 +57,9 @@ pub spec fn App.is_one_change_after(self, earlier: App) -> Bool {
 pub fn App.new(take timeline: Timeline) -> App {
   claim identical(result.timeline, timeline) and result.change_count() == 0
 
-  var app = App { watched: Frozen.of(watched_variables(timeline.story.value)), timeline }
-  app.select_next_choice()
-  app
+  var selection = Selection {}
+  selection.move_to_next_choice(timeline)
+  App { watched: Frozen.of(watched_variables(timeline.story.value)), timeline, selection }
 }
 
 // Scores, flags, visit counts, and then the lines that may be heard only once.
@@ -82,29 +89,31 @@ pub fn App.is_offered(self, id: LineId) -> Bool {
 }
 
 // This is none in a scene that has no lines.
-pub fn App.selected_line(self) -> LineId? { try @scene().lines.get(@selected) }
+pub fn App.selected_line(self) -> LineId? { try @scene().lines.get(@selection.row) }
 
 pub fn App.select(edit self, row: Size) {
-  if row == @selected { return }
-  @selected = row
-  @explain()
+  if row == @selection.row { return }
+  @selection.row = row
+  @selection.explain(@timeline)
 }
 
-pub fn App.select_clue(edit self, row: Size) { @selected_clue = row }
+pub fn App.select_clue(edit self, row: Size) { @selection.clue_row = row }
 
 // Selects a choice that closed the line, or else any that set a failing value.
 pub fn App.select_likeliest_clue(edit self) {
-  clues = @clues.value
+  clues = @selection.clues.value
   closing = clues.find_where(clue => clue.kind is :closing and clue.position is not none)
-  @selected_clue = closing else clues.find_where(clue => clue.position is not none) else 0
+  @selection.clue_row = closing else clues.find_where(clue => clue.position is not none) else 0
 }
 
 // The position of the choice behind the selected clue, if there is one.
-pub fn App.clue_position(self) -> Size? { @clues.value.get(@selected_clue)?.position }
+pub fn App.clue_position(self) -> Size? {
+  @selection.clues.value.get(@selection.clue_row)?.position
+}
 
 pub fn App.toggle_full_history(edit self) {
-  @has_full_history = not @has_full_history
-  @explain()
+  @selection.has_full_history = not @selection.has_full_history
+  @selection.explain(@timeline)
 }
 
 // Goes as far toward this position as the choices can be played.
@@ -114,7 +123,7 @@ pub fn App.go_to(edit self, position: Size) {
   reachable = min(position, @timeline.playable)
   if reachable == @timeline.position() { return }
   @timeline.seek(reachable)
-  @select_next_choice()
+  @selection.move_to_next_choice(@timeline)
 }
 
 pub fn App.step_forward(edit self) { @go_to(@timeline.position() + 1) }
@@ -140,7 +149,7 @@ pub fn App.choose(edit self, id: LineId) {
   if id == @timeline.next_choice() { return @step_forward() }
   @remember_version()
   @timeline.replace_next(id)
-  @select_next_choice()
+  @selection.move_to_next_choice(@timeline)
 }
 
 pub fn App.insert(edit self, id: LineId) {
@@ -153,7 +162,7 @@ pub fn App.insert(edit self, id: LineId) {
 
   @remember_version()
   @timeline.insert(id)
-  @select_next_choice()
+  @selection.move_to_next_choice(@timeline)
 }
 
 pub fn App.remove_next(edit self) {
@@ -164,7 +173,7 @@ pub fn App.remove_next(edit self) {
 
   @remember_version()
   @timeline.remove_next()
-  @select_next_choice()
+  @selection.move_to_next_choice(@timeline)
 }
 
 pub fn App.change_count(self) -> Size { @earlier_versions.size }
@@ -180,26 +189,26 @@ pub fn App.undo(edit self) {
   version = @earlier_versions.pop() else return
   @timeline.replay_with(version.choices.value)
   @timeline.seek(version.position)
-  @select_next_choice()
+  @selection.move_to_next_choice(@timeline)
 }
 
 fn App.remember_version(edit self) {
   @earlier_versions.push(Version { choices: @timeline.choices, position: @timeline.position() })
 }
 
-fn App.select_next_choice(edit self) {
-  next = @timeline.next_choice()
-  @selected = @scene().lines.find_where(id => id == next) else 0
-  @explain()
+fn Selection.move_to_next_choice(edit self, timeline: Timeline) {
+  next = timeline.next_choice()
+  @row = timeline.story.scenes[timeline.now.scene].lines.find_where(id => id == next) else 0
+  @explain(timeline)
 }
 
-fn App.explain(edit self) {
-  clues = if @selected_line() is some(id) {
-    explanation.explain(@story(), @timeline.now.ledger, @line(id), @has_full_history)
-  } else {
-    []
-  }
+fn Selection.explain(edit self, timeline: Timeline) {
+  @clues = Frozen.of(clues_for(timeline, @row, @has_full_history))
+  @clue_row = 0
+}
 
-  @clues = Frozen.of(clues)
-  @selected_clue = 0
+fn clues_for(timeline: Timeline, row: Size, has_full_history: Bool) -> List<Clue> {
+  story = timeline.story.value
+  id = story.scenes[timeline.now.scene].lines.get(row) else return []
+  explanation.explain(story, timeline.now.ledger, story.lines[id], has_full_history)
 }

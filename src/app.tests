@@ -9,7 +9,7 @@ fn expect_same_lines(take app: App, model: ModelStory, world: World) {
       expect app.is_offered(app.scene().lines[row])
         == world.offers(model, Choice { place: world.place, slot })
 
-      shown = app.clues.value.map(clue => {
+      shown = app.selection.clues.value.map(clue => {
         ModelClue { text: clue.text, position: clue.position, is_closing: clue.kind is :closing }
       })
 

@@ -93,7 +93,7 @@ fn scene_panel(edit app: App) {
 
     lines = app.scene().lines
     height = ui.Length.at_most(6)
-    app.select(ui.list("lines", lines.size, app.selected, height: height, row => {
+    app.select(ui.list("lines", lines.size, app.selection.row, height: height, row => {
       line_row(app, lines[row])
     }))
 
@@ -157,14 +157,14 @@ fn why_panel(edit app: App) {
   is_locked = app.selected_line() is some(id) and not app.is_offered(id)
   title = if is_locked { "Why that line is locked" } else { "Conditions" }
   ui.panel(title, height: :fill, () => {
-    clues = app.clues
+    clues = app.selection.clues
     if not is_locked {
       if app.selected_line() is not none { ui.text("That line is offered.") }
       for clue in clues.value { ui.text(clue.text, style: muted) }
       return
     }
 
-    app.select_clue(ui.list("clues", clues.value.size, app.selected_clue, row => {
+    app.select_clue(ui.list("clues", clues.value.size, app.selection.clue_row, row => {
       (mark, style) = clue_look(clues.value[row].kind)
       ui.row(() => {
         ui.label(mark, style: style, width: :fixed(mark.char_count()))
