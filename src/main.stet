@@ -22,6 +22,9 @@ data Options {
 
 Options is cli.Cli { story as "STORY", choices as "CHOICES" }
 
+// Neither file is ever written to, and nor is any other.
+claim never uses files except [files.read]
+
 // How long the program has to finish after a signal such as SIGTERM.
 const time_to_stop = 5s
 

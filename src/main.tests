@@ -26,6 +26,21 @@ test "q quits, and the terminal is put back" {
   expect Stdout.out.contains("Dockside") and Stdout.out.contains("dock.wait")
 }
 
+test "altering the choices leaves both files as they were" {
+  run_as_written()
+  Stdin.after(1s, "ix")
+  Stdin.after(2s, "q")
+  expect main() == 0 and Stdout.out.contains("(altered)")
+  expect Fs.files == disk_with_story().files
+}
+
+test "a story can be given with no list" {
+  run_as_written()
+  Env.arguments = ["a.story"]
+  Stdin.after(1s, "q")
+  expect main() == 0 and Stdout.out.contains("There are no choices yet.")
+}
+
 test "Ctrl-C isn't a success" {
   run_as_written()
   Stdin.after(1s, "\x03")
