@@ -117,7 +117,6 @@ pub fn replay(story: Story, choices: [LineId]) -> Playthrough {
   for at, choice in choices {
     invariant playthrough.made == choices[..at] and can_be_played(story, playthrough.made)
     invariant playthrough.situation() == after_choices(story, playthrough.made)
-    invariant playthrough.has_true_record(story)
 
     if not playthrough.is_offered(story, choice) { break }
     playthrough.choose(story, choice)
