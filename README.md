@@ -88,18 +88,40 @@ These are proved, for any story and choices once they've been read:
 - A line counts as offered exactly when the story is in its scene and its condition holds, and no
   other line can be chosen or inserted.
 - After any steps, rewinds and changes, the scene and every variable are what they'd be in a new
-  playthrough of just the choices up to that point. Visit counts and heard lines are variables too.
+  playthrough of just the choices up to that point.
+- At any such point, a scene's visit count is the number of times that it's been entered, a line is
+  heard exactly if it's been chosen, and a line marked `once` is locked if it has been. The reader
+  is proved to give every story that it accepts the effects and conditions that make this so.
 - A replay makes the choices in order, skips and substitutes none, and stops early only at the first
   that's unavailable.
 - Replacing, inserting or removing a choice leaves all the others in the list.
-- Each comparison that's found to lock a line does fail, and the line stays locked until one of them
-  is met.
-- The change that's found to have last set a value is the last one recorded for it, and left the
-  value that it has now. The one that closed a comparison is the last before which it was met.
+- Every change to the list can be undone, latest first, and undo restores the list and the position
+  from just before it.
+- The comparisons that are found to lock a line are exactly those that fail, outside any part that's
+  satisfied. The line stays locked until one of them is met.
+- Each effect that has happened is recorded, in order, with its scene, its choice and the values
+  before and after it, and nothing else is.
+- The change that's found to have last set a value is credited to the scene and choice that did, and
+  left the value that it has now. None is found only if nothing has set it.
+- The changes that are picked for a failing comparison include the last to each of its values, and
+  the one that closed it, which is the last before which it was met. No other is marked as either.
+- The explanation that's kept for the selected line is the one that would be worked out afresh.
+- If the reader has found any faulty rows, one of them is picked. Given one mistake for each, it's
+  the first that isn't passed over.
 
-The rest is only tested: reading the files, which includes turning `once` into a condition, giving
-scenes and lines the effects that count visits and hearings, and choosing which mistake to report;
-which scene and choice a change is credited to; undo; the keys; and all that's worded and drawn. One
-test compares the program with a plain model on generated stories, and another does so for the
-mistake that's reported in generated drafts. A script runs the example above in the built program,
-a story of 10,000 scenes with 100,000 choices, and a draft with 100,000 faulty rows.
+The compiler checks that the program only reads files, and a write would be refused at run time too.
+
+The proofs cover calls that finish, so they don't rule out a panic. Lookups, arithmetic, and that
+there's a choice to remove are checked at run time. The rest is only tested:
+- Reading the files: which scene or line a row belongs to, what its names, conditions and effects
+  mean, how deep a condition can be, which rows are faulty, and a row's second word and undeclared
+  names.
+- Putting the comparisons and changes that were picked into clues: their words and their order, the
+  count of hidden changes, and the places that could set a value.
+- The keys, including which clue Enter selects and where it rewinds to, and all that's drawn.
+
+Two tests compare the program with a plain model on generated stories, whose lines have several
+effects and nested conditions. One checks every variable and every word of every clue, and the other
+types keys and reads the screen. Another model says which mistake to report in generated drafts.
+A script runs the built program on the example above, a story of 10,000 scenes with 100,000 choices,
+a condition that's 1,000 deep, and a draft with 100,000 faulty rows.
