@@ -7,6 +7,7 @@ const up = "\x1b[A"
 const down = "\x1b[B"
 const right = "\x1b[C"
 const left = "\x1b[D"
+const back_tab = "\x1b[Z"
 
 fn app_with(names: Str) -> App {
   App.new(Timeline.new(boat_story(), lines_named(boat_story(), names)))
@@ -138,6 +139,28 @@ test "x leaves out the next choice, so that the replay can go on" {
   expect screen.contains("✓ 2 dock.leave") and screen.contains("Every choice replays.")
   expect screen_after(app, "exx") == screen
   expect screen_after(app, "exu") == screen_after(app, "e")
+}
+
+// The scene's text is taller than its panel.
+fn long_scene() -> App {
+  var file = "scene a: A\n"
+  for number in 1..=30 { file.add("> Paragraph {number}.\n") }
+  story = story_file.parse(file + "line wait: Wait.")
+  App.new(Timeline.new(story, lines_named(story, "a.wait a.wait")))
+}
+
+test "after a step, the arrows still scroll the scene's text, from its top" {
+  // This goes through the choices and the variables to the text.
+  screen = screen_after(long_scene(), "\t\t\t{down.repeat(9)}{right}{down}{down}")
+  expect screen.contains("Paragraph 2.") and not screen.contains("Paragraph 1.")
+}
+
+test "when a step closes the explanation, the arrows select a line" {
+  app = app_with("dock.lie dock.leave")
+
+  // This goes backward through the text, the variables and the choices to the explanation.
+  screen = screen_after(app, "e{back_tab.repeat(4)}{left}{up}")
+  expect screen == screen_after(app, "e{left}{up}")
 }
 
 test "no keys or clicks cause a panic, on a screen of any size" (
