@@ -1,4 +1,5 @@
 // A Session runs the view with no terminal.
+import extra/tui
 import ./samples { boat_story, lines_named }
 import ./story_file
 import ./timeline { Timeline }
@@ -176,5 +177,35 @@ test "no keys or clicks cause a panic, on a screen of any size" (
     session.send_event(events[pick % events.size])
     _ = render(edit session, edit app)
     expect app.scene().lines.is_empty() or app.selected_line() is not none
+  }
+}
+
+// The control that should have the keys after this event, which doesn't pick one by Tab or a click.
+fn focus_after(event: tui.Event, focus: Str, before: App, after: App) -> Text {
+  is_enter = event is :key(:enter, _)
+  if is_enter and focus is "prose" | "lines" and is_locked(before) { return "clues" }
+  if focus != "clues" { return focus }
+  has_rewound = is_enter and after.timeline.position() < before.timeline.position()
+  if has_rewound or event is :key(:escape, _) or not is_locked(after) { "lines" } else { "clues" }
+}
+
+fn is_locked(app: App) -> Bool { app.selected_line() is some(id) and not app.is_offered(id) }
+
+test "the keys stay in their panel, except on the way into an explanation or back to its line" (
+  start: u8,
+  picks: List<u8>,
+) {
+  var app = app_with("dock.greet dock.lie dock.leave boat.confess boat.leave")
+  var session = ui.Session.new((80, 24))
+  app.go_to(start % 4)
+  _ = render(edit session, edit app)
+  for pick in picks.first_items(40) {
+    (before, events) = (copy app, session.active_events())
+    focus = session.focused_name() else panic("a control has the keys")
+    event = events[pick % events.size]
+    session.send_event(event)
+    _ = render(edit session, edit app)
+    if event is :key(:tab, _) | :mouse(tui.MouseEvent { act: :press(_), .. }) { continue }
+    expect session.focused_name() == focus_after(event, focus, before, app)
   }
 }
