@@ -29,6 +29,8 @@
 - A part of a condition that's satisfied isn't blamed. If an `or` fails, each of its sides is.
 - Enter on a locked line selects the first choice that's shown as closing it, or else the first that
   set a failing value. Enter on that rewinds to just before it.
+- A step or a change leaves the keys in the panel that has them. If that's an explanation, and the
+  selected line is no longer a locked one, they go to the lines.
 - For a value that has never been set, the explanation names up to five places that could set it.
 - Choosing the line that the list already has is just a step. After a real change, the screen goes
   to where the replay ended. Undo goes back to where the change was made.

@@ -87,8 +87,12 @@ fn variables_panel(app: App) {
 fn scene_panel(edit app: App) {
   title = copy app.scene().title
   ui.panel(title, height: :fill, () => {
-    // The position is in the name so that each step's text starts at its top.
-    ui.component("step {app.timeline.position()}", () => ui.scroll("prose", () => prose(app)))
+    // Each step's text starts at its top. A new control for each would do that, but lose the focus.
+    if ui.has_changed("step", "{app.timeline.position()}") {
+      ui.scroll_by("prose", i32.min_value())
+    }
+
+    ui.scroll("prose", () => prose(app))
     ui.separator()
 
     lines = app.scene().lines
@@ -159,6 +163,9 @@ fn why_panel(edit app: App) {
   ui.panel(title, height: :fill, () => {
     clues = app.selection.clues
     if not is_locked {
+      // The list of clues is gone, and the focus would go back to whichever panel had it before.
+      if ui.has_focus("clues") { ui.focus("lines") }
+
       if app.selected_line() is not none { ui.text("That line is offered.") }
       for clue in clues.value { ui.text(clue.text, style: muted) }
       return

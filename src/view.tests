@@ -180,6 +180,12 @@ test "no keys or clicks cause a panic, on a screen of any size" (
   }
 }
 
+// One of the events that the screen listens for. It's never q, after which a session ignores them.
+fn pick_event(session: ui.Session, pick: u8) -> tui.Event {
+  events = session.active_events().filter(event => event is not :key(:char('q'), _))
+  events[pick % events.size]
+}
+
 // The control that should have the keys after this event, which doesn't pick one by Tab or a click.
 fn focus_after(event: tui.Event, focus: Str, before: App, after: App) -> Text {
   is_enter = event is :key(:enter, _)
@@ -200,9 +206,8 @@ test "the keys stay in their panel, except on the way into an explanation or bac
   app.go_to(start % 4)
   _ = render(edit session, edit app)
   for pick in picks.first_items(40) {
-    (before, events) = (copy app, session.active_events())
+    (before, event) = (copy app, pick_event(session, pick))
     focus = session.focused_name() else panic("a control has the keys")
-    event = events[pick % events.size]
     session.send_event(event)
     _ = render(edit session, edit app)
     if event is :key(:tab, _) | :mouse(tui.MouseEvent { act: :press(_), .. }) { continue }
