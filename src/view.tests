@@ -55,6 +55,13 @@ test "nothing steps past an unavailable choice" {
   expect screen_after(app, "").contains("choice 2 of 3: boat.confess isn't available.")
 }
 
+test "the choices after an unavailable one can be read" {
+  app = app_with("dock.leave boat.confess " + "boat.pay ".repeat(30) + "boat.leave")
+  screen = screen_after(app, "e{back_tab.repeat(3)}{down.repeat(40)}")
+  expect screen.contains("· 33 boat.leave")
+  expect screen.contains("The replay stops at choice 2 of 33: boat.confess is locked.")
+}
+
 test "an ending is told apart from a dead end" {
   expect screen_after(app_with("dock.greet dock.leave boat.confess"), "e").contains("story ends")
   stuck = story_file.parse("flag key\nscene a: A\nline open: Open\nif key")
