@@ -148,3 +148,28 @@ test "the keys and the screen agree with a plain model" (
     expect_same_screen(render(edit session, edit app), app, screen)
   }
 }
+
+const back_tab = "\x1b[Z"
+
+test "every choice can be selected, and x never removes one that isn't" (
+  story: ModelStory,
+  report: Report,
+) {
+  timeline = ModelTimeline.new(story, report)
+  var app = app_for(timeline), session = ui.Session.new((80, 24))
+  (choices, playable) = (copy app.timeline.choices.value, timeline.playable())
+  session.send_keys(back_tab.repeat(3))  // This goes from the lines to the choices.
+  for row, choice in timeline.choices {
+    highlighted = ui.highlighted_text(render(edit session, edit app))
+    expect " {highlighted}".ends_with(" {row + 1} {choice.name()}")
+    expect app.timeline.position() == min(row, playable)
+
+    var other_app = copy app, other_session = copy session
+    other_session.send_keys(Key.remove.typed)
+    _ = render(edit other_session, edit other_app)
+    expect other_app.timeline.choices.value
+      == if row <= playable { choices[..row] + choices[row + 1..] } else { choices }
+
+    session.send_keys(Key.down.typed)
+  }
+}
