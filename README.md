@@ -33,7 +33,8 @@ Leave out the second file to play the story from its start. Neither file is ever
 | `q` | Quit. |
 
 A replay stops at the first choice that's locked or belongs to another scene, and marks it `✗`. The
-later choices stay in the list, and replay again once you've changed or removed that one.
+later choices stay in the list, and replay again once you've changed or removed that one. You can
+move down the list to read them. While one of them is selected, `x` does nothing, and `e` goes back.
 
 ## The files
 Both are UTF-8 text. Indentation, blank rows and rows that begin with `#` are ignored. A story:
@@ -94,6 +95,7 @@ These are proved, for any story and choices once they've been read:
   is proved to give every story that it accepts the effects and conditions that make this so.
 - A replay makes the choices in order, skips and substitutes none, and stops early only at the first
   that's unavailable.
+- The selected choice is the next one, unless the story is where the replay stops and it's later.
 - Replacing, inserting or removing a choice leaves all the others in the list.
 - Every change to the list can be undone, latest first, and undo restores the list and the position
   from just before it.

@@ -9,6 +9,8 @@ import ./timeline { Timeline }
 type Version { choices: Frozen<List<LineId>>, position: Size }
 
 pub data Selection {
+  // A position in the list of choices.
+  choice_row: Size = 0,
   // A position among the current scene's lines.
   row: Size = 0,
   // That line's explanation. It's kept, since finding it reads the whole playthrough.
@@ -26,6 +28,10 @@ pub type App {
 }
   // The explanation that's kept is never out of date.
   claim @selection.clues.value == clues_for(@timeline, @selection.row, @selection.has_full_history)
+
+  // The selected choice is the next one, unless the user is reading past where the replay stops.
+  claim @selection.choice_row == @timeline.position()
+    or @timeline.position() == @timeline.playable < @selection.choice_row
 
   // Undo can always get back to where a change was made.
   claim every version in @earlier_versions {
@@ -121,9 +127,21 @@ pub fn App.go_to(edit self, position: Size) {
   claim @timeline.position() == min(position, @timeline.playable) and @has_same_choices(old self)
 
   reachable = min(position, @timeline.playable)
+  @selection.choice_row = reachable
   if reachable == @timeline.position() { return }
   @timeline.seek(reachable)
   @selection.move_to_next_choice(@timeline)
+}
+
+// Any choice can be selected, so that it can be read, but the story only follows as far as it can.
+pub fn App.select_choice(edit self, row: Size) {
+  if row == @selection.choice_row { return }
+  @go_to(row)
+  @selection.choice_row = row
+}
+
+pub fn App.is_next_choice_selected(self) -> Bool {
+  @timeline.next_choice() is not none and @selection.choice_row == @timeline.position()
 }
 
 pub fn App.step_forward(edit self) { @go_to(@timeline.position() + 1) }
@@ -198,6 +216,7 @@ fn App.remember_version(edit self) {
 
 fn Selection.move_to_next_choice(edit self, timeline: Timeline) {
   next = timeline.next_choice()
+  @choice_row = timeline.position()
   @row = timeline.story.scenes[timeline.now.scene].lines.find_where(id => id == next) else 0
   @explain(timeline)
 }

@@ -32,7 +32,7 @@ pub fn show(edit app: App) {
   if ui.is_pressed(:right) { app.step_forward() }
   if ui.is_pressed(:char('s')) { app.go_to(0) }
   if ui.is_pressed(:char('e')) { app.go_to(app.timeline.playable) }
-  if app.timeline.next_choice() is not none and ui.is_pressed(:char('x'), help: "remove") {
+  if app.is_next_choice_selected() and ui.is_pressed(:char('x'), help: "remove") {
     app.remove_next()
   }
 
@@ -45,12 +45,12 @@ pub fn show(edit app: App) {
   ui.label("←→ step  ↑↓ select  tab panel  s start  e end  h history  q quit", style: muted)
 }
 
-// The highlighted choice is the one that's about to be made, in the scene that's shown.
 fn choices_panel(edit app: App) {
   title = if app.change_count() == 0 { "Choices" } else { "Choices (altered)" }
   ui.panel(title, height: :fill, () => {
     count = app.timeline.choices.value.size
-    app.go_to(ui.list("choices", count + 1, app.timeline.position(), row => choice_row(app, row)))
+    selected = app.selection.choice_row
+    app.select_choice(ui.list("choices", count + 1, selected, row => choice_row(app, row)))
   })
 }
 

@@ -62,6 +62,12 @@ test "the choices after an unavailable one can be read" {
   expect screen.contains("The replay stops at choice 2 of 33: boat.confess is locked.")
 }
 
+test "after reading past an unavailable choice, e or a step forward selects it again" {
+  app = app_with("dock.leave boat.confess boat.pay boat.leave")
+  at_stop = "e" + back_tab.repeat(3)
+  expect screen_after(app, "{at_stop}{down}{each("e", right)}x") == screen_after(app, at_stop + "x")
+}
+
 test "an ending is told apart from a dead end" {
   expect screen_after(app_with("dock.greet dock.leave boat.confess"), "e").contains("story ends")
   stuck = story_file.parse("flag key\nscene a: A\nline open: Open\nif key")
