@@ -10,6 +10,10 @@ test "a choice names its scene and its line" {
   expect parse("", two_scenes()).is_empty()
 }
 
+test "a comment that ends in a carriage return doesn't swallow the choices" {
+  expect parse("# From Priya\rb.go\ra.go\r", two_scenes()) == [LineId(1), LineId(0)]
+}
+
 test "a name that isn't in the story is refused, and not guessed at" {
   expect parse("a.go\na.og", two_scenes()) fails Mistake {
     row_number: 2,

@@ -49,6 +49,11 @@ test "a line has conditions, effects, a reply and a destination, which may be de
   expect not line.condition.holds(each([0, 0, 0, 0, 0], [1, 0, 1, 0, 0]))
 }
 
+test "a carriage return by itself ends a row" {
+  read = parse("flag key\nscene a: A\nline open: Open.\rif key\n")
+  expect read.lines[0].text == "Open." and read.lines[0].condition_rows == ["if key"]
+}
+
 test "a mistake in a declaration is reported with its row" {
   expect mistake_in("score not") == "1: `not` can't be the name of a score"
   expect mistake_in("score a = true") == "1: expected a whole number"
