@@ -35,6 +35,7 @@
 - Choosing the line that the list already has is just a step. After a real change, the screen goes
   to where the replay ended. Undo goes back to where the change was made.
 - A choice that names no line of the story is a mistake in the tester's list.
+- In either file, a row ends at LF, CR LF or a CR by itself.
 - A row is passed over as a whole, even if it has another mistake as well.
 - A faulty row declares no name, but a faulty `scene` or `line` row still owns the rows below it.
 - "The story has no scenes" is reported, on row 1, only if no row is faulty.

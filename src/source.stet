@@ -12,8 +12,10 @@ pub const name_letters = ascii_set_where(c => c is 'a'..='z' | 'A'..='Z' | '0'..
 const byte_order_mark = "\u{feff}"
 
 pub fn rows(file: Str) -> List<Row> {
+  // A CR by itself ends a row too, as it does in an editor.
+  all_rows = file.trim_prefix(byte_order_mark).lines().flat_map(line => line.split('\r').list())
   var found = List<Row>()
-  for index, written in file.trim_prefix(byte_order_mark).lines() {
+  for index, written in all_rows {
     text = unicode.trim(written)
     if not text.is_empty() and not text.starts_with("#") {
       found.push(Row { number: index + 1, text })
