@@ -102,8 +102,18 @@ fn expect_same_screen(frame: tui.Frame, app: App, screen: Screen) {
     expect text.contains("│{world.shown(name)} │")
   }
 
+  position = screen.timeline.position
+  next = screen.timeline.choices.get(position)
   for row, slot in Slot.all {
     expect text.contains("{slot.name}? locked") == screen.is_locked(row)
+    expect text.contains("▸ {slot.name}?") == (next == screen.choice(row))
+  }
+
+  expect text.contains("Dead end") == Slot.all.all(slot => screen.is_locked(Int(slot)))
+  expect not text.contains("✓ {position + 1} ")
+  if next is some(choice) {
+    is_stop = position == screen.timeline.playable()
+    expect text.contains("│{if is_stop { "✗" } else { "" }} {position + 1} {choice.name()} ")
   }
 
   selected = if screen.clue is some(at) {

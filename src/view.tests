@@ -40,6 +40,21 @@ test "a step shows the reply and what changed, and a step back restores it" {
   expect screen_after(app, right + left) == screen_after(app, "")
 }
 
+test "a step shows its own choice and changes, and the text of the scene that it leads to" {
+  screen = screen_after(app_with("dock.greet dock.leave"), "e")
+  expect screen.contains("│› Cast off. │") and screen.contains("│trust 3 → 4 │")
+  expect not screen.contains(each("He nods.", "trust 1 → 3", "Mist lies"))
+}
+
+test "the variables that the latest choice set stand out" {
+  var app = app_with("dock.lie dock.leave"), session = ui.Session.new((100, 30))
+  session.send_keys("e")
+  frame = session.render((edit provider) => with ui.View = edit provider { show(edit app) })
+  runs = frame.runs().flat_map(row => row.filter(run => run.style == changed))
+  names = app.watched.value.map(id => app.story().variables.all[id].name)
+  expect names.filter(name => runs.any(run => run.text.trim() == name)) == ["trust", "visits(boat)"]
+}
+
 test "there's no step before the start or after the end" {
   app = app_with("dock.greet dock.leave")
   expect screen_after(app, each(left, "es")) == screen_after(app, "")
@@ -186,11 +201,14 @@ test "no keys or clicks cause a panic, on a screen of any size" (
   var session = ui.Session.new((Int(columns) / 2, Int(rows) / 4))
   _ = render(edit session, edit app)
   for pick in picks.first_items(40) {
-    events = session.active_events()
-    session.send_event(events[pick % events.size])
+    session.send_event(pick_event(session, pick))
     _ = render(edit session, edit app)
     expect app.scene().lines.is_empty() or app.selected_line() is not none
   }
+
+  session.send_keys("q")
+  _ = render(edit session, edit app)
+  expect session.has_quit()
 }
 
 // One of the events that the screen listens for. It's never q, after which a session ignores them.
