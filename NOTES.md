@@ -2,7 +2,19 @@
 ## Open questions
 - In README.md's rule for passing over a row, "a faulty row" is taken to mean one with any mistake.
   So of two `go boat` rows with no such scene, the lower is reported, since `boat` is its second
-  word. Should a row that only uses the name, by `go`, `if` or `set`, be left out of that rule?
+  word, and mending it sends you back up to the other. Should a row that only uses the name, by
+  `go`, `if` or `set`, be left out of that rule?
+- Should a comparison count as closed only if it was met between two choices? A line needs
+  `trust >= 4`, and choice 1 takes trust from 5 to 2. Choice 2 adds 2, and its next scene takes 2
+  away. The line has been locked since choice 1, but that scene is said to have closed it, and
+  choice 1 is shown only by `h`.
+- Should Enter pick the choice that closed the whole line? For `if key or coin`, with the key lost
+  at choice 1 and the coin at choice 2, it picks choice 1, after which the line was still offered.
+- Should text that doesn't fit wrap or scroll? At 80 columns, names in the two left panels are cut
+  at about 20 characters, so two that begin alike look the same. A line's text can be hidden past
+  its sixth row, and so can the end of an offered line's conditions. A wider terminal shows more.
+- Should a file that isn't UTF-8 be reported by its row? One curly quote in a Windows encoding has
+  the whole file refused, with no row, and ahead of any mistake above it.
 
 ## Rules that must always hold
 1. A line is offered exactly when the story is in its scene and its condition holds.

@@ -122,8 +122,9 @@ there's a choice to remove are checked at run time. The rest is only tested:
   count of hidden changes, and the places that could set a value.
 - The keys, including which clue Enter selects and where it rewinds to, and all that's drawn.
 
-Two tests compare the program with a plain model on generated stories, whose lines have several
-effects and nested conditions. One checks every variable and every word of every clue, and the other
-types keys and reads the screen. Another model says which mistake to report in generated drafts.
+Tests compare the program with a plain model on generated stories, whose lines have several effects
+and nested conditions. They check every variable and every word of every clue, and type keys and
+read the screen. Another model says which mistake to report in generated drafts. Generated keys and
+clicks check which panel has the keys.
 A script runs the built program on the example above, a story of 10,000 scenes with 100,000 choices,
 a condition that's 1,000 deep, and a draft with 100,000 faulty rows.
