@@ -165,6 +165,7 @@ test "every choice can be selected, and x never removes one that isn't" (
   story: ModelStory,
   report: Report,
 ) {
+  set_time_limit(120s)  // It draws two screens for each choice, and a list can have thousands.
   timeline = ModelTimeline.new(story, report)
   var app = app_for(timeline), session = ui.Session.new((80, 24))
   (choices, playable) = (copy app.timeline.choices.value, timeline.playable())
