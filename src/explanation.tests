@@ -1,5 +1,5 @@
 import ./playthrough { replay }
-import ./samples { boat_story, lines_named }
+import ./samples { app_of, boat_story, gift_story, lines_named }
 import ./story_file
 
 fn clues_in(story: Story, choices: Str, name: Str, is_full: Bool = false) -> List<Clue> {
@@ -78,4 +78,42 @@ test "only the first few places that could set a flag are named" {
   for number in 1..=7 { file.add("line n{number}: Look\nset key = true\n") }
   expect clues_in(story_file.parse(file), "", "a.open")[2].text
     == "key hasn't been set yet. It's set by a.n1, a.n2, a.n3, a.n4, a.n5 and 2 more"
+}
+
+// The clues below the failing comparison of the first line, once all the choices are made.
+fn causes(rows: Str, choices: Str, is_full: Bool = false) -> List<Text> {
+  var app = app_of(rows, choices)
+  app.go_to(app.timeline.playable)
+  if is_full { app.toggle_full_history() }
+  app.selection.clues.value[2..].map(clue => clue.text)
+}
+
+test "a comparison that's met only partway through a choice was closed by an earlier one" {
+  expect causes(gift_story(5, 2), "dock.insult dock.gift") == [
+    "last set on entering The Boat after choice 2: trust 4 → 2",
+    "closed in The Dock by choice 1, dock.insult: trust 5 → 2",
+    "h shows 1 more change",
+  ]
+}
+
+test "nothing closed a comparison that was only ever met partway through a choice" {
+  last_set = "last set on entering The Boat after choice 1: trust 4 → 2"
+  expect causes(gift_story(2, 2), "dock.gift") == [last_set, "h shows 1 more change"]
+  expect causes(gift_story(2, 2), "dock.gift", is_full: true)
+    == [last_set, "set in The Dock by choice 1, dock.gift: trust 2 → 4"]
+}
+
+test "a scene's own effect can close a comparison, even at the start" {
+  expect causes(gift_story(5, 4), "dock.gift")[0]
+    == "closed and last set on entering The Boat after choice 1: trust 7 → 3"
+
+  opening = "scene dock: The Dock / set trust -= 3 / line confess: Tell me. / if trust >= 4"
+  expect causes("score trust = 5 / {opening}", "")
+    == ["closed and last set on entering The Dock at the start: trust 5 → 2"]
+}
+
+test "of two effects of one choice that end a comparison, the later one closed it" {
+  effects = "set trust -= 3 / set trust += 2 / set trust -= 1 / set trust -= 1"
+  story = "score trust = 5 / scene a: A / line ask: Ask. / if trust >= 4 / {effects}"
+  expect causes(story, "a.ask")[1] == "closed in A by choice 1, a.ask: trust 4 → 3"
 }

@@ -38,9 +38,22 @@ pub fn boat_story() -> Story {
     """)
 }
 
+// The gift adds 2 to trust, and the scene that it leads to takes `loss` away.
+pub fn gift_story(trust: Int, loss: Int) -> Text {
+  "score trust = {trust} / scene dock: The Dock / line insult: Insult him. / set trust -= 3"
+    + " / line gift: Offer a gift. / set trust += 2 / go boat"
+    + " / scene boat: The Boat / set trust -= {loss} / line confess: Tell me. / if trust >= 4"
+}
+
 // The lines with these names, which are separated by spaces.
 pub fn lines_named(story: Story, names: Str) -> List<LineId> {
   choices_file.parse(names.replace(" ", "\n"), story)
+}
+
+// Takes a story with ` / ` between its rows, and the names of the choices.
+pub fn app_of(rows: Str, names: Str = "") -> App {
+  story = story_file.parse(rows.replace(" / ", "\n"))
+  App.new(Timeline.new(story, lines_named(story, names)))
 }
 
 // The app gets a generated story and its choices as the text of their files.

@@ -1,6 +1,6 @@
 // A Session runs the view with no terminal.
 import extra/tui
-import ./samples { boat_story, lines_named }
+import ./samples { app_of, boat_story, gift_story, lines_named }
 import ./story_file
 import ./timeline { Timeline }
 
@@ -107,6 +107,13 @@ test "h shows and hides the other changes" {
 test "Enter traces a locked line, and Enter again rewinds to the choice that closed it" {
   app = app_with("dock.greet dock.lie dock.leave")
   expect screen_after(app, "e\r\r") == screen_after(app, right)
+}
+
+test "Enter doesn't rewind to a choice that began and ended with the line locked" {
+  app = app_of(gift_story(5, 2), "dock.insult dock.gift")
+  expect screen_after(app, "e")
+    .contains("! closed in The Dock by choice 1, dock.insult: trust 5 → 2")
+  expect screen_after(app, "e\r\r") == screen_after(app, "")
 }
 
 test "of two choices that closed a line, Enter picks the one that's shown first" {
