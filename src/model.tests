@@ -167,7 +167,15 @@ fn Values.obstacles(self, rule: Rule, wanted: Bool) -> List<Fact> {
 data Setter { words: Text, position: Int? }
 data Event { name: Text, before: Values, after: Values, setter: Setter }
 
-pub type World { pub readonly place: Place, values: Values, events: List<Event> = [] }
+// The values as declared, or between two choices, and how many events came before them.
+data Point { values: Values, event_count: Int }
+
+pub type World {
+  pub readonly place: Place,
+  values: Values,
+  events: List<Event> = [],
+  points: List<Point> = [],
+}
 
 pub fn World.value(self, name: Str) -> Int { @values.get(name) }
 
@@ -178,6 +186,10 @@ fn World.set(edit self, name: Str, value: Int, setter: Setter) {
   before = copy @values
   @values.by_name[name] = value
   @events.push(Event { name, before, after: @values, setter })
+}
+
+fn World.mark_point(edit self) {
+  @points.push(Point { values: @values, event_count: @events.size })
 }
 
 fn World.undergo(edit self, outcomes: [Outcome], setter: Setter) {
@@ -220,7 +232,9 @@ pub fn ModelStory.play(self, choices: [Choice]) -> (World, Int) {
   by_name: Map<Text, Int> =
     Map.of_pairs([("trust", Int(@trust)), ("paid", if @has_paid { 1 } else { 0 })])
   var world = World { place: :dock, values: Values { by_name } }
+  world.mark_point()
   world.arrive(self, :dock, none)
+  world.mark_point()
   for at, choice in choices {
     if not world.offers(self, choice) { return (world, at) }
     words = "in {choice.place.title()} by choice {at + 1}, {choice.name()}"
@@ -228,6 +242,7 @@ pub fn ModelStory.play(self, choices: [Choice]) -> (World, Int) {
     world.set("heard({choice.name()})", 1, setter)
     world.undergo(@line(choice).outcomes, setter)
     if @line(choice).next is some(next) { world.arrive(self, next, at) }
+    world.mark_point()
   }
 
   (world, choices.size)
@@ -253,12 +268,21 @@ pub fn World.explain(self, story: ModelStory, slot: Slot, is_full: Bool) -> List
   clues
 }
 
+// The event that closed a fact that's now an obstacle. It's in the step that follows the latest
+// point at which the fact was met, and is that step's last before which it was.
+fn World.closing_event(self, fact: Fact) -> Int? {
+  wanted = not @values.is_so(fact)
+  latest = try @points.find_last_where(point => point.values.is_so(fact) == wanted)
+  step_end = @points[latest + 1].event_count
+  try @events[..step_end].find_last_where(event => event.before.is_so(fact) == wanted)
+}
+
 fn World.history(self, fact: Fact, is_full: Bool) -> List<ModelClue> {
-  events = @events.filter(event => fact.subjects().has(event.name))
-  closing = events.find_last_where(event => event.before.is_so(fact) != event.after.is_so(fact))
+  closing = @closing_event(fact)
   var clues = List<ModelClue>()
-  for at, event in reverse events {
-    is_last = not events[at + 1..].any(later => later.name == event.name)
+  for at, event in reverse @events {
+    if not fact.subjects().has(event.name) { continue }
+    is_last = not @events[at + 1..].any(later => later.name == event.name)
     role = match (closing == at, is_last) {
       (true, true) => "closed and last set"
       (true, false) => "closed"
@@ -272,7 +296,7 @@ fn World.history(self, fact: Fact, is_full: Bool) -> List<ModelClue> {
     clues.push(ModelClue { text, position: setter.position, is_closing: closing == at })
   }
 
-  hidden = events.size - clues.size
+  hidden = @events.count(event => fact.subjects().has(event.name)) - clues.size
   if hidden == 1 { clues.push(ModelClue { text: "h shows 1 more change" }) }
   if hidden > 1 {
     clues.push(ModelClue { text: "h shows {hidden} more changes" })
