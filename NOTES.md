@@ -4,12 +4,6 @@
   So of two `go boat` rows with no such scene, the lower is reported, since `boat` is its second
   word, and mending it sends you back up to the other. Should a row that only uses the name, by
   `go`, `if` or `set`, be left out of that rule?
-- Should a comparison count as closed only if it was met between two choices? A line needs
-  `trust >= 4`, and choice 1 takes trust from 5 to 2. Choice 2 adds 2, and its next scene takes 2
-  away. The line has been locked since choice 1, but that scene is said to have closed it, and
-  choice 1 is shown only by `h`.
-- Should Enter pick the choice that closed the whole line? For `if key or coin`, with the key lost
-  at choice 1 and the coin at choice 2, it picks choice 1, after which the line was still offered.
 - Should text that doesn't fit wrap or scroll? At 80 columns, names in the two left panels are cut
   at about 20 characters, so two that begin alike look the same. A line's text can be hidden past
   its sixth row, and so can the end of an offered line's conditions. A wider terminal shows more.
@@ -28,6 +22,8 @@
 7. My story and the tester's list are never written to.
 8. The mistake that I'm told of is the first in the file, apart from the rows that README.md's rule
    passes over. Passing over a row never lets a faulty story load.
+9. A choice that I'm told closed a comparison is one before which it was met, and it hasn't been met
+   between choices since.
 
 ## Other rules
 - Prose has no conditions, and is shown on every visit. Only a dialogue option can be heard once.
@@ -36,11 +32,14 @@
 - Entering a scene counts as a visit before its effects happen. That includes the opening scene, and
   a `go` to the scene that the story is already in. A line with no `go` isn't another visit.
 - An effect that leaves a value as it was still counts as setting it.
-- A comparison is "closed" by the latest effect before which it was met, even if it was met only
-  between two effects of one choice. That's judged for each comparison, and not for the whole line.
+- A comparison counts as having been met only with the declared values, or between choices, once all
+  effects are done, the entered scene's included. The playthrough's start and end are such points.
+- It's "closed" in the step that follows the latest such point, by that step's last effect before
+  which it was met. The opening scene's effects count as a step. If it was met at no such point,
+  nothing closed it. That's judged for each comparison, and not for the whole line.
 - A part of a condition that's satisfied isn't blamed. If an `or` fails, each of its sides is.
 - Enter on a locked line selects the first choice that's shown as closing it, or else the first that
-  set a failing value. Enter on that rewinds to just before it.
+  set a failing value. That goes for an `or` too. Enter on that rewinds to just before it.
 - A step or a change leaves the keys in the panel that has them. If that's an explanation, and the
   selected line is no longer a locked one, they go to the lines.
 - For a value that has never been set, the explanation names up to five places that could set it.

@@ -106,7 +106,11 @@ These are proved, for any story and choices once they've been read:
 - The change that's found to have last set a value is credited to the scene and choice that did, and
   left the value that it has now. None is found only if nothing has set it.
 - The changes that are picked for a failing comparison include the last to each of its values, and
-  the one that closed it, which is the last before which it was met. No other is marked as either.
+  the one that closed it. No other is marked as either.
+- The change that closed it belongs to a choice before which it was met, and it hasn't been met
+  between choices since. It's that choice's last effect, or its next scene's, before which it was
+  met. The opening scene counts as a choice that's made with the declared values. Nothing is found
+  to have closed it only if it was met at none of those points.
 - The explanation that's kept for the selected line is the one that would be worked out afresh.
 - If the reader has found any faulty rows, one of them is picked. Given one mistake for each, it's
   the first that isn't passed over.

@@ -1,6 +1,6 @@
 // Finds the comparisons that keep a condition from holding, and the changes behind them.
 import ./condition { Condition, Test, VariableId, is_true, test_is_true }
-import ./ledger { Ledger, values_after }
+import ./ledger { Change, Ledger, values_after }
 
 // A test that has to pass, or under a `not`, has to fail.
 pub data Requirement { test: Test, must_pass: Bool }
@@ -85,26 +85,49 @@ pub fn unmet(condition: Condition, values: [Int], wanted: Bool = true) -> List<R
   }
 }
 
-// The position of the last change before which the requirement was met. If it isn't met now, that
-// change closed it. Returns none if it wasn't met before any of them.
+// The position of the last change before which the requirement was met, in a step that began with
+// it met. If it isn't met now, that change closed it. Returns none if no step began with it met.
 pub fn closing_change(requirement: Requirement, ledger: Ledger) -> Size? {
   claim if result is some(at) {
-    at < ledger.changes.size and was_met(requirement, ledger, at)
+    at < ledger.changes.size and was_open(requirement, ledger, at)
   }
 
   claim every at in 0..ledger.changes.size {
-    if was_met(requirement, ledger, at) { result is some(closing) and at <= closing }
+    if was_open(requirement, ledger, at) { result is some(closing) and at <= closing }
   }
 
-  var values = ledger.initial, closing: Size? = none
+  var values = ledger.initial, closing: Size? = none, began_met = false
   for at, change in ledger.changes {
     invariant values == values_after(ledger.initial, ledger.changes[..at])
+    invariant if at > 0 {
+      began_met == was_met(requirement, ledger, step_start(ledger.changes, at - 1))
+    }
 
-    if requirement.test.passes(values) == requirement.must_pass { closing = at }
+    is_met_now = requirement.test.passes(values) == requirement.must_pass
+    if at == 0 or ledger.changes[at - 1].origin.step != change.origin.step {
+      began_met = is_met_now
+    }
+
+    if began_met and is_met_now { closing = at }
     values[change.variable] = change.after
   }
 
   closing
+}
+
+// Whether the requirement was met just before the change at this position, and as its step began.
+// The player has no turn within a step, so it doesn't count to be met only there.
+pub spec fn was_open(requirement: Requirement, ledger: Ledger, at: Int) -> Bool {
+  was_met(requirement, ledger, at) and was_met(requirement, ledger, step_start(ledger.changes, at))
+}
+
+// The position of the first change in the same step as this one.
+pub spec fn step_start(changes: [Change], at: Int) -> Int {
+  if 0 < at < changes.size and changes[at - 1].origin.step == changes[at].origin.step {
+    step_start(changes, at - 1)
+  } else {
+    at
+  }
 }
 
 // Whether the requirement was met just before the change at this position.
@@ -182,10 +205,11 @@ pub spec fn is_last_set(ledger: Ledger, at: Int) -> Bool {
   }
 }
 
-// Whether the requirement was met just before the change at this position, and before no later one.
+// Whether the requirement was open just before the change at this position, and before no later
+// one.
 pub spec fn closed(requirement: Requirement, ledger: Ledger, at: Int) -> Bool {
-  was_met(requirement, ledger, at)
-    and every later in at + 1..ledger.changes.size { not was_met(requirement, ledger, later) }
+  was_open(requirement, ledger, at)
+    and every later in at + 1..ledger.changes.size { not was_open(requirement, ledger, later) }
 }
 
 proof fn closing_change_is_to_its_variable(requirement: Requirement, ledger: Ledger, at: Int) {

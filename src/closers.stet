@@ -1,7 +1,10 @@
 // Proves that the choice that's blamed for closing a comparison really did. There's no code here.
-import ./blame { Requirement, is_met }
-import ./playthrough { after_choices, initial_values }
-import ./story { LineId, Story }
+import ./blame { Requirement, is_met, step_start, was_met, was_open }
+import ./ledger {
+  Change, ExactChange, ExactOrigin, Ledger, after_effects, changes_by, values_after,
+}
+import ./playthrough { after_choices, changes_after, initial_values }
+import ./story { Effect, LineId, Story }
 import ./timeline { Timeline }
 
 // Whether a new playthrough of these choices meets the requirement as this step begins. Step 0 is
@@ -28,12 +31,136 @@ pub proof fn the_blamed_step_closed_it(timeline: Timeline, requirement: Requirem
 
   claim if blame.closing_change(requirement, ledger) is some(at) {
     is_met_before_step(requirement, story, made, ledger.changes[at].origin.step)
+  } by {
+    if blame.closing_change(requirement, ledger) is some(at) {
+      step = ledger.changes[at].origin.step
+      steps_are_counted(story, made)
+      step_begins_there(story, made, ledger, requirement, step)
+      step_begins_there(story, made, ledger, requirement, step + 1)
+      start_is_unique(ledger.changes, at, changes_before(story, made, step).size)
+    }
   }
 
   claim every step in 0..=made.size + 1 {
-    if is_met_before_step(requirement, story, made, step) {
-      blame.closing_change(requirement, ledger) is some(at)
-        and step <= ledger.changes[at].origin.step
+    if blame.closing_change(requirement, ledger) returns closing {
+      if is_met_before_step(requirement, story, made, step) {
+        closing is some(at) and step <= ledger.changes[at].origin.step
+      }
+    }
+  } by {
+    step_begins_there(story, made, ledger, requirement, step)
+    spec first = changes_before(story, made, step).size
+    prove step_start(ledger.changes, first) == first
+    prove if is_met_before_step(requirement, story, made, step) {
+      first < ledger.changes.size and was_open(requirement, ledger, first)
     }
   }
+}
+
+// The rest are steps of that proof.
+
+spec fn changes_before(story: Story, choices: [LineId], step: Int) -> [ExactChange] {
+  if 1 <= step <= choices.size + 1 { changes_after(story, choices[..step - 1]) } else { [] }
+}
+
+// The ledger has the changes of earlier steps, which leave the values that this one begins with,
+// and then those of this step and later ones.
+proof fn step_begins_there(
+  story: Story,
+  made: [LineId],
+  ledger: Ledger,
+  requirement: Requirement,
+  step: Int,
+) {
+  require ledger.initial == initial_values(story), ledger.record() == changes_after(story, made)
+  require 0 <= step <= made.size + 1
+
+  spec first = changes_before(story, made, step).size
+  claim first <= ledger.changes.size
+  claim every at, change in ledger.changes { (change.origin.step < step) == (at < first) }
+  claim was_met(requirement, ledger, first) == is_met_before_step(requirement, story, made, step)
+
+  if step > 0 {
+    later_steps_come_later(story, made, step - 1)
+    steps_are_counted(story, made[..step - 1])
+    record_gives_the_values(story, made[..step - 1])
+    prove ledger.changes[..first].map(change => change.exact())
+      == changes_after(story, made[..step - 1])
+    exact_changes_agree(ledger.initial, ledger.changes[..first])
+  }
+}
+
+proof fn start_is_unique(changes: [Change], at: Int, first: Int) {
+  require 0 <= first <= at < changes.size
+  require every other, change in changes {
+    (change.origin.step < changes[at].origin.step) == (other < first)
+  }
+
+  require every other in 0..at { changes[other].origin.step <= changes[at].origin.step }
+
+  claim step_start(changes, at) == first
+
+  if at > first { start_is_unique(changes, at - 1, first) }
+}
+
+proof fn steps_are_counted(story: Story, choices: [LineId]) {
+  claim every change in changes_after(story, choices) { change.origin.step <= choices.size }
+
+  if not choices.is_empty() { steps_are_counted(story, choices[..choices.size - 1]) }
+}
+
+proof fn later_steps_come_later(story: Story, choices: [LineId], count: Int) {
+  require 0 <= count <= choices.size
+
+  spec all = changes_after(story, choices)
+  spec earlier = changes_after(story, choices[..count])
+  claim earlier.is_prefix_of(all)
+  claim every at in earlier.size..all.size { all[at].origin.step > count }
+
+  if count < choices.size {
+    later_steps_come_later(story, choices[..choices.size - 1], count)
+    prove choices[..choices.size - 1][..count] == choices[..count]
+  }
+}
+
+// The values that a record leaves.
+spec fn values_from(values: [Int], record: [ExactChange]) -> [Int] {
+  last = record.last() else return values
+  earlier = values_from(values, record[..record.size - 1])
+  if last.variable < earlier.size {
+    earlier.with_item_at(last.variable, last.after)
+  } else {
+    earlier
+  }
+}
+
+proof fn record_gives_the_values(story: Story, choices: [LineId]) {
+  claim values_from(initial_values(story), changes_after(story, choices))
+    == after_choices(story, choices).values
+
+  if not choices.is_empty() { record_gives_the_values(story, choices[..choices.size - 1]) }
+}
+
+proof fn exact_changes_agree(values: [Int], changes: [Change]) {
+  claim values_after(values, changes) == values_from(values, changes.map(change => change.exact()))
+
+  if not changes.is_empty() { exact_changes_agree(values, changes[..changes.size - 1]) }
+}
+
+proof fn record_of_effects(values: [Int], effects: [Effect], origin: ExactOrigin) {
+  about values_from(values, changes_by(values, effects, origin))
+
+  claim values_from(values, changes_by(values, effects, origin)) == after_effects(values, effects)
+
+  if not effects.is_empty() {
+    record_of_effects(values, effects[..effects.size - 1], origin)
+  }
+}
+
+proof fn records_add_up(values: [Int], earlier: [ExactChange], later: [ExactChange]) {
+  about values_from(values, earlier + later)
+
+  claim values_from(values, earlier + later) == values_from(values_from(values, earlier), later)
+
+  if not later.is_empty() { records_add_up(values, earlier, later[..later.size - 1]) }
 }

@@ -64,6 +64,8 @@ pub spec fn after_effects(values: [Int], effects: [Effect]) -> [Int] {
 
 // One change for each of these effects, with its variable's value just before and after it.
 pub spec fn changes_by(values: [Int], effects: [Effect], origin: ExactOrigin) -> [ExactChange] {
+  claim every change in result { change.origin == origin }
+
   last = effects.last() else return []
   earlier = effects[..effects.size - 1]
   before = after_effects(values, earlier).get(last.variable) else 0
