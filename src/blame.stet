@@ -218,6 +218,4 @@ proof fn closing_change_is_to_its_variable(requirement: Requirement, ledger: Led
     not is_met(requirement, ledger.values)
 
   claim requirement.reads(ledger.changes[at].variable)
-
-  prove not was_met(requirement, ledger, at + 1)
 }

@@ -1,5 +1,5 @@
 // Proves that the choice that's blamed for closing a comparison really did. There's no code here.
-import ./blame { Requirement, is_met, step_start, was_met, was_open }
+import ./blame { Requirement, is_met, step_start, was_met }
 import ./ledger {
   Change, ExactChange, ExactOrigin, Ledger, after_effects, changes_by, values_after,
 }
@@ -49,11 +49,6 @@ pub proof fn the_blamed_step_closed_it(timeline: Timeline, requirement: Requirem
     }
   } by {
     step_begins_there(story, made, ledger, requirement, step)
-    spec first = changes_before(story, made, step).size
-    prove step_start(ledger.changes, first) == first
-    prove if is_met_before_step(requirement, story, made, step) {
-      first < ledger.changes.size and was_open(requirement, ledger, first)
-    }
   }
 }
 
@@ -119,7 +114,6 @@ proof fn later_steps_come_later(story: Story, choices: [LineId], count: Int) {
 
   if count < choices.size {
     later_steps_come_later(story, choices[..choices.size - 1], count)
-    prove choices[..choices.size - 1][..count] == choices[..count]
   }
 }
 
