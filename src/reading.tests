@@ -4,6 +4,7 @@ import ./app { App }
 import ./samples { app_of }
 import ./view
 
+const down = "\x1b[B"
 const right = "\x1b[C"
 
 type Terminal { app: App, session: ui.Session = ui.Session.new((80, 24)) }
@@ -26,6 +27,24 @@ fn panel_rows(screen: Str, title: Str) -> List<Text> {
     .filter(row => not row.is_empty())
 }
 
+// Presses down until the panel stops scrolling, and returns each row that it showed.
+fn Terminal.scroll_through(edit self, title: Str) -> List<Text> {
+  var shown = panel_rows(@press(""), title), rows = copy shown
+  loop {
+    next = panel_rows(@press(down), title)
+    if next == shown { return rows }
+    rows.extend(next.last_items(1))
+    shown = next
+  }
+}
+
+// A name of this size, in which no two rows' worth are alike.
+fn name_of(letter: Str, size: Int) -> Text {
+  var name = ""
+  while name.size < size { name.add("{letter}{name.size}_") }
+  name[..size]
+}
+
 test "names that begin alike are shown whole, and a step is still one choice" {
   scene = "act2_river_crossing_midstream"
   rows = "score relationship_ferryman_trust = 1 / score relationship_ferryman_fear = 7"
@@ -41,4 +60,58 @@ test "names that begin alike are shown whole, and a step is still one choice" {
   expect panel_rows(terminal.press(right), "Choices").join("")
     == "✓ 1 {scene}.ask_about_daughter2 {scene}.ask_about_weir(end)"
   expect terminal.app.timeline.position() == 1
+}
+
+type ScoreSize = Int where 1 <= it <= 300
+type Scores = List<(ScoreSize, i32)> where it.size <= 5
+
+test "every variable's name can be read with its value, on one row if they fit" (scores: Scores) {
+  var expected = List<(Text, Text)>()
+  for at, (size, value) in scores {
+    expected.push((name_of("abcde"[at..at + 1], size), "{value}"))
+  }
+
+  story = expected.map(((name, value)) => "score {name} = {value} / ").join("") + "scene s: S"
+  expected.push(("visits(s)", "1"))
+
+  var terminal = Terminal { app: app_of(story + " / line x: X") }
+  _ = terminal.press("\t\t")  // This goes from the lines to the variables.
+  rows = terminal.scroll_through("Variables")
+
+  var read = List<(Text, Text)>()
+  for row in rows {
+    (name, value) = row.cut(' ')
+    if value is some(text) { read.push((name, text)) } else { read[read.size - 1].0.add(name) }
+  }
+
+  expect read == expected
+  for (name, value) in expected {
+    if "{name} {value}".size <= 25 { expect rows.has("{name} {value}") }
+  }
+}
+
+type LineSize = Int where 1 <= it <= 140  // The panel has room for one such name.
+type Lines = List<LineSize> where it.size <= 12
+
+test "each choice's name can be read with its mark and number, on one row if they fit" (
+  sizes: Lines,
+  playable: u8,
+) {
+  var story = "flag key / scene s: S", names = List<Text>()
+  stop = playable % (sizes.size + 1)
+  for at, size in sizes {
+    name = name_of("abcdefghijkl"[at..at + 1], size)
+    story.add(" / line {name}: Well?{if at == stop { " / if key" } else { "" }}")
+    names.push("s.{name}")
+  }
+
+  var terminal = Terminal { app: app_of(story + " / line x: X", names.join(" ")) }
+  _ = terminal.press("\x1b[Z".repeat(3))  // This goes from the lines to the choices.
+  for at, name in names {
+    mark = if at < stop { "" } else if at == stop { "✗ " } else { "· " }
+    rows = panel_rows(terminal.press(""), "Choices")
+    expect rows.join("").contains("{mark}{at + 1} {name}")
+    if "  {at + 1} {name}".size <= 25 { expect rows.has("{mark}{at + 1} {name}") }
+    _ = terminal.press(down)
+  }
 }
