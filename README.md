@@ -32,6 +32,8 @@ Leave out the second file to play the story from its start. Neither file is ever
 | `h` | Show or hide every change to the values in a failing condition. |
 | `q` | Quit. |
 
+In Choices and Variables, a name that doesn't fit continues on the next row.
+
 A replay stops at the first choice that's locked or belongs to another scene, and marks it `✗`. The
 later choices stay in the list, and replay again once you've changed or removed that one. You can
 move down the list to read them. While one of them is selected, `x` does nothing, and `e` goes back.

@@ -66,7 +66,15 @@ fn choice_row(app: App, row: Size) {
     ("·", muted)
   }
 
-  ui.label("{mark} {row + 1} {app.line(id).name}", style: style)
+  marked_text("{mark} {row + 1} ", app.line(id).name, style)
+}
+
+// Text that doesn't fit continues on the next row, clear of its mark.
+fn marked_text(mark: Str, text: Str, style: Style) {
+  ui.row(() => {
+    ui.label(mark, style: style, width: :fixed(mark.char_count()))
+    ui.text(text, style: style, width: :fill)
+  })
 }
 
 fn variables_panel(app: App) {
@@ -77,7 +85,7 @@ fn variables_panel(app: App) {
       style = if latest.any(change => change.variable == variable) { changed } else { plain }
       value = wording.value(app.story(), variable, app.timeline.now.ledger.values[variable])
       ui.row(gap: 1, () => {
-        ui.label(app.story().variables.all[variable].name, style: style, width: :fill)
+        ui.text(app.story().variables.all[variable].name, style: style, width: :fill)
         ui.label(value, style: style, width: :fixed(value.size))
       })
     })
@@ -173,10 +181,7 @@ fn why_panel(edit app: App) {
 
     app.select_clue(ui.list("clues", clues.value.size, app.selection.clue_row, row => {
       (mark, style) = clue_look(clues.value[row].kind)
-      ui.row(() => {
-        ui.label(mark, style: style, width: :fixed(mark.char_count()))
-        ui.text(clues.value[row].text, style: style, width: :fill)
-      })
+      marked_text(mark, clues.value[row].text, style)
     }))
 
     if app.clue_position() is some(position) and ui.is_pressed(:enter, help: "rewind to it") {
