@@ -115,3 +115,28 @@ test "each choice's name can be read with its mark and number, on one row if the
     _ = terminal.press(down)
   }
 }
+
+// The rows that README.md's keys bring into view: r, and then down to the end.
+fn Terminal.read_in_full(edit self) -> List<Text> {
+  _ = @press("r")
+  @scroll_through("In full")
+}
+
+test "a long line and its many conditions can be read, without making a choice" {
+  var words = List<Text>(), conditions = List<Text>()
+  for number in 1..=80 { words.push("word{number}") }
+  for number in 11..=22 { conditions.push("if visits(a) < {number}") }
+  story = "scene a: A / line x: {words.join(" ")} / {conditions.join(" / ")}"
+
+  var terminal = Terminal { app: app_of(story) }
+  expect terminal.read_in_full().join(" ").contains((words + conditions).join(" "))
+  expect terminal.app.timeline.choices.value.is_empty()
+}
+
+test "a name that's taller than the screen can be read, and doesn't crowd the panels out" {
+  name = name_of("x", 3000)
+  story = "flag key / scene a: A / line {name}: Open. / if key"
+  var terminal = Terminal { app: app_of(story, "a.{name}") }
+  expect panel_rows(terminal.press(""), "Variables") == ["key false", "visits(a) 1"]
+  expect terminal.read_in_full().join("").contains("✗ 1 a.{name}")
+}
