@@ -140,3 +140,38 @@ test "a name that's taller than the screen can be read, and doesn't crowd the pa
   expect panel_rows(terminal.press(""), "Variables") == ["key false", "visits(a) 1"]
   expect terminal.read_in_full().join("").contains("✗ 1 a.{name}")
 }
+
+type Count = Int where 1 <= it <= 150
+type Counts = List<Count> where it.size <= 8
+type PanelNumber = Int where 0 <= it <= 4
+
+fn without_spaces(text: Str) -> Text { text.replace(" ", "") }
+
+test "any line and all its conditions can be read from any panel, and nothing else changes" (
+  word_sizes: Counts,
+  word_count: Count,
+  condition_sizes: Counts,
+  is_locked: Bool,
+  tabs: PanelNumber,
+) {
+  set_time_limit(120s)  // It draws a screen for each row.
+  var words = word_sizes.map(size => name_of("w", size).replace("_", "語"))
+  for number in 0..word_count { words.push("word{number}") }
+
+  var conditions: List<Text> = if is_locked { ["if key"] } else { [] }
+  for at, size in condition_sizes {
+    conditions.push("if " + List.filled_by(size, part => "n < {1000 * at + part + 1}").join(" or "))
+  }
+
+  long_line = (["line long: {words.join(" ")}"] + conditions).join(" / ")
+  story = "score n / flag key / scene a: A / line wait: Wait. / {long_line}"
+  var terminal = Terminal { app: app_of(story, "a.wait a.wait") }
+  screen = terminal.press(right + down + "\t".repeat(tabs))
+  (app, focus) = (copy terminal.app, terminal.session.focused_name())
+
+  expect without_spaces(terminal.read_in_full().join(""))
+    .contains(without_spaces((words + conditions).join("")))
+  expect terminal.press(each("r", "\x1b")) == screen
+  expect terminal.session.focused_name() == focus and terminal.app.selection == app.selection
+  expect terminal.app.timeline.position() == 1 and terminal.app.change_count() == 0
+}
