@@ -4,9 +4,6 @@
   So of two `go boat` rows with no such scene, the lower is reported, since `boat` is its second
   word, and mending it sends you back up to the other. Should a row that only uses the name, by
   `go`, `if` or `set`, be left out of that rule?
-- Should text that doesn't fit wrap or scroll? At 80 columns, names in the two left panels are cut
-  at about 20 characters, so two that begin alike look the same. A line's text can be hidden past
-  its sixth row, and so can the end of an offered line's conditions. A wider terminal shows more.
 - Should a file that isn't UTF-8 be reported by its row? One curly quote in a Windows encoding has
   the whole file refused, with no row, and ahead of any mistake above it.
 
@@ -24,6 +21,8 @@
    passes over. Passing over a row never lets a faulty story load.
 9. A choice that I'm told closed a comparison is one before which it was met, and it hasn't been met
    between choices since.
+10. At 80 by 24, I can read the whole of each name in Choices and Variables, each line's text, and
+    each of its conditions.
 
 ## Other rules
 - Prose has no conditions, and is shown on every visit. Only a dialogue option can be heard once.
@@ -42,6 +41,9 @@
   set a failing value. That goes for an `or` too. Enter on that rewinds to just before it.
 - A step or a change leaves the keys in the panel that has them. If that's an explanation, and the
   selected line is no longer a locked one, they go to the lines.
+- On the page that `r` opens, keys only scroll it, close it or quit. For a locked line, it has the
+  whole explanation. Closing it gives the keys back to the panel that had them.
+- The message about where the replay stops is cut off after six rows.
 - For a value that has never been set, the explanation names up to five places that could set it.
 - Choosing the line that the list already has is just a step. After a real change, the screen goes
   to where the replay ended. Undo goes back to where the change was made.

@@ -30,9 +30,13 @@ Leave out the second file to play the story from its start. Neither file is ever
 | `i` `x` | Insert the selected line before the next choice, or remove the next choice, and replay the rest. |
 | `u` | Undo the last change to the choices. |
 | `h` | Show or hide every change to the values in a failing condition. |
+| `r` | Read the selected line, its conditions and the selected choice in full. |
 | `q` | Quit. |
 
-In Choices and Variables, a name that doesn't fit continues on the next row.
+In Choices and Variables, a name that doesn't fit continues on the next row. If a line's text or its
+conditions don't fit, select the line and press `r`. That opens a page with all of both, and then
+the selected choice's whole name. `↑` `↓`, Page Up, Page Down, Home and End scroll it, and Esc or
+`r` closes it. Your choices and your place in them stay as they were.
 
 A replay stops at the first choice that's locked or belongs to another scene, and marks it `✗`. The
 later choices stay in the list, and replay again once you've changed or removed that one. You can
@@ -131,6 +135,7 @@ there's a choice to remove are checked at run time. The rest is only tested:
 Tests compare the program with a plain model on generated stories, whose lines have several effects
 and nested conditions. They check every variable and every word of every clue, and type keys and
 read the screen. Another model says which mistake to report in generated drafts. Generated keys and
-clicks check which panel has the keys.
+clicks check which panel has the keys. Generated names, lines and conditions are read back from a
+screen of 80 by 24.
 A script runs the built program on the example above, a story of 10,000 scenes with 100,000 choices,
-a condition that's 1,000 deep, and a draft with 100,000 faulty rows.
+a condition that's 1,000 deep, a line of 100,000 words, and a draft with 100,000 faulty rows.

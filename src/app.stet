@@ -24,6 +24,8 @@ pub type App {
   // The variables that are listed beside the scene.
   pub readonly watched: Frozen<List<VariableId>>,
   pub readonly selection: Selection,
+  // Whether the panels are covered by the page that shows the selection in full.
+  pub readonly is_reading: Bool = false,
   earlier_versions: List<Version> = [],
 }
   // The explanation that's kept is never out of date.
@@ -121,6 +123,8 @@ pub fn App.toggle_full_history(edit self) {
   @selection.has_full_history = not @selection.has_full_history
   @selection.explain(@timeline)
 }
+
+pub fn App.toggle_reading(edit self) { @is_reading = not @is_reading }
 
 // Goes as far toward this position as the choices can be played.
 pub fn App.go_to(edit self, position: Size) {

@@ -2,12 +2,13 @@
 import extra/term_ui as ui
 import extra/tui { Style }
 import ./app { App }
-import ./explanation { ClueKind }
+import ./explanation { Clue, ClueKind }
 import ./story { LineId }
 import ./wording
 
 const plain = Style {}
 const muted = Style { dim: true }
+const heading = Style { bold: true }
 const changed = Style { color: :yellow }
 const failing = Style { color: :red }
 
@@ -38,11 +39,14 @@ pub fn show(edit app: App) {
 
   if app.change_count() > 0 and ui.is_pressed(:char('u'), help: "undo") { app.undo() }
   if ui.is_pressed(:char('h')) { app.toggle_full_history() }
+  if ui.is_pressed(:char('r')) { app.toggle_reading() }
   if ui.is_pressed(:char('q')) { ui.quit() }
 
   // One row has the keys that depend on the selection, and the other has those that always work.
   ui.column(height: :fixed(1), () => ui.key_help())
-  ui.label("←→ step  ↑↓ select  tab panel  s start  e end  h history  q quit", style: muted)
+  ui.label("←→ step  ↑↓ select  tab panel  s start  e end  h history  r read  q quit", style: muted)
+
+  if app.is_reading { reading_page(edit app) }
 }
 
 fn choices_panel(edit app: App) {
@@ -165,6 +169,11 @@ table clue_look(kind: ClueKind) -> (Str, Style) {
   :remark  => ("    ", muted)
 }
 
+fn clue_row(clue: Clue) {
+  (mark, style) = clue_look(clue.kind)
+  marked_text(mark, clue.text, style)
+}
+
 fn why_panel(edit app: App) {
   is_locked = app.selected_line() is some(id) and not app.is_offered(id)
   title = if is_locked { "Why that line is locked" } else { "Conditions" }
@@ -180,8 +189,7 @@ fn why_panel(edit app: App) {
     }
 
     app.select_clue(ui.list("clues", clues.value.size, app.selection.clue_row, row => {
-      (mark, style) = clue_look(clues.value[row].kind)
-      marked_text(mark, clues.value[row].text, style)
+      clue_row(clues.value[row])
     }))
 
     if app.clue_position() is some(position) and ui.is_pressed(:enter, help: "rewind to it") {
@@ -193,7 +201,33 @@ fn why_panel(edit app: App) {
   })
 }
 
+// A list moves by whole items, so it can't show the end of one that's taller than its panel. This
+// page moves by rows.
+fn reading_page(edit app: App) {
+  ui.dialog("reading", "In full", width: :fill, height: :fill, () => {
+    ui.label("↑↓ scroll  esc back  q quit", style: muted)
+    clues = app.selection.clues
+    ui.scroll_list("page", clues.value.size + 2, row => {
+      if row == 0 {
+        ui.label("Selected line", style: heading)
+        ui.text(if app.selected_line() is some(id) { app.line(id).text } else { "(none)" })
+      } else if row <= clues.value.size {
+        clue_row(clues.value[row - 1])
+      } else {
+        ui.label("Selected choice", style: heading)
+        choice_row(app, app.selection.choice_row)
+      }
+    })
+
+    if ui.is_pressed(:escape) or ui.is_pressed(:char('r')) { app.toggle_reading() }
+    if ui.is_pressed(:char('q')) { ui.quit() }
+  })
+}
+
 fn status_row(app: App) {
   is_blocked = app.timeline.playable < app.timeline.choices.value.size
-  ui.text(wording.replay_outcome(app.timeline), style: if is_blocked { failing } else { muted })
+  style = if is_blocked { failing } else { muted }
+
+  // This may name a choice, and however long that is, the panels need their room.
+  ui.column(height: :at_most(6), () => ui.text(wording.replay_outcome(app.timeline), style: style))
 }

@@ -240,15 +240,23 @@ test "the keys stay in their panel, except on the way into an explanation or bac
   picks: List<u8>,
 ) {
   var app = app_with("dock.greet dock.lie dock.leave boat.confess boat.leave")
-  var session = ui.Session.new((80, 24))
+  var session = ui.Session.new((80, 24)), focus = ""
   app.go_to(start % 4)
   _ = render(edit session, edit app)
   for pick in picks.first_items(40) {
     (before, event) = (copy app, pick_event(session, pick))
-    focus = session.focused_name() else panic("a control has the keys")
+    if not app.is_reading {
+      focus = session.focused_name() else panic("a control has the keys")
+    }
+
     session.send_event(event)
     _ = render(edit session, edit app)
-    if event is :key(:tab, _) | :mouse(tui.MouseEvent { act: :press(_), .. }) { continue }
-    expect session.focused_name() == focus_after(event, focus, before, app)
+    if before.is_reading or app.is_reading {
+      // The reading page has the keys while it's open, and then gives them back.
+      expect session.focused_name() == if app.is_reading { "page" } else { focus }
+      expect app.selection == before.selection and app.change_count() == before.change_count()
+    } else if event is not (:key(:tab, _) | :mouse(tui.MouseEvent { act: :press(_), .. })) {
+      expect session.focused_name() == focus_after(event, focus, before, app)
+    }
   }
 }

@@ -10,7 +10,9 @@ const ferryman: [u8] = embed "../examples/ferryman.story"
 const report: [u8] = embed "../examples/report.choices"
 
 const up = "\x1b[A"
+const down = "\x1b[B"
 const left = "\x1b[D"
+const end = "\x1b[F"
 
 // Runs the program on a story and its choices. For each step, it types the keys and then waits for
 // the screen to show the text.
@@ -87,9 +89,18 @@ fn trace_the_deepest_condition() {
   story = "flag key\nflag lied\nscene a: A\nline open: Open.\nif {nested}\n"
   play(story + "line look: Look.\nset key = true\n", "a.look\n", [
     (up, "Why that line is locked"),
-    ("\r\x1b[F", "✗ lied (lied is false)"),
+    ("\r{end}", "✗ lied (lied is false)"),
     ("e", "That line is offered."),
   ])
+}
+
+// A line of 100,000 words with 10,000 conditions can be read to the end of each.
+fn read_a_long_line() {
+  var story = "scene a: A\nline short: Short.\nline long:"
+  for number in 1..=100_000 { story.add(" word{number}") }
+  story.add("\nline strict: Strict.\n")
+  for number in 1..=10_000 { story.add("if visits(a) <= {number}\n") }
+  play(story, "", [("{down}r{end}", "word100000"), ("r{down}r{end}", "if visits(a) <= 10000")])
 }
 
 // 100,000 rows that use an undeclared name, all passed over for the slip at the end, except one.
@@ -112,5 +123,6 @@ fn main() {
   find_the_confession()
   trace_a_long_playthrough()
   trace_the_deepest_condition()
+  read_a_long_line()
   refuse_a_long_draft()
 }
