@@ -3,6 +3,8 @@ import sockets { FakeSignals }
 import system { FakeDisk, FakeEnv, FakeLog, FakeStdin, FakeStdout }
 import unix { FakeTerminal }
 
+const ferryman: [u8] = embed "../examples/ferryman.story"
+
 fn disk_with_story() -> FakeDisk {
   var disk = FakeDisk.new()
   disk.files["a.story"] = copy "scene dock: Dockside\n> Mist.\nline wait: Wait.".bytes
@@ -69,6 +71,28 @@ test "a mistake in the choices is reported with its file and row" {
   Fs.files["a.choices"] = copy "dock.wait\ndock.swim".bytes
   Stdin.after(1s, "q")
   expect main() == 1 and Log.lines == ["whylocked: a.choices:2: the story has no line `dock.swim`"]
+}
+
+// Takes a file with ` / ` between its rows, in which `<92>` is that one byte.
+fn save_rows(name: Str, rows: Str) {
+  Fs.files[name] = rows.replace(" / ", "\n").bytes.replace("<92>", [0x92])
+}
+
+test "a row that isn't UTF-8 is a faulty row like any other" {
+  (rows, report) = each(
+    ("scene a: A / > Mist. / > It<92>s cold.", "3: it isn't UTF-8 text"),
+    ("score trust = high / scene a: A / > It<92>s cold.", "1: expected a whole number"),
+    ("scene a: A / line x: X / go boat / scene boat: Mara<92>s Boat", "4: it isn't UTF-8 text"),
+  )
+
+  save_rows("a.story", rows)
+  expect main() == 1 and Log.lines == ["whylocked: a.story:{report}"]
+}
+
+test "a comment in the list that isn't UTF-8 is reported with its row" {
+  Fs.files["a.story"] = copy ferryman
+  save_rows("a.choices", "landing.greet / # he<92>s rude")
+  expect main() == 1 and Log.lines == ["whylocked: a.choices:2: it isn't UTF-8 text"]
 }
 
 test "it says so if the story is missing" {
