@@ -95,6 +95,47 @@ test "a comment in the list that isn't UTF-8 is reported with its row" {
   expect main() == 1 and Log.lines == ["whylocked: a.choices:2: it isn't UTF-8 text"]
 }
 
+// A Windows quote, a Latin-1 letter, a character that's cut short, an overlong one and a surrogate.
+const bad_bytes: List<List<u8>> = [[0x92], [0xe9], [0xe2, 0x80], [0xc0, 0xaf], [0xed, 0xa0, 0x80]]
+
+// Each name is declared above its uses, so no row can be passed over for one below.
+const sound_story = """
+  # A note.
+  score trust = 1
+  flag lied
+
+  scene dock: The Dock
+    > Mist.
+    line wait: Wait.
+      once
+      if trust > 0 and not lied
+      set trust += 1
+      > He nods.
+      go dock
+  """
+
+test "wherever a sound file isn't UTF-8, it's refused at the first such row" (
+  is_story: Bool,
+  first: (u8, u8, u8),
+  others: List<(u8, u8, u8)>,
+) {
+  run_as_written()  // A failing disk would rightly be reported instead.
+  save_rows("a.story", sound_story)
+  save_rows("a.choices", "# From Priya / dock.wait /  / dock.wait")
+  name = if is_story { "a.story" } else { "a.choices" }
+
+  var rows = Fs.files[name].lines().map(row => copy row)
+  for (row, column, kind) in [first] + others.first_items(3) {
+    edit bytes = rows[row % rows.size]
+    at = column % (bytes.size + 1)
+    bytes = concat([bytes[..at], bad_bytes[kind % bad_bytes.size], bytes[at..]])
+  }
+
+  top = rows.find_where(row => row.utf8() is none) else return  // Two can make a whole character.
+  Fs.files[name] = rows.join("\n".bytes)
+  expect main() == 1 and Log.lines == ["whylocked: {name}:{top + 1}: it isn't UTF-8 text"]
+}
+
 test "it says so if the story is missing" {
   _ = Fs.files.swap_remove("a.story")
   expect main() == 1 and Log.lines == [`whylocked: "a.story": no such file or folder`]
