@@ -4,8 +4,6 @@
   So of two `go boat` rows with no such scene, the lower is reported, since `boat` is its second
   word, and mending it sends you back up to the other. Should a row that only uses the name, by
   `go`, `if` or `set`, be left out of that rule?
-- Should a file that isn't UTF-8 be reported by its row? One curly quote in a Windows encoding has
-  the whole file refused, with no row, and ahead of any mistake above it.
 
 ## Rules that must always hold
 1. A line is offered exactly when the story is in its scene and its condition holds.
@@ -51,6 +49,8 @@
 - In either file, a row ends at LF, CR LF or a CR by itself.
 - A row is passed over as a whole, even if it has another mistake as well.
 - A faulty row declares no name, but a faulty `scene` or `line` row still owns the rows below it.
+- A row that isn't UTF-8 is reported as that, whatever else is wrong with it, and no other encoding
+  is tried. When names are compared to pass over a row, any such byte counts as `�`.
 - "The story has no scenes" is reported, on row 1, only if no row is faulty.
 - A number in a story has to fit in 32 bits, though a score can grow past that.
 - A condition can be nested 1,000 deep. Each pair of parentheses is a level, and so is each `not`.

@@ -82,6 +82,7 @@ The tester's list has one `SCENE.LINE` on each row:
     dock.board
 
 If a file has mistakes, the program reports the one on the lowest-numbered row, and exits with 1.
+A row that isn't UTF-8 is a faulty row like any other, even if it's a comment.
 
 A name may be used above the row that declares it. So that a slip in a declaration isn't blamed on
 a row that uses the name, a row that uses an undeclared name is passed over if a faulty row further

@@ -3,12 +3,13 @@ import ./source
 import ./story { LineId, Story }
 
 // A name includes its scene, so a choice can't be mistaken for a like-named line in another.
-pub fn parse(file: Str, story: Story) -> List<LineId> {
+pub fn parse(file: [u8], story: Story) -> List<LineId> {
   var ids = Map<Text, LineId>()
   for id: LineId, line in story.lines { ids[line.name] = id }
 
   var choices = List<LineId>()
   for row in source.rows(file) {
+    row.check_encoding()
     if not row.text.has('.') {
       fail row.mistake("expected SCENE.LINE, but found `{row.text}`")
     }

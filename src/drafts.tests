@@ -24,6 +24,13 @@ type Row =
   | only(Fact)
   | both(Fact, Fact)
   | unclosed(Fact)
+  // These have a byte that isn't UTF-8.
+  | garbled_comment(Name)
+  | garbled_prose(Name)
+  | garbled_flag(Name)
+  | garbled_scene(Name)
+  | garbled_line(Name)
+  | garbled_condition(Fact)
 
 fn Fact.subject(self) -> Text {
   match self {
@@ -55,13 +62,19 @@ fn Row.written(self) -> Text {
     :only(fact) => "if {fact.written()}"
     :both(first, second) => "if {first.written()} and not {second.written()}"
     :unclosed(fact) => "if ({fact.written()}"
+    :garbled_comment(name) => "# {name.name} <92>"
+    :garbled_prose(name) => "> {name.name} <92>"
+    :garbled_flag(name) => "flag {name.name} = <92>"
+    :garbled_scene(name) => "scene {name.name}: Mara<92>s"
+    :garbled_line(name) => "line {name.name}: It<92>s"
+    :garbled_condition(fact) => "if <92> {fact.written()}"
   }
 }
 
 fn Row.facts(self) -> List<Fact> {
   match self {
     :set(name) => [:flag(name)]
-    :only(fact) | :unclosed(fact) => [fact]
+    :only(fact) | :unclosed(fact) | :garbled_condition(fact) => [fact]
     :both(first, second) => [first, second]
     else => []
   }
@@ -71,10 +84,12 @@ fn Row.has_second_word(self, name: Name) -> Bool {
   @written().replace(":", " ").replace("=", " ").words().get(1) == name.name
 }
 
+fn Row.begins_line(self) -> Bool { self is :line(_) | :empty_line(_) | :garbled_line(_) }
+
 // The scene that's open after these rows.
 fn last_scene(rows: [Row]) -> Name? {
   for row in reverse rows {
-    if row is :scene(name) | :untitled_scene(name) { return name }
+    if row is :scene(name) | :untitled_scene(name) | :garbled_scene(name) { return name }
   }
 
   none
@@ -83,10 +98,10 @@ fn last_scene(rows: [Row]) -> Name? {
 // The rows so far of the line that's open after these, if one is.
 fn last_line(rows: [Row]) -> [Row]? {
   at = try rows.find_last_where(row => {
-    row is :scene(_) | :untitled_scene(_) | :line(_) | :empty_line(_)
+    row is :scene(_) | :untitled_scene(_) | :garbled_scene(_) or row.begins_line()
   })
 
-  if rows[at] is :line(_) | :empty_line(_) { rows[at..] } else { none }
+  if rows[at].begins_line() { rows[at..] } else { none }
 }
 
 fn declares(rows: [Row], fact: Fact) -> Bool {
@@ -118,6 +133,7 @@ fn undeclared_names(rows: [Row], row: Row) -> List<Name> {
 // What's wrong with one row.
 fn mistake_at(rows: [Row], at: Int) -> Text? {
   (row, above) = (rows[at], rows[..at])
+  if row.written().contains("<92>") { return "it isn't UTF-8 text" }
   advice = "If it's prose, put `>` before it"
   match row {
     :blank => none
@@ -179,7 +195,8 @@ fn expected_report(rows: [Row]) -> Text {
 }
 
 fn report(rows: [Text]) -> Text {
-  _ = story_file.parse(rows.join("\n")) catch e { return "{e.row_number}: {e.message}" }
+  file = rows.join("\n").bytes.replace("<92>", [0x92])
+  _ = story_file.parse(file) catch e { return "{e.row_number}: {e.message}" }
   "no mistake"
 }
 

@@ -31,9 +31,9 @@ const time_to_stop = 5s
 type Failure { message: LogLine }
 
 // Reads a file and parses it. A mistake is reported as FILE:ROW, which an editor can jump to.
-fn load<T: Owned>(file: cli.File, parse: fn(Str) -> T fails Mistake) -> T {
-  text = io.read_text(file.path()) catch e { fail Failure { message: "{e}" } }
-  parse(text) catch e {
+fn load<T: Owned>(file: cli.File, parse: fn([u8]) -> T fails Mistake) -> T {
+  bytes = io.read(file.path()) catch e { fail Failure { message: "{e}" } }
+  parse(bytes) catch e {
     fail Failure { message: unquoted_line("{file.text()}:{e.row_number}: {e.message}") }
   }
 }
@@ -56,7 +56,7 @@ fn run_on_screen(edit app: App) -> ui.Ending {
 fn run(options: Options) -> ui.Ending {
   story = load(options.story, story_file.parse)
   choices = if options.choices is some(file) {
-    load(file, text => choices_file.parse(text, story))
+    load(file, bytes => choices_file.parse(bytes, story))
   } else {
     []
   }

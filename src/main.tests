@@ -127,11 +127,12 @@ test "wherever a sound file isn't UTF-8, it's refused at the first such row" (
   var rows = Fs.files[name].lines().map(row => copy row)
   for (row, column, kind) in [first] + others.first_items(3) {
     edit bytes = rows[row % rows.size]
+    if bytes.utf8() is none { continue }  // More bytes could complete a character.
     at = column % (bytes.size + 1)
     bytes = concat([bytes[..at], bad_bytes[kind % bad_bytes.size], bytes[at..]])
   }
 
-  top = rows.find_where(row => row.utf8() is none) else return  // Two can make a whole character.
+  top = rows.find_where(row => row.utf8() is none) else panic("a row was damaged")
   Fs.files[name] = rows.join("\n".bytes)
   expect main() == 1 and Log.lines == ["whylocked: {name}:{top + 1}: it isn't UTF-8 text"]
 }

@@ -20,7 +20,7 @@ table Keyword | word: Str {
 }
 
 // A row, and what follows its keyword.
-type Statement { row: Row, keyword: Keyword, rest: Str }
+type Statement { row: read Row, keyword: Keyword, rest: Str }
 
 // What a row belongs to: the nearest scene or line above it.
 type Owner = nothing | scene(SceneId) | line(LineId)
@@ -35,11 +35,12 @@ type Reader {
 
 // All the names are declared first, so that a row can use one from further down. So mistakes aren't
 // found in the order of their rows, and every row is read before one is reported.
-pub fn parse(file: Str) -> Story {
+pub fn parse(file: [u8]) -> Story {
   claim if succeeds { keeps_count(result) }
 
+  rows = source.rows(file)
   var reader = Reader {}, details = List<(Owner, Statement)>(), found = List<Fault>()
-  for row in source.rows(file) {
+  for row in rows {
     invariant if found.is_empty() { keeps_count(reader.story) }
 
     {
@@ -91,6 +92,7 @@ fn to_statement(row: Row) -> Statement {
 
 // Splits what follows the keyword at a colon, as in `scene landing: The Landing`.
 fn Statement.name_and_text(self) -> (Str, Str) {
+  @row.check_encoding()
   (before, after) = @rest.cut(':')
   name = before.trim()
   text = (after else "").trim()
@@ -104,6 +106,7 @@ fn Statement.name_and_text(self) -> (Str, Str) {
 fn Reader.declare_variable(edit self, statement: Statement, kind: Kind) {
   claim if succeeds and keeps_count(old @story) { keeps_count(@story) }
 
+  statement.row.check_encoding()
   (before, value) = statement.rest.cut('=')
   name = before.trim()
   if not source.is_name(name) or expressions.reserved_words.has(name) {
@@ -167,6 +170,9 @@ fn Reader.add_detail(edit self, owner: Owner, statement: Statement) {
     :scene(id) => @add_to_scene(id, statement)
     :line(id) => @add_to_line(id, statement)
   }
+
+  // This comes last, so that a `go` that isn't UTF-8 counts as its line's, as any faulty one does.
+  statement.row.check_encoding()
 }
 
 fn Reader.add_to_scene(edit self, id: SceneId, statement: Statement) {

@@ -1,5 +1,5 @@
 // Returns the row and the message of the file's first mistake.
-fn mistake_in(file: Str) -> Text {
+fn mistake_in(file: [u8]) -> Text {
   _ = parse(file) catch e { return "{e.row_number}: {e.message}" }
   "no mistake"
 }
@@ -166,6 +166,13 @@ test "the rows below a faulty scene or line belong to it" {
   expect mistake_at_dock("if heard(dock.pay) / scene dock: Again / line pay: Pay.")
     == "4: there's already a scene `dock`"
   expect mistake_at_dock("if dock / go dock / line pay / go dock") == "3: the story has no `dock`"
+}
+
+test "a `go` that isn't UTF-8 can be passed over, and still counts as its line's" {
+  above = concat(["scene a: A\nline x: X\ngo caf", [0xe9]])
+  below = concat(["\nscene caf", [0xe9], ": Inside"])
+  expect mistake_in(above + below) == "4: it isn't UTF-8 text"
+  expect mistake_in(concat([above, "\ngo a", below])) == "4: this line already has a `go`"
 }
 
 test "a faulty row is reported before the lack of any scene" {
