@@ -151,8 +151,19 @@ test "a row is passed over only for the second word of a faulty row" {
   expect mistake_at_dock("go boat / {below}") == "3: the story has no scene `boat`"
 }
 
-test "a later use of the same undeclared name is a faulty row too" {
-  expect mistake_at_dock("if lied / set lied = true") == "4: the story has no `lied`"
+test "of several rows that use the same undeclared name, the first is reported" {
+  expect mistake_at_dock("if lied / set lied = true") == "3: the story has no `lied`"
+  expect mistake_among("scene a: A / line x: X / go boat / line y: Y / go boat")
+    == "3: the story has no scene `boat`"
+  expect mistake_among("scene a: A / line x: X / go boat / scen boat: The Boat")
+    == "4: a row can't begin with `scen`. If it's prose, put `>` before it"
+}
+
+const ferryman: [u8] = embed "../examples/ferryman.story"
+
+test "a score that's been renamed is missed where it's first used" {
+  expect mistake_in(ferryman.replace("score trust = 1", "score faith = 1"))
+    == "13: the story has no `trust`"
 }
 
 test "a mistake between a passed-over row and the slip is reported" {
