@@ -86,6 +86,8 @@ fn Row.has_second_word(self, name: Name) -> Bool {
 
 fn Row.begins_line(self) -> Bool { self is :line(_) | :empty_line(_) | :garbled_line(_) }
 
+fn Row.only_uses_names(self) -> Bool { @written().cut(' ').0 is "go" | "if" | "set" }
+
 // The scene that's open after these rows.
 fn last_scene(rows: [Row]) -> Name? {
   for row in reverse rows {
@@ -176,6 +178,7 @@ fn mistake_in_scene(rows: [Row], at: Int, scene: Name) -> Text? {
 fn is_passed_over(rows: [Row], at: Int) -> Bool {
   names = undeclared_names(rows, rows[at])
   for below in at + 1..rows.size {
+    if rows[below].only_uses_names() { continue }
     if names.any(name => rows[below].has_second_word(name)) {
       if mistake_at(rows, below) is not none { return true }
     }
@@ -216,6 +219,18 @@ test "each mistake that's reported is the first that isn't passed over" (
   }
 }
 
+// This says what the writer needs, without the model.
+test "while only uses of names are faulty, mending one never sends me back up" (drawn: List<Row>) {
+  uses = drawn.filter(row => row.only_uses_names()).first_items(30)
+  var rows: List<Text> = ["scene a: A"], mended = 0
+  for at, row in uses { rows.extend(["line l{at}: Well?", row.written()]) }
+  while report(rows).cut(':').0.to_int() is some(number) {
+    expect number > mended
+    rows[number - 1] = ""
+    mended = number
+  }
+}
+
 // The rows of a sound story that uses its names before declaring them, each with a slip.
 const rows_and_slips: List<(Text, Text)> = [
   ("scene dock: The Dock", "scene dock"),
@@ -233,9 +248,9 @@ const rows_and_slips: List<(Text, Text)> = [
   ("flag lied", "flg lied"),
 ]
 
-// The slip on the first row of each pair uses a name that's the second word of the other's slip, so
-// it's passed over if both are there.
-const passed_over_for: List<(Int, Int)> = [(3, 12), (6, 8), (7, 9)]
+// The slip on the first row of each pair uses a name that the other was meant to declare, so it's
+// passed over if both are there.
+const passed_over_for: List<(Int, Int)> = [(3, 12), (7, 9)]
 
 // This says what the writer needs, without the model.
 test "of any slips in a sound story, the top one is reported" {

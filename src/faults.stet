@@ -8,9 +8,14 @@ pub data Fault { row: Row, mistake: Mistake, undeclared: List<Text> = [] }
 pub spec fn is_passed_over(fault: Fault, faults: [Fault]) -> Bool {
   any below in faults {
     below.row.number > fault.row.number
+      and not declares_nothing(below.row)
       and not intended_name(below.row).is_empty()
       and fault.undeclared.has(intended_name(below.row))
   }
+}
+
+pub spec fn declares_nothing(row: Row) -> Bool {
+  unicode.words(row.text).first() is some("go" | "if" | "set")
 }
 
 pub spec fn has_one_per_row(faults: [Fault]) -> Bool {
