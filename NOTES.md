@@ -1,9 +1,6 @@
 # Notes
 ## Open questions
-- In README.md's rule for passing over a row, "a faulty row" is taken to mean one with any mistake.
-  So of two `go boat` rows with no such scene, the lower is reported, since `boat` is its second
-  word, and mending it sends you back up to the other. Should a row that only uses the name, by
-  `go`, `if` or `set`, be left out of that rule?
+None.
 
 ## Rules that must always hold
 1. A line is offered exactly when the story is in its scene and its condition holds.

@@ -88,8 +88,9 @@ A name may be used above the row that declares it. So that a slip in a declarati
 a row that uses the name, a row that uses an undeclared name is passed over if a faulty row further
 down has that name as its second word, up to any `:` or `=`. In `visits(...)` and `heard(...)`, the
 scene's name and the line's each count as a name. So with `go boat` above `scen boat: The Boat`,
-it's `scen` that's reported. A row with any mistake is faulty, so if `lied` is never declared, an
-`if lied` is also passed over for a `set lied = true` below it.
+it's `scen` that's reported. A row whose first word is `go`, `if` or `set` declares nothing, so it
+never causes another to be passed over. Of two `go boat` rows with no such scene, the first is
+reported.
 
 ## What's proved and what's tested
 These are proved, for any story and choices once they've been read:

@@ -67,7 +67,9 @@ pub fn first_mistake(take faults: List<Fault>) -> Mistake? {
 }
 
 // The name that a faulty row may have been meant to declare: its second word, up to any `:` or `=`.
+// It's empty for a row that only uses names.
 pub fn intended_name(row: Row) -> Text {
   words = unicode.words(row.text)
+  if words.first() is some("go" | "if" | "set") { return "" }
   (words.get(1) else "").cut(':').0.cut('=').0
 }
