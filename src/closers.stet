@@ -1,11 +1,10 @@
-// Proves that the choice that's blamed for closing a comparison really did. There's no code here.
+// Proves that the ledger's steps begin with the values between choices. There's no code here.
 import ./blame { Requirement, is_met, step_start, was_met }
 import ./ledger {
   Change, ExactChange, ExactOrigin, Ledger, after_effects, changes_by, values_after,
 }
 import ./playthrough { after_choices, changes_after, initial_values }
 import ./story { Effect, LineId, Story }
-import ./timeline { Timeline }
 
 // Whether a new playthrough of these choices meets the requirement as this step begins. Step 0 is
 // the opening scene's, and step 1 is the first choice. It doesn't use the ledger.
@@ -20,47 +19,34 @@ pub spec fn is_met_before_step(
     and is_met(requirement, after_choices(story, choices[..step - 1]).values)
 }
 
-// However we got here, a failing comparison is blamed on the latest step that began with it met. If
-// there's no such step, nothing is blamed.
-pub proof fn the_blamed_step_closed_it(timeline: Timeline, requirement: Requirement) {
-  require not is_met(requirement, timeline.now.ledger.values)
+// The step that made this change began where the ledger says that it did.
+pub proof fn step_of_change(
+  story: Story,
+  made: [LineId],
+  ledger: Ledger,
+  requirement: Requirement,
+  at: Int,
+) {
+  require ledger.initial == initial_values(story), ledger.record() == changes_after(story, made)
+  require 0 <= at < ledger.changes.size
 
-  spec story = timeline.story.value
-  spec made = timeline.now.made
-  spec ledger = timeline.now.ledger
+  spec step = ledger.changes[at].origin.step
+  claim was_met(requirement, ledger, step_start(ledger.changes, at))
+    == is_met_before_step(requirement, story, made, step)
 
-  claim if blame.closing_change(requirement, ledger) is some(at) {
-    is_met_before_step(requirement, story, made, ledger.changes[at].origin.step)
-  } by {
-    if blame.closing_change(requirement, ledger) is some(at) {
-      step = ledger.changes[at].origin.step
-      steps_are_counted(story, made)
-      step_begins_there(story, made, ledger, requirement, step)
-      step_begins_there(story, made, ledger, requirement, step + 1)
-      start_is_unique(ledger.changes, at, changes_before(story, made, step).size)
-    }
-  }
-
-  claim every step in 0..=made.size + 1 {
-    if blame.closing_change(requirement, ledger) returns closing {
-      if is_met_before_step(requirement, story, made, step) {
-        closing is some(at) and step <= ledger.changes[at].origin.step
-      }
-    }
-  } by {
-    step_begins_there(story, made, ledger, requirement, step)
-  }
+  steps_are_counted(story, made)
+  step_begins_there(story, made, ledger, requirement, step)
+  step_begins_there(story, made, ledger, requirement, step + 1)
+  start_is_unique(ledger.changes, at, changes_before(story, made, step).size)
 }
 
-// The rest are steps of that proof.
-
-spec fn changes_before(story: Story, choices: [LineId], step: Int) -> [ExactChange] {
+pub spec fn changes_before(story: Story, choices: [LineId], step: Int) -> [ExactChange] {
   if 1 <= step <= choices.size + 1 { changes_after(story, choices[..step - 1]) } else { [] }
 }
 
 // The ledger has the changes of earlier steps, which leave the values that this one begins with,
 // and then those of this step and later ones.
-proof fn step_begins_there(
+pub proof fn step_begins_there(
   story: Story,
   made: [LineId],
   ledger: Ledger,
@@ -84,6 +70,8 @@ proof fn step_begins_there(
     exact_changes_agree(ledger.initial, ledger.changes[..first])
   }
 }
+
+// The rest are steps of those proofs.
 
 proof fn start_is_unique(changes: [Change], at: Int, first: Int) {
   require 0 <= first <= at < changes.size

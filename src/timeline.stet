@@ -2,6 +2,8 @@
 //
 // Nothing is ever undone. Each move replays the story from its start, so there's no kind of state
 // that a rewind could forget to restore.
+import ./blame { Requirement, is_met }
+import ./closers { is_met_before_step }
 import ./condition { VariableId }
 import ./counts
 import ./playthrough { Playthrough, after_choices, can_be_played, is_available, replay }
@@ -82,6 +84,34 @@ pub proof fn last_change_names_the_last_setter(timeline: Timeline, variable: Var
   }
 
   setters.last_setter_is_credited(timeline.story.value, timeline.now.made, variable)
+}
+
+// However we got here, a failing comparison is blamed on the latest step that began with it met. If
+// there's no such step, nothing is blamed.
+pub proof fn the_blamed_step_closed_it(timeline: Timeline, requirement: Requirement) {
+  require not is_met(requirement, timeline.now.ledger.values)
+
+  spec story = timeline.story.value
+  spec made = timeline.now.made
+  spec ledger = timeline.now.ledger
+
+  claim if blame.closing_change(requirement, ledger) is some(at) {
+    is_met_before_step(requirement, story, made, ledger.changes[at].origin.step)
+  } by {
+    if blame.closing_change(requirement, ledger) is some(at) {
+      closers.step_of_change(story, made, ledger, requirement, at)
+    }
+  }
+
+  claim every step in 0..=made.size + 1 {
+    if blame.closing_change(requirement, ledger) returns closing {
+      if is_met_before_step(requirement, story, made, step) {
+        closing is some(at) and step <= ledger.changes[at].origin.step
+      }
+    }
+  } by {
+    closers.step_begins_there(story, made, ledger, requirement, step)
+  }
 }
 
 // Begins before the first choice.
