@@ -37,7 +37,6 @@ pub proof fn step_of_change(
   steps_are_counted(story, made)
   step_begins_there(story, made, ledger, requirement, step)
   step_begins_there(story, made, ledger, requirement, step + 1)
-  start_is_unique(ledger.changes, at, changes_before(story, made, step).size)
 }
 
 pub spec fn changes_before(story: Story, choices: [LineId], step: Int) -> [ExactChange] {
@@ -72,19 +71,6 @@ pub proof fn step_begins_there(
 }
 
 // The rest are steps of those proofs.
-
-proof fn start_is_unique(changes: [Change], at: Int, first: Int) {
-  require 0 <= first <= at < changes.size
-  require every other, change in changes {
-    (change.origin.step < changes[at].origin.step) == (other < first)
-  }
-
-  require every other in 0..at { changes[other].origin.step <= changes[at].origin.step }
-
-  claim step_start(changes, at) == first
-
-  if at > first { start_is_unique(changes, at - 1, first) }
-}
 
 proof fn steps_are_counted(story: Story, choices: [LineId]) {
   claim every change in changes_after(story, choices) { change.origin.step <= choices.size }
