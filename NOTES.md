@@ -1,6 +1,9 @@
 # Notes
 ## Open questions
-None.
+- The search for ways has to end within five seconds, and has to finish for 200 choices with six
+  lines in each scene. But a line can have any number of effects and comparisons, so with enough of
+  them it can't do both. The five seconds win, and the page says that the search was cut short. Is
+  that right? README.md gives the sizes that finish.
 
 ## Rules that must always hold
 1. A line is offered exactly when the story is in its scene and its condition holds.
@@ -17,7 +20,12 @@ None.
 9. A choice that I'm told closed a comparison is one before which it was met, and it hasn't been met
    between choices since.
 10. At 80 by 24, I can read the whole of each name in Choices and Variables, each line's text, and
-    each of its conditions.
+    each of its conditions. I can read the whole of each way too.
+11. Each way that I'm shown really opens my line, and I'm told that there's none only if there's
+    none.
+12. Looking at the ways changes nothing. Taking one changes just the choices that it names, and one
+    undo puts them back.
+13. The page of ways is ready within five seconds of `w`, whatever the story and the list.
 
 ## Other rules
 - Prose has no conditions, and is shown on every visit. Only a dialogue option can be heard once.
@@ -35,13 +43,21 @@ None.
 - Enter on a locked line selects the first choice that's shown as closing it, or else the first that
   set a failing value. That goes for an `or` too. Enter on that rewinds to just before it.
 - A step or a change leaves the keys in the panel that has them. If that's an explanation, and the
-  selected line is no longer a locked one, they go to the lines.
+  selected line is no longer a locked one, they go to the lines. They do after taking a way too.
 - On the page that `r` opens, keys only scroll it, close it or quit. For a locked line, it has the
   whole explanation. Closing it gives the keys back to the panel that had them.
 - The message about where the replay stops is cut off after six rows.
 - For a value that has never been set, the explanation names up to five places that could set it.
 - Choosing the line that the list already has is just a step. After a real change, the screen goes
-  to where the replay ended. Undo goes back to where the change was made.
+  to where the replay ended, but after taking a way it stays at my line. Undo goes back to where
+  the change was made, and if that was a way, it selects the locked line.
+- `w` works from any panel, but not on the page that `r` opens. Closing its page without taking a
+  way gives the keys back to the panel that had them.
+- Of the ways of one size, the one that keeps the most choices before it comes first, and then the
+  one that takes out fewer. After that they go by the lines put in, in the story's order, with a
+  shorter run before one that it begins. Of ways that give the same list, only the first is shown.
+- A search is cut short after four seconds, which leaves one to draw the page. The ways that it
+  shows are then the first of those that a whole search would. Keys wait until it has ended.
 - A choice that names no line of the story is a mistake in the tester's list.
 - In either file, a row ends at LF, CR LF or a CR by itself.
 - A row is passed over as a whole, even if it has another mistake as well.
