@@ -105,6 +105,14 @@ fn Ledger.apply_one(edit self, effect: Effect, origin: Origin) {
   @changes.push(Change { variable: effect.variable, before, after, origin })
 }
 
+// Undoes the latest changes, and keeps the first `count`.
+pub fn Ledger.rewind(edit self, count: Size) {
+  require count <= @changes.size
+
+  for change in reverse @changes[count..] { @values[change.variable] = change.before }
+  @changes.truncate(count)
+}
+
 // The position of the change that last set this variable, or none if nothing has.
 pub fn Ledger.last_change(self, variable: VariableId) -> Size? {
   require variable < @values.size

@@ -135,7 +135,7 @@ fn start(story: Story) -> Playthrough {
   playthrough
 }
 
-fn Playthrough.choose(edit self, story: Story, id: LineId) {
+pub fn Playthrough.choose(edit self, story: Story, id: LineId) {
   proved require is_available(story, @situation(), id)
 
   claim @made == old @made + [id] and @ledger.initial == old @ledger.initial
@@ -147,6 +147,16 @@ fn Playthrough.choose(edit self, story: Story, id: LineId) {
   @made.push(id)
   @ledger.apply(line.effects, Origin { step: @made.size, scene: @scene, line: id })
   if line.next is some(next) { @enter(story, next) }
+}
+
+// Undoes the latest choice, in a time that doesn't depend on how many came before it.
+pub fn Playthrough.take_back(edit self, story: Story) {
+  require not @made.is_empty()
+
+  line = story.lines[@made.remove(@made.size - 1)]
+  on_entering = if line.next is some(next) { story.scenes[next].effects.size } else { 0 }
+  @ledger.rewind(@ledger.changes.size - line.effects.size - on_entering)
+  @scene = line.scene
 }
 
 fn Playthrough.enter(edit self, story: Story, id: SceneId) {

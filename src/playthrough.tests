@@ -1,4 +1,5 @@
-import ./samples { boat_story, lines_named }
+import ./model { ModelStory, ModelTimeline, Report }
+import ./samples { app_for, boat_story, lines_named }
 
 fn play(names: Str) -> Playthrough { replay(boat_story(), lines_named(boat_story(), names)) }
 
@@ -41,4 +42,17 @@ test "a replay stops at a locked choice, even if the next one is available" {
 
 test "a line of the same name in another scene isn't a substitute" {
   expect play("dock.leave dock.leave").made.size == 1
+}
+
+test "taking a choice back leaves the playthrough as if it had never been made" (
+  model: ModelStory,
+  report: Report,
+) {
+  timeline = app_for(ModelTimeline.new(model, report)).timeline
+  (story, choices) = (timeline.story.value, timeline.choices.value)
+  var playthrough = replay(story, choices)
+  for count in reverse 0..playthrough.made.size {
+    playthrough.take_back(story)
+    expect playthrough == replay(story, choices[..count])
+  }
 }
