@@ -38,6 +38,12 @@ pub fn boat_story() -> Story {
     """)
 }
 
+pub const ferryman: Str = embed "../examples/ferryman.story"
+
+// The first eight choices of the tester's report, which end in Midstream.
+pub const to_midstream = "landing.greet landing.chapel chapel.plaque chapel.leave landing.board"
+  + " toll.plead shallows.row midstream.mara"
+
 // The gift adds 2 to trust, and the scene that it leads to takes `loss` away.
 pub fn gift_story(trust: Int, loss: Int) -> Text {
   "score trust = {trust} / scene dock: The Dock / line insult: Insult him. / set trust -= 3"

@@ -1,8 +1,10 @@
 // Puts the state of a playthrough into words.
 import ./condition { VariableId }
 import ./ledger { Change }
+import ./search { Finding }
 import ./story { Story }
 import ./timeline { Timeline }
+import ./way { Way }
 
 pub fn value(story: Story, variable: VariableId, number: Int) -> Text {
   if story.variables.all[variable].kind.is_number { "{number}" } else { "{number != 0}" }
@@ -31,4 +33,24 @@ pub fn replay_outcome(timeline: Timeline) -> Text {
   }
 
   "The replay stops at choice {timeline.playable + 1} of {count}: {line.name} {reason}."
+}
+
+// Such as `replace 6 toll.plead with toll.pay`.
+pub fn way(timeline: Timeline, finding: Finding) -> Text {
+  Way { start, removed, inserted } = finding.way
+  taken_out = List.filled_by(removed, at => numbered_choice(timeline, start + at)).join(", ")
+  put_in = inserted.map(id => timeline.story.lines[id].name).join(", ")
+  action = match (removed, inserted.size) {
+    (0, _) if start == 0 => "insert {put_in} at the start"
+    (0, _) => "insert {put_in} after {numbered_choice(timeline, start - 1)}"
+    (_, 0) => "remove {taken_out}"
+    else => "replace {taken_out} with {put_in}"
+  }
+
+  stop = finding.stops_at else return action
+  "{action} (then stops at {timeline.story.lines[stop].name})"
+}
+
+fn numbered_choice(timeline: Timeline, position: Size) -> Text {
+  "{position + 1} {timeline.story.lines[timeline.choices.value[position]].name}"
 }

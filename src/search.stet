@@ -1,0 +1,112 @@
+// Finds the smallest changes to the choices that would open a locked line.
+import ./playthrough { Playthrough, replay }
+import ./story { LineId, Story }
+import ./timeline { Timeline }
+import ./way { Way }
+
+// These limits come from the ticket.
+const max_size = 3
+const max_shown = 20
+
+// `stops_at` is the first choice that would be unavailable, of those after the user's place.
+pub data Finding { way: Way, stops_at: LineId? }
+
+pub type Outcome = all_found | more_exist
+pub data Findings { ways: List<Finding>, outcome: Outcome }
+
+type Search {
+  story: read Story,
+  // The choices that have been made, and then the locked line. A way has to let all of it replay.
+  route: [LineId],
+  // The choices after the user's place.
+  later: [LineId],
+  // Every way is tried on this and then taken back, so the choices before it aren't played again.
+  trial: Playthrough,
+  found: List<Finding> = [],
+}
+
+// Returns the ways of the smallest size that has any, in the order that NOTES.md gives.
+pub fn find_ways(timeline: Timeline, line: LineId) -> Findings {
+  story = timeline.story.value
+  route = timeline.now.made + [line]
+  later = timeline.choices.value[timeline.position()..]
+  var search = Search { story, route, later, trial: replay(story, []) }
+
+  // The search fails in order to end early.
+  search.run() catch outcome { return Findings { ways: search.found, outcome } }
+  Findings { ways: search.found, outcome: :all_found }
+}
+
+fn Search.position(self) -> Size { @route.size - 1 }
+
+fn Search.run(edit self) {
+  for size in 1..=max_size {
+    _ = @play(@route[..@position()])
+    for start in reverse 0..@route.size {
+      @rewind(start)
+      for removed in 0..=min(size, @position() - start) { @try_runs(start, removed, size) }
+    }
+
+    if not @found.is_empty() { return }
+  }
+}
+
+// Tries the run of lines that the trial has played since `start`, and then each that it begins.
+fn Search.try_runs(edit self, start: Size, removed: Size, size: Size) {
+  depth = @trial.made.size
+  if max(removed, depth - start) == size {
+    @try_way(Way { start, removed, inserted: @trial.made[start..] })
+  }
+
+  if depth - start == size { return }
+  for id in @story.scenes[@trial.scene].lines {
+    if @step(id) {
+      @try_runs(start, removed, size)
+      @rewind(depth)
+    }
+  }
+}
+
+// The trial has just played the way's lines, and is left there.
+fn Search.try_way(edit self, take way: Way) {
+  if not @found.is_empty() and @can_start_later(way) { return }
+
+  depth = @trial.made.size
+  if @play(@route[way.start + way.removed..]) is none {
+    if @found.size == max_shown { fail Outcome.more_exist }
+    @trial.take_back(@story)  // The user's list goes on without the line.
+    stops_at = @play(@later)
+    @found.push(Finding { way, stops_at })
+  }
+
+  @rewind(depth)
+}
+
+// Whether the changed list still has the same choice at the way's start. Then a way that's no
+// larger starts after that choice and gives the same list, and it has already been tried. Nothing
+// else can repeat a way of the smallest size, since of two with one start and list, one is smaller.
+fn Search.can_start_later(self, way: Way) -> Bool {
+  end = way.start + way.removed
+  first = way.inserted.first() else if end < @position() { @route[end] } else { return false }
+  way.start < @position() and first == @route[way.start]
+}
+
+// Makes these choices until one is unavailable, and returns that one.
+fn Search.play(edit self, choices: [LineId]) -> LineId? {
+  for id in choices {
+    if not @step(id) { return id }
+  }
+
+  none
+}
+
+// Makes this choice if it's offered.
+fn Search.step(edit self, id: LineId) -> Bool {
+  if not @trial.is_offered(@story, id) { return false }
+  @trial.choose(@story, id)
+  true
+}
+
+fn Search.rewind(edit self, position: Size) {
+  while @trial.made.size > position { @trial.take_back(@story) }
+}

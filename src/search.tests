@@ -1,0 +1,77 @@
+import ./app { App }
+import ./samples { app_of, ferryman, lines_named, to_midstream }
+import ./wording
+
+// The ways to open the named line from this position, in words.
+fn ways(take app: App, position: Size, name: Str) -> List<Text> {
+  app.go_to(position)
+  findings = find_ways(app.timeline, lines_named(app.story(), name)[0])
+  words = findings.ways.map(finding => wording.way(app.timeline, finding))
+  if findings.outcome is :all_found { words } else { words + [findings.outcome.name] }
+}
+
+fn report() -> App { app_of(ferryman, "{to_midstream} midstream.silence") }
+
+const ways_to_confession: List<Text> = [
+  "insert midstream.haggle after 8 midstream.mara",
+  "insert midstream.haggle after 7 shallows.row",
+  "replace 6 toll.plead with toll.pay",
+]
+
+test "only the smallest ways are listed, with the latest first" {
+  expect ways(report(), 8, "midstream.confession") == ways_to_confession
+}
+
+test "a choice can be removed or replaced" {
+  expect ways(report(), 8, "midstream.mara")
+    == ["remove 8 midstream.mara", "replace 8 midstream.mara with midstream.haggle"]
+}
+
+test "a way counts even if a later choice would then be unavailable" {
+  expect ways(report(), 7, "midstream.confession") == [
+    "insert midstream.mara, midstream.haggle after 7 shallows.row (then stops at midstream.mara)",
+    "insert midstream.haggle, midstream.mara after 7 shallows.row (then stops at midstream.mara)",
+  ]
+}
+
+test "a way can be a detour of three lines, but no more" {
+  app = app_of(ferryman, "landing.greet landing.board toll.pay shallows.row midstream.silence")
+  expect ways(app, 4, "midstream.confession").is_empty()
+  expect ways(app, 4, "midstream.mara") == [
+    "insert landing.chapel, chapel.plaque, chapel.leave after 1 landing.greet",
+    "insert landing.chapel, chapel.plaque, chapel.leave at the start",
+    "replace 1 landing.greet with landing.chapel, chapel.plaque, chapel.leave",
+  ]
+}
+
+test "a way can let a replay that had stopped go on" {
+  app = app_of(ferryman, "{to_midstream} midstream.confession confession.forgive")
+  expect ways(app, 8, "midstream.confession") == ways_to_confession
+}
+
+fn ways_after_repeats(count: Size) -> List<Text> {
+  rows = "score n / scene a: A / line x: X / set n += 1 / line y: Y / if n < 3 / go b / scene b: B"
+  ways(app_of(rows, "a.x ".repeat(count)), count, "a.y")
+}
+
+test "of ways that give the same list, only the first is shown" {
+  expect ways_after_repeats(3) == ["remove 3 a.x"]
+  expect ways_after_repeats(5) == ["remove 3 a.x, 4 a.x, 5 a.x"]
+  expect ways_after_repeats(6).is_empty()
+}
+
+test "a way can go through another scene" {
+  rows = "flag key / scene fork: Fork / line road: Road / go road / line wood: Wood / go wood"
+    + " / scene road: Road / line on: On / go gate / scene wood: Wood / set key = true"
+    + " / line on: On / go gate / scene gate: Gate / line open: Open / if key"
+  expect ways(app_of(rows, "fork.road road.on"), 2, "gate.open")
+    == ["replace 1 fork.road, 2 road.on with fork.wood, wood.on"]
+}
+
+test "there are more only if there are over 20" {
+  count = each(20, 21)
+  rows = "flag key / scene a: A / line y: Y / if key"
+    + List.filled_by(count, at => " / line x{at}: X / set key = true").join("")
+  shown = List.filled_by(20, at => "insert a.x{at} at the start")
+  expect ways(app_of(rows), 0, "a.y") == if count == 20 { shown } else { shown + ["more_exist"] }
+}
