@@ -385,3 +385,74 @@ fn ModelTimeline.alter(edit self, take choices: List<Choice>) {
   @choices = choices
   @position = @playable()
 }
+
+// A way in words, the whole list that it gives, and the matching place in that.
+pub data ModelWay { text: Text, choices: List<Choice>, position: Int }
+
+// Each run of up to `size` lines that can be played after these choices.
+fn ModelStory.runs_after(self, choices: [Choice], size: Int) -> List<List<Choice>> {
+  var runs: List<List<Choice>> = [[]]
+  if size == 0 { return runs }
+  (world, _) = @play(choices)
+  for slot in Slot.all {
+    first = Choice { place: world.place, slot }
+    if not world.offers(self, first) { continue }
+    for rest in @runs_after(choices + [first], size - 1) { runs.push([first] + rest) }
+  }
+
+  runs
+}
+
+// All the ways to open this line that are of the smallest size, however many there are.
+pub fn ModelTimeline.ways(self, line: Choice) -> List<ModelWay> {
+  var found = List<(Int, Int, List<Choice>)>()
+  for size in 1..=3 {
+    for kept in 0..=@position {
+      for run in @story.runs_after(@choices[..kept], size) {
+        for removed in 0..=min(size, @position - kept) {
+          changed = @choices[..kept] + run + @choices[kept + removed..@position]
+          (world, count) = @story.play(changed)
+          if count == changed.size and world.offers(@story, line) {
+            found.push((kept, removed, run))
+          }
+        }
+      }
+    }
+
+    if not found.is_empty() { break }
+  }
+
+  found.sort_by(((kept, removed, run)) => {
+    (-kept, removed, run.map(choice => (Int(choice.place), Int(choice.slot))))
+  })
+
+  var ways = List<ModelWay>()
+  for (kept, removed, run) in found {
+    way = @way(kept, removed, run)
+    if not ways.any(earlier => earlier.choices == way.choices) { ways.push(way) }
+  }
+
+  ways
+}
+
+fn ModelTimeline.way(self, kept: Int, removed: Int, run: [Choice]) -> ModelWay {
+  numbered = List.filled_by(@position, at => "{at + 1} {@choices[at].name()}")
+  out = numbered[kept..kept + removed].join(", ")
+  names = run.map(choice => choice.name()).join(", ")
+  var text = if run.is_empty() {
+    "remove {out}"
+  } else if removed > 0 {
+    "replace {out} with {names}"
+  } else if numbered[..kept].last() is some(last) {
+    "insert {names} after {last}"
+  } else {
+    "insert {names} at the start"
+  }
+
+  choices = @choices[..kept] + run + @choices[kept + removed..]
+  if choices.get(@story.play(choices).1) is some(stop) {
+    text.add(" (then stops at {stop.name()})")
+  }
+
+  ModelWay { text, choices, position: choices.size - (@choices.size - @position) }
+}

@@ -1,5 +1,6 @@
 import ./app { App }
-import ./samples { app_of, ferryman, lines_named, to_midstream }
+import ./model { Choice, ModelStory, ModelTimeline, Report, Slot }
+import ./samples { app_for, app_of, ferryman, lines_named, to_midstream }
 import ./wording
 
 // The ways to open the named line from this position, in words.
@@ -74,4 +75,17 @@ test "there are more only if there are over 20" {
     + List.filled_by(count, at => " / line x{at}: X / set key = true").join("")
   shown = List.filled_by(20, at => "insert a.x{at} at the start")
   expect ways(app_of(rows), 0, "a.y") == if count == 20 { shown } else { shown + ["more_exist"] }
+}
+
+test "the ways agree with a plain model" (story: ModelStory, report: Report, steps_back: u8) {
+  set_time_limit(120s)  // The model plays the whole story again for each way that it tries.
+  var model = ModelTimeline.new(story, report)
+  model.go_to(model.playable() - steps_back % (model.playable() + 1))
+  for slot in Slot.all {
+    line = Choice { place: model.world().place, slot }
+    if model.world().offers(story, line) { continue }
+    all = model.ways(line).map(way => way.text)
+    expect ways(app_for(model), model.position, line.name())
+      == if all.size > 20 { all[..20] + ["more_exist"] } else { all }
+  }
 }
