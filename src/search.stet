@@ -11,7 +11,7 @@ const max_shown = 20
 // `stops_at` is the first choice that would be unavailable, of those after the user's place.
 pub data Finding { way: Way, stops_at: LineId? }
 
-pub type Outcome = all_found | more_exist
+pub type Outcome = all_found | more_exist | cut_short
 pub data Findings { ways: List<Finding>, outcome: Outcome }
 
 type Search {
@@ -25,26 +25,27 @@ type Search {
   found: List<Finding> = [],
 }
 
-// Returns the ways of the smallest size that has any, in the order that NOTES.md gives.
-pub fn find_ways(timeline: Timeline, line: LineId) -> Findings {
+// Returns the ways of the smallest size that has any, in the order that NOTES.md gives. It asks
+// `is_late` before each choice that it tries, and once that's true, returns those that it has.
+pub fn find_ways(timeline: Timeline, line: LineId, is_late: fn() -> Bool) -> Findings {
   story = timeline.story.value
   route = timeline.now.made + [line]
   later = timeline.choices.value[timeline.position()..]
   var search = Search { story, route, later, trial: replay(story, []) }
 
   // The search fails in order to end early.
-  search.run() catch outcome { return Findings { ways: search.found, outcome } }
+  search.run(is_late) catch outcome { return Findings { ways: search.found, outcome } }
   Findings { ways: search.found, outcome: :all_found }
 }
 
 fn Search.position(self) -> Size { @route.size - 1 }
 
-fn Search.run(edit self) {
+fn Search.run(edit self, is_late: fn() -> Bool) {
   for size in 1..=max_size {
-    _ = @play(@route[..@position()])
+    _ = @play(@route[..@position()], is_late)
     for start in reverse 0..@route.size {
       @rewind(start)
-      for removed in 0..=min(size, @position() - start) { @try_runs(start, removed, size) }
+      for removed in 0..=min(size, @position() - start) { @try_runs(start, removed, size, is_late) }
     }
 
     if not @found.is_empty() { return }
@@ -52,30 +53,30 @@ fn Search.run(edit self) {
 }
 
 // Tries the run of lines that the trial has played since `start`, and then each that it begins.
-fn Search.try_runs(edit self, start: Size, removed: Size, size: Size) {
+fn Search.try_runs(edit self, start: Size, removed: Size, size: Size, is_late: fn() -> Bool) {
   depth = @trial.made.size
   if max(removed, depth - start) == size {
-    @try_way(Way { start, removed, inserted: @trial.made[start..] })
+    @try_way(Way { start, removed, inserted: @trial.made[start..] }, is_late)
   }
 
   if depth - start == size { return }
   for id in @story.scenes[@trial.scene].lines {
-    if @step(id) {
-      @try_runs(start, removed, size)
+    if @step(id, is_late) {
+      @try_runs(start, removed, size, is_late)
       @rewind(depth)
     }
   }
 }
 
 // The trial has just played the way's lines, and is left there.
-fn Search.try_way(edit self, take way: Way) {
+fn Search.try_way(edit self, take way: Way, is_late: fn() -> Bool) {
   if not @found.is_empty() and @can_start_later(way) { return }
 
   depth = @trial.made.size
-  if @play(@route[way.start + way.removed..]) is none {
+  if @play(@route[way.start + way.removed..], is_late) is none {
     if @found.size == max_shown { fail Outcome.more_exist }
     @trial.take_back(@story)  // The user's list goes on without the line.
-    stops_at = @play(@later)
+    stops_at = @play(@later, is_late)
     @found.push(Finding { way, stops_at })
   }
 
@@ -92,16 +93,17 @@ fn Search.can_start_later(self, way: Way) -> Bool {
 }
 
 // Makes these choices until one is unavailable, and returns that one.
-fn Search.play(edit self, choices: [LineId]) -> LineId? {
+fn Search.play(edit self, choices: [LineId], is_late: fn() -> Bool) -> LineId? {
   for id in choices {
-    if not @step(id) { return id }
+    if not @step(id, is_late) { return id }
   }
 
   none
 }
 
 // Makes this choice if it's offered.
-fn Search.step(edit self, id: LineId) -> Bool {
+fn Search.step(edit self, id: LineId, is_late: fn() -> Bool) -> Bool {
+  if is_late() { fail Outcome.cut_short }
   if not @trial.is_offered(@story, id) { return false }
   @trial.choose(@story, id)
   true

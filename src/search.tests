@@ -3,10 +3,15 @@ import ./model { Choice, ModelStory, ModelTimeline, Report, Slot }
 import ./samples { app_for, app_of, ferryman, lines_named, to_midstream }
 import ./wording
 
-// The ways to open the named line from this position, in words.
-fn ways(take app: App, position: Size, name: Str) -> List<Text> {
+// The ways to open the named line from this position, in words. Time runs out after `steps`.
+fn ways(take app: App, position: Size, name: Str, steps: Int = Int.max_value()) -> List<Text> {
   app.go_to(position)
-  findings = find_ways(app.timeline, lines_named(app.story(), name)[0])
+  var taken = 0
+  findings = find_ways(app.timeline, lines_named(app.story(), name)[0], () => {
+    taken += 1
+    taken > steps
+  })
+
   words = findings.ways.map(finding => wording.way(app.timeline, finding))
   if findings.outcome is :all_found { words } else { words + [findings.outcome.name] }
 }
@@ -75,6 +80,21 @@ test "there are more only if there are over 20" {
     + List.filled_by(count, at => " / line x{at}: X / set key = true").join("")
   shown = List.filled_by(20, at => "insert a.x{at} at the start")
   expect ways(app_of(rows), 0, "a.y") == if count == 20 { shown } else { shown + ["more_exist"] }
+}
+
+test "whenever time runs out, the ways so far are the first of them all, and it says so" {
+  (app, position) = (report(), each(7, 8))
+  all = ways(app, position, "midstream.confession")
+  var counts = List<Int>(), steps = 0
+  loop {
+    shown = ways(app, position, "midstream.confession", steps)
+    if shown == all { break }
+    expect shown == all[..shown.size - 1] + ["cut_short"]
+    counts.push_unique(shown.size - 1)
+    steps += 1
+  }
+
+  expect counts == List.filled_by(all.size + 1, count => count)
 }
 
 test "the ways agree with a plain model" (story: ModelStory, report: Report, steps_back: u8) {
