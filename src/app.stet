@@ -2,11 +2,14 @@
 import ./condition { VariableId }
 import ./explanation { Clue }
 import ./playthrough { can_be_played, is_available }
+import ./search { Findings }
 import ./story { Line, LineId, Scene, Story }
 import ./timeline { Timeline }
+import ./way { Way }
 
-// The choices as they were before a change, and where that change was made.
-type Version { choices: Frozen<List<LineId>>, position: Size }
+// The choices as they were before a change, and where that change was made. If it was made to open
+// a locked line, `row` is that line's.
+type Version { choices: Frozen<List<LineId>>, position: Size, row: Size? }
 
 pub data Selection {
   // A position in the list of choices.
@@ -17,6 +20,9 @@ pub data Selection {
   clues: Frozen<List<Clue>> = Frozen.of([]),
   clue_row: Size = 0,
   has_full_history: Bool = false,
+  // What would open that line, while the page that shows it covers the panels.
+  findings: Frozen<Findings>? = none,
+  way_row: Size = 0,
 }
 
 pub type App {
@@ -98,6 +104,8 @@ pub fn App.is_offered(self, id: LineId) -> Bool {
 
 // This is none in a scene that has no lines.
 pub fn App.selected_line(self) -> LineId? { try @scene().lines.get(@selection.row) }
+
+pub fn App.is_line_locked(self) -> Bool { @selected_line() is some(id) and not @is_offered(id) }
 
 pub fn App.select(edit self, row: Size) {
   if row == @selection.row { return }
@@ -198,6 +206,31 @@ pub fn App.remove_next(edit self) {
   @selection.move_to_next_choice(@timeline)
 }
 
+pub fn App.show_ways(edit self, is_late: fn() -> Bool) {
+  require @is_line_locked()
+
+  line = @scene().lines[@selection.row]
+  @selection.findings = Frozen.of(search.find_ways(@timeline, line, is_late))
+  @selection.way_row = 0
+}
+
+pub fn App.select_way(edit self, row: Size) { @selection.way_row = row }
+
+pub fn App.hide_ways(edit self) { @selection.findings = none }
+
+pub fn App.selected_way(self) -> Way? {
+  findings = try @selection.findings
+  (try findings.ways.get(@selection.way_row)).way
+}
+
+// Does nothing unless a way is selected.
+pub fn App.take_way(edit self) {
+  way = @selected_way() else return
+  @remember_version(@selection.row)
+  @timeline.apply(way)
+  @selection.move_to_line(@timeline, @selection.row)
+}
+
 pub fn App.change_count(self) -> Size { @earlier_versions.size }
 
 pub fn App.undo(edit self) {
@@ -211,23 +244,33 @@ pub fn App.undo(edit self) {
   version = @earlier_versions.pop() else return
   @timeline.replay_with(version.choices.value)
   @timeline.seek(version.position)
-  @selection.move_to_next_choice(@timeline)
+  @selection.move_to_line(@timeline, version.row else next_choice_row(@timeline))
 }
 
-fn App.remember_version(edit self) {
-  @earlier_versions.push(Version { choices: @timeline.choices, position: @timeline.position() })
+fn App.remember_version(edit self, row: Size? = none) {
+  position = @timeline.position()
+  @earlier_versions.push(Version { choices: @timeline.choices, position, row })
+}
+
+fn next_choice_row(timeline: Timeline) -> Size {
+  next = timeline.next_choice()
+  timeline.story.scenes[timeline.now.scene].lines.find_where(id => id == next) else 0
 }
 
 fn Selection.move_to_next_choice(edit self, timeline: Timeline) {
-  next = timeline.next_choice()
+  @move_to_line(timeline, next_choice_row(timeline))
+}
+
+fn Selection.move_to_line(edit self, timeline: Timeline, row: Size) {
   @choice_row = timeline.position()
-  @row = timeline.story.scenes[timeline.now.scene].lines.find_where(id => id == next) else 0
+  @row = row
   @explain(timeline)
 }
 
 fn Selection.explain(edit self, timeline: Timeline) {
   @clues = Frozen.of(clues_for(timeline, @row, @has_full_history))
   @clue_row = 0
+  @findings = none
 }
 
 fn clues_for(timeline: Timeline, row: Size, has_full_history: Bool) -> List<Clue> {

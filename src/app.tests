@@ -20,10 +20,20 @@ fn expect_same_lines(take app: App, model: ModelStory, world: World) {
   }
 }
 
-type Action = back | forward | go_to(u8) | choose(Slot) | insert(Slot) | remove | undo
+type Action =
+  | back
+  | forward
+  | go_to(u8)
+  | choose(Slot)
+  | insert(Slot)
+  | remove
+  | take_way(Slot, u8)
+  | undo
+
 type Actions = List<Action> where it.size <= 40
 
 test "the app agrees with a plain model" (story: ModelStory, report: Report, actions: Actions) {
+  set_time_limit(120s)  // The model plays the whole story again for each way that it tries.
   var model = ModelTimeline.new(story, report)
   var app = app_for(model)
   for action in actions {
@@ -54,6 +64,17 @@ test "the app agrees with a plain model" (story: ModelStory, report: Report, act
       :remove => {
         if app.timeline.next_choice() is not none { app.remove_next() }
         model.remove()
+      }
+      :take_way(slot, pick) => {
+        app.select(Int(slot))
+        if not app.is_line_locked() { continue }
+        ways = model.ways(Choice { place: model.world().place, slot })
+        row = pick % ways.size.clamp(1, 20)
+        app.show_ways(() => false)
+        app.select_way(row)
+        app.take_way()
+        if ways.get(row) is some(way) { model.take_way(way) }
+        expect app.selection.row == Int(slot) and app.is_line_locked() == ways.is_empty()
       }
       :undo => {
         app.undo()

@@ -456,3 +456,8 @@ fn ModelTimeline.way(self, kept: Int, removed: Int, run: [Choice]) -> ModelWay {
 
   ModelWay { text, choices, position: choices.size - (@choices.size - @position) }
 }
+
+pub fn ModelTimeline.take_way(edit self, way: ModelWay) {
+  @alter(way.choices)
+  @position = way.position
+}

@@ -9,6 +9,7 @@ import ./counts
 import ./playthrough { Playthrough, after_choices, can_be_played, is_available, replay }
 import ./setters
 import ./story { LineId, SceneId, Story, keeps_count }
+import ./way { Way }
 
 // The fields are frozen because the interface copies its state for each key.
 pub type Timeline {
@@ -178,6 +179,13 @@ pub fn Timeline.remove_next(edit self) {
   claim identical(@story, old @story)
 
   @replay_with(@choices_made() + @choices_after_next())
+}
+
+// Changes the choices before the position in this way, and stays at the matching position.
+pub fn Timeline.apply(edit self, way: Way) {
+  position = way.moved(@position())
+  @replay_with(way.applied_to(@choices.value))
+  @seek(position)
 }
 
 fn Timeline.choices_made(self) -> [LineId] { @choices.value[..@position()] }

@@ -175,7 +175,7 @@ fn clue_row(clue: Clue) {
 }
 
 fn why_panel(edit app: App) {
-  is_locked = app.selected_line() is some(id) and not app.is_offered(id)
+  is_locked = app.is_line_locked()
   title = if is_locked { "Why that line is locked" } else { "Conditions" }
   ui.panel(title, height: :fill, () => {
     clues = app.selection.clues
