@@ -1,31 +1,9 @@
 // Checks that long names and text can be read to their ends, on the smallest terminal.
-import extra/term_ui as ui
-import ./app { App }
 import ./samples { app_of }
-import ./view
+import ./screens { Terminal, name_of, panel_rows }
 
 const down = "\x1b[B"
 const right = "\x1b[C"
-
-type Terminal { app: App, session: ui.Session = ui.Session.new((80, 24)) }
-
-// Returns the screen after these keys.
-fn Terminal.press(edit self, keys: Str) -> Text {
-  @session.send_keys(keys)
-  edit app = @app
-  @session.render((edit provider) => with ui.View = edit provider { view.show(edit app) }).text()
-}
-
-// The rows of a panel at the screen's left edge, without their scrollbar or any runs of spaces.
-fn panel_rows(screen: Str, title: Str) -> List<Text> {
-  inside = (screen.cut_text("╭ {title} ").1 else "").cut_text("\n╰").0
-  inside.lines()
-    .filter_map(row => {
-      cells = try row.split_text("│").get(1)
-      cells.replace("┃", " ").words().map(word => copy word).join(" ")
-    })
-    .filter(row => not row.is_empty())
-}
 
 // Presses down until the panel stops scrolling, and returns each row that it showed.
 fn Terminal.scroll_through(edit self, title: Str) -> List<Text> {
@@ -36,13 +14,6 @@ fn Terminal.scroll_through(edit self, title: Str) -> List<Text> {
     rows.extend(next.last_items(1))
     shown = next
   }
-}
-
-// A name of this size, in which no two rows' worth are alike.
-fn name_of(letter: Str, size: Int) -> Text {
-  var name = ""
-  while name.size < size { name.add("{letter}{name.size}_") }
-  name[..size]
 }
 
 test "names that begin alike are shown whole, and a step is still one choice" {
