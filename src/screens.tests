@@ -1,5 +1,6 @@
 // Types into the view on the smallest terminal, and reads its panels back.
 import extra/term_ui as ui
+import extra/tui
 import ./app { App }
 import ./view
 
@@ -8,8 +9,15 @@ pub data Terminal { app: App, session: ui.Session = ui.Session.new((80, 24)) }
 // Returns the screen after these keys.
 pub fn Terminal.press(edit self, keys: Str) -> Text {
   @session.send_keys(keys)
+  @render().text()
+}
+
+// What's selected in the control that has the keys.
+pub fn Terminal.highlighted(edit self) -> Text { ui.highlighted_text(@render()) }
+
+fn Terminal.render(edit self) -> tui.Frame {
   edit app = @app
-  @session.render((edit provider) => with ui.View = edit provider { view.show(edit app) }).text()
+  @session.render((edit provider) => with ui.View = edit provider { view.show(edit app) })
 }
 
 // The rows of a panel at the screen's left edge, without their scrollbar or any runs of spaces.

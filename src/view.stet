@@ -3,6 +3,7 @@ import extra/term_ui as ui
 import extra/tui { Style }
 import ./app { App }
 import ./explanation { Clue, ClueKind }
+import ./search { Findings }
 import ./story { LineId }
 import ./wording
 
@@ -11,6 +12,9 @@ const muted = Style { dim: true }
 const heading = Style { bold: true }
 const changed = Style { color: :yellow }
 const failing = Style { color: :red }
+
+// The page of ways has to be ready in five seconds, and this leaves time to draw it.
+const time_to_search = 4s
 
 // This runs again after every key, so the state changes only inside a handler.
 pub fn show(edit app: App) {
@@ -38,6 +42,11 @@ pub fn show(edit app: App) {
   }
 
   if app.change_count() > 0 and ui.is_pressed(:char('u'), help: "undo") { app.undo() }
+  if app.is_line_locked() and ui.is_pressed(:char('w'), help: "what would open it") {
+    deadline = Clock.monotonic() + time_to_search
+    app.show_ways(() => Clock.monotonic() >= deadline)
+  }
+
   if ui.is_pressed(:char('h')) { app.toggle_full_history() }
   if ui.is_pressed(:char('r')) { app.toggle_reading() }
   if ui.is_pressed(:char('q')) { ui.quit() }
@@ -47,6 +56,7 @@ pub fn show(edit app: App) {
   ui.label("←→ step  ↑↓ select  tab panel  s start  e end  h history  r read  q quit", style: muted)
 
   if app.is_reading { reading_page(edit app) }
+  if copy app.selection.findings is some(findings) { ways_page(edit app, findings.value) }
 }
 
 fn choices_panel(edit app: App) {
@@ -100,7 +110,8 @@ fn scene_panel(edit app: App) {
   title = copy app.scene().title
   ui.panel(title, height: :fill, () => {
     // Each step's text starts at its top. A new control for each would do that, but lose the focus.
-    if ui.has_changed("step", "{app.timeline.position()}") {
+    latest = app.timeline.now.made.last_items(1).map(id => Int(id))
+    if ui.has_changed("step", "{app.timeline.position()} {latest}") {
       ui.scroll_by("prose", i32.min_value())
     }
 
@@ -220,6 +231,32 @@ fn reading_page(edit app: App) {
     })
 
     if ui.is_pressed(:escape) or ui.is_pressed(:char('r')) { app.toggle_reading() }
+    if ui.is_pressed(:char('q')) { ui.quit() }
+  })
+}
+
+fn ways_page(edit app: App, findings: Findings) {
+  ui.dialog("opening", "What would open it", width: :fill, height: :fill, () => {
+    ways = findings.ways
+    keys = if ways.is_empty() { "" } else { "↑↓ select  enter take it  " }
+    ui.label("{keys}esc or w back  q quit", style: muted)
+    if app.selected_line() is some(id) { ui.text(app.line(id).text, style: heading) }
+    ui.separator()
+
+    if not ways.is_empty() {
+      app.select_way(ui.list("ways", ways.size, app.selection.way_row, row => {
+        ui.text(wording.way(app.timeline, ways[row]))
+      }))
+    }
+
+    if wording.search_outcome(findings) is some(text) { ui.text(text, style: changed) }
+
+    if ui.is_pressed(:enter) and not ways.is_empty() {
+      app.take_way()
+      ui.focus("lines")
+    }
+
+    if ui.is_pressed(:escape) or ui.is_pressed(:char('w')) { app.hide_ways() }
     if ui.is_pressed(:char('q')) { ui.quit() }
   })
 }

@@ -191,6 +191,16 @@ test "after a step, the arrows still scroll the scene's text, from its top" {
   expect screen.contains("Paragraph 2.") and not screen.contains("Paragraph 1.")
 }
 
+test "a way that replaces the latest choice shows the new one's text from its top" {
+  paragraphs = List.filled_by(30, at => "> Paragraph {at}.").join(" / ")
+  rows = "flag key / scene a: A / {paragraphs} / line y: Y / if key and not heard(a.wait)"
+    + " / line wait: Wait. / line look: Look. / set key = true"
+
+  // This goes backward from the lines to the text.
+  screen = screen_after(app_of(rows, "a.wait"), "e{back_tab}{down.repeat(9)}w\r")
+  expect screen.contains("› Look.")
+}
+
 test "when a step closes the explanation, the arrows select a line" {
   app = app_with("dock.lie dock.leave")
 
@@ -235,6 +245,8 @@ fn focus_after(event: tui.Event, focus: Str, before: App, after: App) -> Text {
 
 fn is_locked(app: App) -> Bool { app.selected_line() is some(id) and not app.is_offered(id) }
 
+fn shows_ways(app: App) -> Bool { app.selection.findings is not none }
+
 test "the keys stay in their panel, except on the way into an explanation or back to its line" (
   start: u8,
   picks: List<u8>,
@@ -245,7 +257,7 @@ test "the keys stay in their panel, except on the way into an explanation or bac
   _ = render(edit session, edit app)
   for pick in picks.first_items(40) {
     (before, event) = (copy app, pick_event(session, pick))
-    if not app.is_reading {
+    if not app.is_reading and not shows_ways(app) {
       focus = session.focused_name() else panic("a control has the keys")
     }
 
@@ -255,6 +267,16 @@ test "the keys stay in their panel, except on the way into an explanation or bac
       // The reading page has the keys while it's open, and then gives them back.
       expect session.focused_name() == if app.is_reading { "page" } else { focus }
       expect app.selection == before.selection and app.change_count() == before.change_count()
+    } else if shows_ways(before)
+        and event is :key(:enter, _)
+        and before.selected_way() is not none {
+      expect session.focused_name() == "lines" and not shows_ways(app) and not is_locked(app)
+    } else if shows_ways(before) or shows_ways(app) {
+      // Otherwise the page of ways changes nothing, and gives the keys back too.
+      expect shows_ways(app) or session.focused_name() == focus
+      expect app.timeline.position() == before.timeline.position()
+      expect app.selection.row == before.selection.row
+        and app.change_count() == before.change_count()
     } else if event is not (:key(:tab, _) | :mouse(tui.MouseEvent { act: :press(_), .. })) {
       expect session.focused_name() == focus_after(event, focus, before, app)
     }

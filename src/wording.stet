@@ -1,7 +1,7 @@
 // Puts the state of a playthrough into words.
 import ./condition { VariableId }
 import ./ledger { Change }
-import ./search { Finding }
+import ./search { Finding, Findings }
 import ./story { Story }
 import ./timeline { Timeline }
 import ./way { Way }
@@ -53,4 +53,16 @@ pub fn way(timeline: Timeline, finding: Finding) -> Text {
 
 fn numbered_choice(timeline: Timeline, position: Size) -> Text {
   "{position + 1} {timeline.story.lines[timeline.choices.value[position]].name}"
+}
+
+// What there is to say besides the ways.
+pub fn search_outcome(findings: Findings) -> Text? {
+  match findings.outcome {
+    :all_found if findings.ways.is_empty() => {
+      "No change to three neighbouring choices or fewer opens it."
+    }
+    :all_found => none
+    :more_exist => "There are more."
+    :cut_short => "The search was cut short."
+  }
 }

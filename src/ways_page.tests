@@ -1,0 +1,129 @@
+// Looks at the ways to open a line, and takes them, on the smallest terminal.
+import ./samples { app_of, ferryman, to_midstream }
+import ./screens { Terminal, panel_rows }
+
+const up = "\x1b[A"
+const down = "\x1b[B"
+const left = "\x1b[D"
+const escape = "\x1b"
+
+const title = "What would open it"
+const confession = `"You can tell me what happened."`
+
+// The tester's report, after choice 8, with "Say nothing." selected.
+fn in_midstream() -> Terminal {
+  var terminal = Terminal { app: app_of(ferryman, "{to_midstream} midstream.silence") }
+  _ = terminal.press("e{left}")
+  terminal
+}
+
+// The page's rows below its help and the line's text.
+fn way_rows(screen: Str) -> List<Text> {
+  rows = panel_rows(screen, title)
+  rule = rows.find_where(row => row.starts_with("─")) else panic("the page is open")
+  rows[rule + 1..]
+}
+
+// Such as `8 of 9: midstream.mara locked`, for the user's place and the selected line.
+fn Terminal.place(self) -> Text {
+  id = @app.selected_line() else panic("the scene has lines")
+  state = if @app.is_offered(id) { "offered" } else { "locked" }
+  "{@app.timeline.position()} of {@app.timeline.choices.value.size}: {@app.line(id).name} {state}"
+}
+
+fn trust(screen: Str) -> Text { panel_rows(screen, "Variables")[0] }
+
+test "w shows the line and its ways, with the first selected" {
+  var terminal = in_midstream()
+  screen = terminal.press("{up}{up}w")
+  expect panel_rows(screen, title).has(confession)
+  expect way_rows(screen) == [
+    "insert midstream.haggle after 8 midstream.mara",
+    "insert midstream.haggle after 7 shallows.row",
+    "replace 6 toll.plead with toll.pay",
+  ]
+
+  expect terminal.highlighted() == way_rows(screen)[0]
+  _ = terminal.press("{down}{down}{up}")
+  expect terminal.highlighted() == way_rows(screen)[1]
+  _ = terminal.press("ww")
+  expect terminal.highlighted() == way_rows(screen)[0]
+}
+
+test "taking a way stays at the line, and so does undoing it" {
+  var terminal = in_midstream()
+  expect trust(terminal.press("{up}{up}w{down}{down}\r")) == "trust 6"
+  expect terminal.place() == "8 of 9: midstream.confession offered"
+  expect terminal.highlighted() == confession
+  expect terminal.press("").contains("▸ Say nothing.")
+
+  screen = terminal.press("u")
+  expect terminal.place() == "8 of 9: midstream.confession locked"
+  expect trust(screen) == "trust 3" and screen.contains("╭ Choices ─")
+
+  expect trust(terminal.press("w\r")) == "trust 4"
+  expect terminal.place() == "9 of 10: midstream.confession offered"
+}
+
+test "a way that removes a choice moves the place back" {
+  var terminal = in_midstream()
+  _ = terminal.press("{up}{up}{up}w\r")
+  expect terminal.place() == "7 of 8: midstream.mara offered"
+}
+
+test "w works, and is in the help, only with a locked line selected" {
+  var terminal = in_midstream()
+  screen = terminal.press("")
+  expect terminal.press("w") == screen and not screen.contains("what would open it")
+  expect terminal.press(up + up).contains("w what would open it")
+  expect terminal.press("rw").contains("In full") and terminal.app.selection.findings is none
+}
+
+test "the later choices stay in the list, even if a way stops them" {
+  var terminal = in_midstream()
+  expect way_rows(terminal.press("{left}{down}w")).join(" ")
+    == "insert midstream.mara, midstream.haggle after 7 shallows.row (then stops at midstream.mara)"
+      + " insert midstream.haggle, midstream.mara after 7 shallows.row"
+      + " (then stops at midstream.mara)"
+
+  expect terminal.press("\r").contains("✗ 10 midstream.mara")
+  expect terminal.place() == "9 of 11: midstream.confession offered"
+}
+
+test "a way can be taken where the replay has stopped" {
+  names = "{to_midstream} midstream.confession confession.forgive"
+  var terminal = Terminal { app: app_of(ferryman, names) }
+  expect terminal.press("e").contains("The replay stops at choice 9")
+  expect terminal.press("w\r").contains("Every choice replays.")
+  expect terminal.place() == "9 of 11: midstream.confession offered"
+}
+
+test "if there's no way it says so, and Enter does nothing" {
+  names = "landing.greet landing.board toll.pay shallows.row midstream.silence"
+  var terminal = Terminal { app: app_of(ferryman, names) }
+  before = terminal.press("e{left}{up}{up}")
+  page = terminal.press("w")
+  expect way_rows(page) == ["No change to three neighbouring choices or fewer opens it."]
+  for key in ["\r", "x", "i", "u", left] { expect terminal.press(key) == page }
+  expect terminal.press(escape) == before
+}
+
+test "looking changes nothing, from any panel, whatever other keys are typed" {
+  var terminal = in_midstream()
+
+  // The first change leaves something to undo.
+  before = terminal.press("{left}{left}{left}{up}\r{left}{up}{up}{up}" + "\t".repeat(each(0..5)))
+  (app, focus) = (copy terminal.app, terminal.session.focused_name())
+  page = terminal.press("w")
+  expect page.contains(title) and terminal.press("xiusehr\t\x1b[C{left}") == page
+
+  expect terminal.press(down + each("w", escape)) == before
+  expect terminal.session.focused_name() == focus and terminal.app.change_count() == 1
+  expect terminal.app.timeline.choices.value == app.timeline.choices.value
+}
+
+test "q quits from the page" {
+  var terminal = in_midstream()
+  _ = terminal.press("{up}{up}wq")
+  expect terminal.session.has_quit()
+}
