@@ -3,7 +3,7 @@ import extra/term_ui as ui
 import extra/tui { Style }
 import ./app { App }
 import ./explanation { Clue, ClueKind }
-import ./search { Findings }
+import ./search { Finding, Findings }
 import ./story { LineId }
 import ./wording
 
@@ -15,6 +15,9 @@ const failing = Style { color: :red }
 
 // The page of ways has to be ready in five seconds, and this leaves time to draw it.
 const time_to_search = 4s
+
+// How much of that page a long line's text gets. At 80 by 24, the ways get more.
+const text_rows = 6
 
 // This runs again after every key, so the state changes only inside a handler.
 pub fn show(edit app: App) {
@@ -239,18 +242,16 @@ fn ways_page(edit app: App, findings: Findings) {
   ui.dialog("opening", "What would open it", width: :fill, height: :fill, () => {
     ways = findings.ways
     keys = if ways.is_empty() { "" } else { "↑↓ select  enter take it  " }
-    ui.label("{keys}esc or w back  q quit", style: muted)
-    if app.selected_line() is some(id) { ui.text(app.line(id).text, style: heading) }
+    ui.label("{keys}pgup pgdn scroll  esc or w back  q quit", style: muted)
+    ui.scroll("text", takes_focus: false, height: :at_most(text_rows), () => {
+      if app.selected_line() is some(id) { ui.text(app.line(id).text, style: heading) }
+    })
+
     ui.separator()
-
-    if not ways.is_empty() {
-      app.select_way(ui.list("ways", ways.size, app.selection.way_row, row => {
-        ui.text(wording.way(app.timeline, ways[row]))
-      }))
-    }
-
+    if not ways.is_empty() { ways_list(edit app, ways) }
     if wording.search_outcome(findings) is some(text) { ui.text(text, style: changed) }
 
+    scroll_keys(app.selection.way_row)
     if ui.is_pressed(:enter) and not ways.is_empty() {
       app.take_way()
       ui.focus("lines")
@@ -258,6 +259,32 @@ fn ways_page(edit app: App, findings: Findings) {
 
     if ui.is_pressed(:escape) or ui.is_pressed(:char('w')) { app.hide_ways() }
     if ui.is_pressed(:char('q')) { ui.quit() }
+  })
+}
+
+// A list moves by whole items, so a way that's taller than the list scrolls inside its item.
+fn ways_list(edit app: App, ways: [Finding]) {
+  ui.with_size((_, rows) => {
+    app.select_way(ui.list("ways", ways.size, app.selection.way_row, row => {
+      ui.scroll("way {row}", takes_focus: false, height: :at_most(rows), () => {
+        ui.text(wording.way(app.timeline, ways[row]))
+      })
+    }))
+  })
+}
+
+// Page Up and Page Down scroll the line's text and the selected way, and the list never gets them.
+fn scroll_keys(way_row: Size) {
+  ui.intercept_keys(event => {
+    rows = match event {
+      :key(:page_up, _) => -text_rows
+      :key(:page_down, _) => text_rows
+      else => return false
+    }
+
+    ui.scroll_by("text", rows)
+    ui.scroll_by("way {way_row}", rows)
+    true
   })
 }
 

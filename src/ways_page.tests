@@ -1,10 +1,12 @@
 // Looks at the ways to open a line, and takes them, on the smallest terminal.
 import ./samples { app_of, ferryman, to_midstream }
-import ./screens { Terminal, panel_rows }
+import ./screens { Terminal, name_of, panel_rows }
 
 const up = "\x1b[A"
 const down = "\x1b[B"
 const left = "\x1b[D"
+const page_down = "\x1b[6~"
+const page_up = "\x1b[5~"
 const escape = "\x1b"
 
 const title = "What would open it"
@@ -126,4 +128,47 @@ test "q quits from the page" {
   var terminal = in_midstream()
   _ = terminal.press("{up}{up}wq")
   expect terminal.session.has_quit()
+}
+
+// Presses Page Down until nothing moves, and returns the rows that `part` picks, with no spaces.
+fn Terminal.page_through(edit self, part: fn(edit Terminal) -> List<Text>) -> Text {
+  var rows = List<Text>()
+  loop {
+    for row in part(edit self) { rows.push_unique(row.replace("┃", "").replace(" ", "")) }
+    if @press("") == @press(page_down) { return rows.join("") }
+  }
+}
+
+type NameSize = Int where 1 <= it <= 1500
+
+test "each way can be read to its end, however long its names and the line's text are" (
+  old_size: NameSize,
+  new_size: NameSize,
+  text_size: NameSize,
+) {
+  set_time_limit(120s)  // It draws a screen for each few rows.
+  (taken, other) = (name_of("x", old_size), name_of("z", new_size))
+  rows = "flag key / scene a: A / line y: {name_of("t", text_size)} / if key / line {taken}: X"
+    + " / line {other}: Z / set key = true"
+  var terminal = Terminal { app: app_of(rows, "a.{taken}") }
+  _ = terminal.press("ew")
+
+  for way in [
+    "insert a.{other} after 1 a.{taken}",
+    "insert a.{other} at the start",
+    "replace 1 a.{taken} with a.{other}",
+  ] {
+    read = terminal.page_through((edit it) => it.highlighted().lines().map(row => copy row))
+    expect read == way.replace(" ", "")
+    _ = terminal.press(down)
+  }
+}
+
+test "a long line's text can be read, and doesn't crowd out what's said about it" {
+  text = name_of("t", 3000)
+  var terminal = Terminal { app: app_of("flag key / scene a: A / line y: {text} / if key") }
+  page = terminal.press("w")
+  expect page.contains("No change to three")
+  expect terminal.page_through((edit it) => panel_rows(it.press(""), title)[1..7]) == text
+  expect terminal.press(page_up.repeat(10)) == page
 }
