@@ -67,7 +67,11 @@ pub fn Test.passes(self, values: [Int]) -> Bool {
     :variable(variable) => values[variable]
   }
 
-  match @comparison {
+  @comparison.holds(left, right)
+}
+
+pub fn Comparison.holds(self, left: Int, right: Int) -> Bool {
+  match self {
     :at_least => left >= right
     :at_most => left <= right
     :equal => left == right
