@@ -1,4 +1,5 @@
 // Finds the smallest changes to the choices that would open a locked line.
+import ./hurdle { Hurdle }
 import ./playthrough { Playthrough, replay }
 import ./story { LineId, Story }
 import ./timeline { Timeline }
@@ -7,6 +8,9 @@ import ./way { Way }
 // These limits come from the ticket.
 const max_size = 3
 const max_shown = 20
+
+// Each hurdle costs time and memory at every step. Forgetting one only means another replay.
+const max_hurdles = 16
 
 // `stops_at` is the first choice that would be unavailable, of those after the user's place.
 pub data Finding { way: Way, stops_at: LineId? }
@@ -22,6 +26,11 @@ type Search {
   later: [LineId],
   // Every way is tried on this and then taken back, so the choices before it aren't played again.
   trial: Playthrough,
+  // A position in the route that the ways being tried don't reach past.
+  horizon: Size = 0,
+  // The choices beyond the horizon that have stopped the latest replays. Most ways fail at the same
+  // few, so a way is only played past the horizon if it clears these from there.
+  hurdles: List<Hurdle> = [],
   found: List<Finding> = [],
 }
 
@@ -43,8 +52,10 @@ fn Search.position(self) -> Size { @route.size - 1 }
 fn Search.run(edit self, is_late: fn() -> Bool) {
   for size in 1..=max_size {
     _ = @play(@route[..@position()], is_late)
+    (@horizon, @hurdles) = (@position(), [])
     for start in reverse 0..@route.size {
       @rewind(start)
+      if @horizon > start + size { @move_horizon_back() }
       for removed in 0..=min(size, @position() - start) { @try_runs(start, removed, size, is_late) }
     }
 
@@ -73,14 +84,40 @@ fn Search.try_way(edit self, take way: Way, is_late: fn() -> Bool) {
   if not @found.is_empty() and @can_start_later(way) { return }
 
   depth = @trial.made.size
-  if @play(@route[way.start + way.removed..], is_late) is none {
+  if @finish_route(way.start + way.removed, is_late) {
     if @found.size == max_shown { fail Outcome.more_exist }
     @trial.take_back(@story)  // The user's list goes on without the line.
-    stops_at = @play(@later, is_late)
-    @found.push(Finding { way, stops_at })
+    played = @play(@later, is_late)
+    @found.push(Finding { way, stops_at: @later.get(played) })
   }
 
   @rewind(depth)
+}
+
+// Whether the trial can play the route from this position to its end. If it can, it has.
+fn Search.finish_route(edit self, from: Size, is_late: fn() -> Bool) -> Bool {
+  if from + @play(@route[from..@horizon], is_late) < @horizon { return false }
+  if not @hurdles.all(hurdle => hurdle.is_cleared(@story, @trial.ledger.values)) { return false }
+
+  stop = @horizon + @play(@route[@horizon..], is_late)
+  if @horizon < stop < @route.size { @add_hurdle(stop, is_late) }
+  stop == @route.size
+}
+
+fn Search.add_hurdle(edit self, position: Size, is_late: fn() -> Bool) {
+  var hurdle = Hurdle.new(@route[position])
+  for id in reverse @route[@horizon..position] {
+    if is_late() { fail Outcome.cut_short }
+    hurdle.prepend(@story, id)
+  }
+
+  if @hurdles.size == max_hurdles { _ = @hurdles.remove(0) }
+  @hurdles.push(hurdle)
+}
+
+fn Search.move_horizon_back(edit self) {
+  @horizon -= 1
+  for edit hurdle in @hurdles { hurdle.prepend(@story, @route[@horizon]) }
 }
 
 // Whether the changed list still has the same choice at the way's start. Then a way that's no
@@ -92,13 +129,13 @@ fn Search.can_start_later(self, way: Way) -> Bool {
   way.start < @position() and first == @route[way.start]
 }
 
-// Makes these choices until one is unavailable, and returns that one.
-fn Search.play(edit self, choices: [LineId], is_late: fn() -> Bool) -> LineId? {
-  for id in choices {
-    if not @step(id, is_late) { return id }
+// Makes these choices until one is unavailable, and returns how many it made.
+fn Search.play(edit self, choices: [LineId], is_late: fn() -> Bool) -> Size {
+  for count, id in choices {
+    if not @step(id, is_late) { return count }
   }
 
-  none
+  choices.size
 }
 
 // Makes this choice if it's offered.

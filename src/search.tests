@@ -82,6 +82,31 @@ test "there are more only if there are over 20" {
   expect ways(app_of(rows), 0, "a.y") == if count == 20 { shown } else { shown + ["more_exist"] }
 }
 
+test "ways that many different later choices stop are left out, and the others aren't" {
+  var flags = "flag key", first = "line on: On / go b", second = "line y: Y / if key"
+  var names = "a.on"
+  for at in 0..2 * max_hurdles {
+    flags.add(" / flag f{at}")
+    first.add(" / line x{at}: X / set key = true / set f{at} = true")
+    second.add(" / line x{at}: X{if at % 10 == 9 { "" } else { " / if not f{at}" }}")
+    names.add(" b.x{at}")
+  }
+
+  app = app_of("{flags} / scene a: A / {first} / scene b: B / {second}", names)
+  expect ways(app, 1 + 2 * max_hurdles, "b.y")
+    == ["insert a.x9 at the start", "insert a.x19 at the start", "insert a.x29 at the start"]
+}
+
+// Playing the rest of the list for each of the 200,000 ways would take 20 million steps.
+test "200 choices take a few steps for each way, whether it's the line or a choice that fails" {
+  set_time_limit(120s)
+  (last, locked) = each(("n > 0", "n < 0"), ("n == 199", "n != 199"))
+  lines = List.filled_by(5, at => "line x{at}: X / set n += {at * 1000 + 1}").join(" / ")
+  rows = "score n / scene a: A / {lines} / line on: On / if {last} / go b"
+    + " / scene b: B / line y: Y / if {locked}"
+  expect ways(app_of(rows, "a.x0 ".repeat(199) + "a.on"), 200, "b.y", 1_000_000).is_empty()
+}
+
 test "whenever time runs out, the ways so far are the first of them all, and it says so" {
   (app, position) = (report(), each(7, 8))
   all = ways(app, position, "midstream.confession")

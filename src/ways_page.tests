@@ -110,6 +110,37 @@ test "if there's no way it says so, and Enter does nothing" {
   expect terminal.press(escape) == before
 }
 
+// At the end of 200 choices that each add 1, with a line selected that needs this much.
+fn after_200_choices(needed: Int) -> Terminal {
+  lines = ["b", "c", "d", "e", "f"].map(name => "line {name}: Add. / set n += 1").join(" / ")
+  rows = "score n / scene a: A / {lines} / line y: Y / if n >= {needed}"
+  var terminal = Terminal { app: app_of(rows, "a.b ".repeat(200)) }
+  _ = terminal.press("e" + down.repeat(5))
+  terminal
+}
+
+test "it lists 20 ways, and says that there are more" {
+  var terminal = after_200_choices(203)
+  expect way_rows(terminal.press("w")).last() == "There are more."
+  for second in ["b", "c", "d", "e"] {
+    for third in ["b", "c", "d", "e", "f"] {
+      expect terminal.highlighted() == "insert a.b, a.{second}, a.{third} after 200 a.b"
+      _ = terminal.press(down)
+    }
+  }
+
+  expect terminal.highlighted() == "insert a.b, a.e, a.f after 200 a.b"
+}
+
+test "it says that there's no way only if the search has finished" {
+  var terminal = after_200_choices(204)
+  expect way_rows(terminal.press("w"))
+    == ["No change to three neighbouring choices or fewer opens it."]
+
+  terminal.app.show_ways(() => true)
+  expect way_rows(terminal.press("")) == ["The search was cut short."]
+}
+
 test "looking changes nothing, from any panel, whatever other keys are typed" {
   var terminal = in_midstream()
 
