@@ -15,7 +15,7 @@ const left = "\x1b[D"
 const end = "\x1b[F"
 
 // Runs the program on a story and its choices. For each step, it types the keys and then waits for
-// the screen to show the text.
+// the screen to show the text, or any of several that have `|` between them.
 fn play(story: [u8], choices: [u8], steps: [(Str, Str)]) {
   io.save("a.story", story)
   io.save("a.choices", choices)
@@ -32,8 +32,10 @@ fn play(story: [u8], choices: [u8], steps: [(Str, Str)]) {
   terminal = Exec.stream(child, :input) else panic("it has no terminal")
   var screen = tui.Pane.new(80, 24, 0)
   for (keys, expected) in steps {
+    began = Clock.monotonic()
     terminal.add(keys.bytes)
     wait_for(terminal, edit screen, expected)
+    if keys == "w" and Clock.monotonic() - began > 5s { panic("w took over five seconds") }
   }
 
   // Read to the end, since it can't end while the terminal's buffer is full.
@@ -45,7 +47,7 @@ fn play(story: [u8], choices: [u8], steps: [(Str, Str)]) {
 
 // Plays the program's output on `screen`, which is a terminal emulator, until that shows `text`.
 fn wait_for(terminal: net.Conn, edit screen: tui.Pane, text: Str) {
-  while not screen.frame(0).text().contains(text) {
+  while not text.split('|').any(part => screen.frame(0).text().contains(part)) {
     output = tasks.limit_waits(10s, () => terminal.next()) catch _ { none }
     _ = screen.push(output else panic("it didn't show {text}, but {screen.frame(0).text()}"))
   }
@@ -60,6 +62,47 @@ fn find_the_confession() {
     ("{up}\r", "✓ 6 toll.pay"),
     ("{left}{up}{up}\r", "The Confession"),
   ])
+}
+
+// This is README.md's example of the ways to open a line.
+fn open_the_confession() {
+  play(ferryman, report, [
+    ("e{left}{up}{up}", "w what would open it"),
+    ("w", "replace 6 toll.plead with toll.pay"),
+    ("{down}{down}\r", "That line is offered."),
+    ("u", "✓ 6 toll.plead"),
+  ])
+}
+
+// 200 choices among six lines that have 100 effects and 100 comparisons each. Nearly every way
+// opens the line, but then stops at the last choice, and no two leave the same values.
+fn search_a_heavy_story() {
+  var story = "scene a: A\n"
+  for line in 0..6 {
+    story.add("line x{line}: Well?\n")
+    for at in 0..100 { story.add("if n{at} >= 0\nset n{at} += {10.pow(line)}\n") }
+  }
+
+  story.add("go b\nscene b: B\nline on: On.\nif n0 == 100198\ngo c\n")
+  story.add("scene c: C\nline open: Open.\nif n99 != 100198\n")
+  for at in 0..100 { story.add("score n{at}\n") }
+  play(story, "a.x0\n".repeat(198) + "a.x5\nb.on\n", [
+    ("e", "Dead end"),
+    ("w", "No change to three neighbouring choices or fewer opens it."),
+  ])
+}
+
+// The page is ready in time for 100,000 choices, and for a scene with 10,000 lines.
+fn search_for_too_long() {
+  var story = "score n\nscene a: A\nline y: Y\nif n >= 100004\n"
+  for at in 0..5 { story.add("line x{at}: Add.\nset n += 1\n") }
+  play(story, "a.x0\n".repeat(100_000), [
+    ("e", "n is 100000"),
+    ("w", "The search was cut short.|No change to three"),
+  ])
+
+  for at in 5..10_000 { story.add("line x{at}: Wait.\n") }
+  play(story, "", [("", "n is 0"), ("w", "The search was cut short.")])
 }
 
 // 10,000 scenes in a ring, with 30,000 lines, and 100,000 choices that go ten times around it.
@@ -121,6 +164,9 @@ fn refuse_a_long_draft() {
 
 fn main() {
   find_the_confession()
+  open_the_confession()
+  search_a_heavy_story()
+  search_for_too_long()
   trace_a_long_playthrough()
   trace_the_deepest_condition()
   read_a_long_line()
