@@ -70,6 +70,16 @@ pub proof fn step_begins_there(
   }
 }
 
+// A ledger that has the record of these choices has the values that they leave.
+pub proof fn true_record_has_true_values(story: Story, made: [LineId], ledger: Ledger) {
+  require ledger.initial == initial_values(story), ledger.record() == changes_after(story, made)
+
+  claim ledger.values == after_choices(story, made).values
+
+  record_gives_the_values(story, made)
+  exact_changes_agree(ledger.initial, ledger.changes)
+}
+
 // The rest are steps of those proofs.
 
 proof fn steps_are_counted(story: Story, choices: [LineId]) {

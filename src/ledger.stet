@@ -64,7 +64,7 @@ pub spec fn after_effects(values: [Int], effects: [Effect]) -> [Int] {
 
 // One change for each of these effects, with its variable's value just before and after it.
 pub spec fn changes_by(values: [Int], effects: [Effect], origin: ExactOrigin) -> [ExactChange] {
-  claim every change in result { change.origin == origin }
+  claim result.size == effects.size and every change in result { change.origin == origin }
 
   last = effects.last() else return []
   earlier = effects[..effects.size - 1]
@@ -109,7 +109,14 @@ fn Ledger.apply_one(edit self, effect: Effect, origin: Origin) {
 pub fn Ledger.rewind(edit self, count: Size) {
   require count <= @changes.size
 
-  for change in reverse @changes[count..] { @values[change.variable] = change.before }
+  claim @changes == (old @changes)[..count] and @initial == old @initial
+
+  for at in reverse count..@changes.size {
+    invariant @values == values_after(@initial, @changes[..at])
+
+    @values[@changes[at].variable] = @changes[at].before
+  }
+
   @changes.truncate(count)
 }
 

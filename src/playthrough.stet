@@ -1,4 +1,5 @@
 // Plays a story: which lines are offered, what choosing one does, and replaying a list of choices.
+import ./closers
 import ./condition { is_true }
 import ./ledger { Change, ExactChange, ExactOrigin, Ledger, Origin, after_effects, changes_by }
 import ./story { LineId, SceneId, Story, opening_scene }
@@ -88,6 +89,13 @@ pub spec fn can_be_played(story: Story, choices: [LineId]) -> Bool {
   }
 }
 
+// Whether it's just as a new playthrough of its choices would be.
+pub spec fn Playthrough.follows(self, story: Story) -> Bool {
+  can_be_played(story, @made)
+    and @situation() == after_choices(story, @made)
+    and @has_true_record(story)
+}
+
 pub fn Playthrough.is_offered(self, story: Story, id: LineId) -> Bool {
   claim result == is_available(story, @situation(), id)
 
@@ -152,11 +160,15 @@ pub fn Playthrough.choose(edit self, story: Story, id: LineId) {
 // Undoes the latest choice, in a time that doesn't depend on how many came before it.
 pub fn Playthrough.take_back(edit self, story: Story) {
   require not @made.is_empty()
+  proved require @follows(story)
+
+  claim @made == (old @made)[..(old @made).size - 1] and @follows(story)
 
   line = story.lines[@made.remove(@made.size - 1)]
   on_entering = if line.next is some(next) { story.scenes[next].effects.size } else { 0 }
   @ledger.rewind(@ledger.changes.size - line.effects.size - on_entering)
   @scene = line.scene
+  proof closers.true_record_has_true_values(story, @made, @ledger)
 }
 
 fn Playthrough.enter(edit self, story: Story, id: SceneId) {
