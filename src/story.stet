@@ -44,6 +44,13 @@ pub data Story {
 
 pub const opening_scene = SceneId(0)
 
+// Whether each line can be found from its scene.
+pub spec fn lists_every_line(story: Story) -> Bool {
+  every id: LineId, line in story.lines {
+    story.scenes.get(Int(line.scene)) is some(scene) and scene.lines.has(id)
+  }
+}
+
 // Visits and hearings are counted by ordinary effects, and `once` is an ordinary condition. This
 // says that a story has those, and that nothing else touches the variables that they use.
 pub spec fn keeps_count(story: Story) -> Bool {

@@ -8,7 +8,7 @@ import ./condition { VariableId }
 import ./counts
 import ./playthrough { Playthrough, after_choices, can_be_played, is_available, replay }
 import ./setters
-import ./story { LineId, SceneId, Story, keeps_count }
+import ./story { LineId, SceneId, Story, keeps_count, lists_every_line }
 import ./way { Way }
 
 // The fields are frozen because the interface copies its state for each key.
@@ -20,7 +20,7 @@ pub type Timeline {
   // The playthrough as it is at the current position.
   pub readonly now: Frozen<Playthrough>,
 }
-  claim keeps_count(@story.value)
+  claim keeps_count(@story.value) and lists_every_line(@story.value)
   claim stops_after(@story.value, @choices.value, @playable)
   claim @now.made.size <= @playable and @now.made.is_prefix_of(@choices.value)
   // However we got here, every variable is as it would be if only the earlier choices were made.
@@ -117,7 +117,7 @@ pub proof fn the_blamed_step_closed_it(timeline: Timeline, requirement: Requirem
 
 // Begins before the first choice.
 pub fn Timeline.new(take story: Story, take choices: List<LineId>) -> Timeline {
-  proved require keeps_count(story)
+  proved require keeps_count(story), lists_every_line(story)
 
   claim result.choices.value == choices and result.position() == 0
 
