@@ -37,6 +37,13 @@ pub type App {
   // The explanation that's kept is never out of date.
   claim @selection.clues.value == clues_for(@timeline, @selection.row, @selection.has_full_history)
 
+  // The ways that are shown are for the selected line, the choices and the place as they are now.
+  claim if @selection.findings is some(findings) {
+    line_at(@timeline, @selection.row) is some(id)
+      and not @can_choose(id)
+      and findings.value.are_true(@timeline.story.value, @timeline.now.made, id)
+  }
+
   // The selected choice is the next one, unless the user is reading past where the replay stops.
   claim @selection.choice_row == @timeline.position()
     or @timeline.position() == @timeline.playable < @selection.choice_row
@@ -102,8 +109,16 @@ pub fn App.is_offered(self, id: LineId) -> Bool {
   @timeline.now.value.is_offered(@story(), id)
 }
 
+pub spec fn line_at(timeline: Timeline, row: Int) -> LineId? {
+  try (try timeline.story.scenes.get(Int(timeline.now.scene))).lines.get(row)
+}
+
 // This is none in a scene that has no lines.
-pub fn App.selected_line(self) -> LineId? { try @scene().lines.get(@selection.row) }
+pub fn App.selected_line(self) -> LineId? {
+  claim result == line_at(@timeline, @selection.row)
+
+  try @scene().lines.get(@selection.row)
+}
 
 pub fn App.is_line_locked(self) -> Bool { @selected_line() is some(id) and not @is_offered(id) }
 
@@ -206,17 +221,38 @@ pub fn App.remove_next(edit self) {
   @selection.move_to_next_choice(@timeline)
 }
 
+// Whether nothing differs but the page of ways.
+pub spec fn App.has_only_looked_since(self, earlier: App) -> Bool {
+  identical(@timeline, earlier.timeline)
+    and @earlier_versions == earlier.earlier_versions
+    and identical(@selection, Selection {
+      ..earlier.selection,
+      findings: @selection.findings,
+      way_row: @selection.way_row,
+    })
+}
+
 pub fn App.show_ways(edit self, is_late: fn() -> Bool) {
   require @is_line_locked()
+
+  claim @selection.findings is not none and @has_only_looked_since(old self)
 
   line = @scene().lines[@selection.row]
   @selection.findings = Frozen.of(search.find_ways(@timeline, line, is_late))
   @selection.way_row = 0
 }
 
-pub fn App.select_way(edit self, row: Size) { @selection.way_row = row }
+pub fn App.select_way(edit self, row: Size) {
+  claim @has_only_looked_since(old self)
 
-pub fn App.hide_ways(edit self) { @selection.findings = none }
+  @selection.way_row = row
+}
+
+pub fn App.hide_ways(edit self) {
+  claim @selection.findings is none and @has_only_looked_since(old self)
+
+  @selection.findings = none
+}
 
 pub fn App.selected_way(self) -> Way? {
   findings = try @selection.findings
@@ -225,13 +261,29 @@ pub fn App.selected_way(self) -> Way? {
 
 // Does nothing unless a way is selected.
 pub fn App.take_way(edit self) {
+  // Only the choices that it names change, and the same line is selected, and is now offered.
+  claim if (old self).selected_way() is some(way) {
+    @timeline.choices.value == way.changed(old @timeline.choices.value)
+      and @timeline.now.made == way.changed(old @timeline.now.made)
+      and line_at(@timeline, @selection.row) is some(id)
+      and id == line_at(old @timeline, old @selection.row)
+      and @can_choose(id)
+      and @is_one_change_after(old self)
+      and @row_to_restore() == old @selection.row
+  } else {
+    identical(self, old self)
+  }
+
   way = @selected_way() else return
   @remember_version(@selection.row)
   @timeline.apply(way)
+  prove @timeline.now.scene == old @timeline.now.scene
   @selection.move_to_line(@timeline, @selection.row)
 }
 
 pub fn App.change_count(self) -> Size { @earlier_versions.size }
+
+pub spec fn App.row_to_restore(self) -> Size? { @earlier_versions.last()?.row }
 
 pub fn App.undo(edit self) {
   // The choices and the position are as they were just before the latest change that's left.
@@ -240,6 +292,8 @@ pub fn App.undo(edit self) {
   } else {
     (old self).is_one_change_after(self)
   }
+
+  claim if (old self).row_to_restore() is some(row) { @selection.row == row }
 
   version = @earlier_versions.pop() else return
   @timeline.replay_with(version.choices.value)

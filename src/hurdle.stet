@@ -30,15 +30,17 @@ pub spec fn Hurdle.is_on(self, story: Story, choices: [LineId]) -> Bool {
 }
 
 // Choices that don't clear a hurdle can't be played as far as its line.
-pub proof fn stops_the_replay(hurdle: Hurdle, story: Story, made: [LineId], rest: [LineId]) {
-  require hurdle.is_on(story, rest), can_be_played(story, made + rest)
+pub proof fn Hurdle.stops_the_replay(self, story: Story, made: [LineId], rest: [LineId]) {
+  require @is_on(story, rest)
 
-  claim story.lines.get(Int(hurdle.line)) is some(line)
-    and is_true(line.condition, after_effects(after_choices(story, made).values, hurdle.effects))
+  claim if can_be_played(story, made + rest) {
+    story.lines.get(Int(@line)) is some(line)
+      and is_true(line.condition, after_effects(after_choices(story, made).values, @effects))
+  }
 
-  shifts.choices_have_their_effects(story, made, hurdle.lead_up)
-  prove (made + rest)[..made.size + hurdle.lead_up.size] == made + hurdle.lead_up
-  prove (made + rest)[made.size + hurdle.lead_up.size] == hurdle.line
+  shifts.choices_have_their_effects(story, made, @lead_up)
+  prove (made + rest)[..made.size + @lead_up.size] == made + @lead_up
+  prove (made + rest)[made.size + @lead_up.size] == @line
 }
 
 // Begins with no choices before the line.

@@ -1,9 +1,9 @@
 // Finds the smallest changes to the choices that would open a locked line.
 import ./hurdle { Hurdle }
-import ./playthrough { Playthrough, replay }
-import ./story { LineId, Story }
+import ./playthrough { Playthrough, after_choices, can_be_played, is_available, replay }
+import ./story { LineId, Story, lists_its_lines }
 import ./timeline { Timeline }
-import ./way { Way }
+import ./way { Way, working_is_opening, works }
 
 // These limits come from the ticket.
 const max_size = 3
@@ -18,6 +18,20 @@ pub data Finding { way: Way, stops_at: LineId? }
 pub type Outcome = all_found | more_exist | cut_short
 pub data Findings { ways: List<Finding>, outcome: Outcome }
 
+// Each way that's listed opens the line, and no smaller one does. If none is listed, and the search
+// wasn't cut short, there's none.
+pub spec fn Findings.are_true(self, story: Story, made: [LineId], line: LineId) -> Bool {
+  (every finding in @ways {
+    finding.way.opens(story, made, line) and finding.way.size() <= 3
+  })
+    and every way: Way {
+      if 1 <= way.size() <= 3 and way.opens(story, made, line) {
+        (not @ways.is_empty() or @outcome is :cut_short)
+          and every finding in @ways { finding.way.size() <= way.size() }
+      }
+    }
+}
+
 type Search {
   story: read Story,
   // The choices that have been made, and then the locked line. A way has to let all of it replay.
@@ -26,20 +40,39 @@ type Search {
   later: [LineId],
   // Every way is tried on this and then taken back, so the choices before it aren't played again.
   trial: Playthrough,
-  // A position in the route that the ways being tried don't reach past.
+  // The size of the ways that are being tried.
+  size: Size = 1,
+  // A position in the route that those ways don't reach past.
   horizon: Size = 0,
   // The choices beyond the horizon that have stopped the latest replays. Most ways fail at the same
   // few, so a way is only played past the horizon if it clears these from there.
   hurdles: List<Hurdle> = [],
   found: List<Finding> = [],
 }
+  claim @horizon < @route.size and can_be_played(@story, @route[..@route.size - 1])
+  claim lists_its_lines(@story) and @trial.follows(@story) and 1 <= @size <= max_size
+  claim every hurdle in @hurdles { hurdle.is_on(@story, @route[@horizon..]) }
+  claim every finding in @found {
+    works(finding.way, @story, @route) and finding.way.size() == @size
+  }
+  claim every way: Way {
+    if 1 <= way.size() < @size { not works(way, @story, @route) }
+  }
 
 // Returns the ways of the smallest size that has any, in the order that NOTES.md gives. It asks
 // `is_late` before each choice that it tries, and once that's true, returns those that it has.
 pub fn find_ways(timeline: Timeline, line: LineId, is_late: fn() -> Bool) -> Findings {
+  claim result.are_true(timeline.story.value, timeline.now.made, line)
+
   story = timeline.story.value
   route = timeline.now.made + [line]
   later = timeline.choices.value[timeline.position()..]
+  prove every way: Way {
+    works(way, story, route) == way.opens(story, timeline.now.made, line)
+  } by {
+    working_is_opening(way, story, timeline.now.made, line)
+  }
+
   var search = Search { story, route, later, trial: replay(story, []) }
 
   // The search fails in order to end early.
@@ -50,30 +83,108 @@ pub fn find_ways(timeline: Timeline, line: LineId, is_late: fn() -> Bool) -> Fin
 fn Search.position(self) -> Size { @route.size - 1 }
 
 fn Search.run(edit self, is_late: fn() -> Bool) {
-  for size in 1..=max_size {
-    _ = @play(@route[..@position()], is_late)
-    (@horizon, @hurdles) = (@position(), [])
-    for start in reverse 0..@route.size {
-      @rewind(start)
-      if @horizon > start + size { @move_horizon_back() }
-      for removed in 0..=min(size, @position() - start) { @try_runs(start, removed, size, is_late) }
-    }
+  proved require @trial.made.is_empty()
 
-    if not @found.is_empty() { return }
+  claim if @found.is_empty() and not fails Outcome.cut_short {
+    every way: Way {
+      if 1 <= way.size() <= max_size { not works(way, @story, @route) }
+    }
+  }
+
+  loop {
+    invariant @trial.made.is_empty()
+
+    @try_starts(is_late)
+    if not @found.is_empty() or @size == max_size { return }
+    @size += 1
   }
 }
 
+// Tries every way of this size.
+fn Search.try_starts(edit self, is_late: fn() -> Bool) {
+  proved require @trial.made.is_empty()
+
+  claim @size == old @size and if fails { fails Outcome.cut_short or not @found.is_empty() }
+  claim if succeeds and @found.is_empty() {
+    @trial.made.is_empty() and every way: Way {
+      if way.size() == @size { not works(way, @story, @route) }
+    }
+  }
+
+  _ = @play(@route[..@position()], is_late)
+  (@horizon, @hurdles) = (@position(), [])
+  for start in reverse 0..@route.size {
+    invariant @trial.made == @route[..min(start, @position())]
+    invariant if @found.is_empty() {
+      every way: Way {
+        if way.size() == @size and way.start >= start { not works(way, @story, @route) }
+      }
+    }
+
+    @rewind(start)
+    if @horizon > start + @size { @move_horizon_back() }
+    for removed in 0..min(@size, @position() - start) + 1 {
+      invariant @trial.made == @route[..start]
+      invariant if @found.is_empty() {
+        every way: Way {
+          if way.size() == @size
+              and (way.start > start or way.start == start and way.removed < removed) {
+            not works(way, @story, @route)
+          }
+        }
+      }
+
+      @try_runs(start, removed, is_late)
+    }
+  }
+}
+
+// Whether the way takes out these choices, and what it puts in begins with this run.
+spec fn is_branch(way: Way, start: Int, removed: Int, run: [LineId]) -> Bool {
+  way.start == start and way.removed == removed and run.is_prefix_of(way.inserted)
+}
+
 // Tries the run of lines that the trial has played since `start`, and then each that it begins.
-fn Search.try_runs(edit self, start: Size, removed: Size, size: Size, is_late: fn() -> Bool) {
+fn Search.try_runs(edit self, start: Size, removed: Size, is_late: fn() -> Bool) {
+  proved require start + removed < @route.size, @route[..start].is_prefix_of(@trial.made)
+
+  claim if fails { fails Outcome.cut_short or not @found.is_empty() }
+  claim if succeeds {
+    @trial.made == old @trial.made and @found.size >= old @found.size
+  }
+
+  claim if succeeds and @found.is_empty() {
+    every way: Way {
+      if way.size() == @size and is_branch(way, start, removed, @trial.made[start..]) {
+        not works(way, @story, @route)
+      }
+    }
+  }
+
   depth = @trial.made.size
-  if max(removed, depth - start) == size {
+  if max(removed, depth - start) == @size {
     @try_way(Way { start, removed, inserted: @trial.made[start..] }, is_late)
   }
 
-  if depth - start == size { return }
-  for id in @story.scenes[@trial.scene].lines {
+  if depth - start == @size { return }
+  lines = @story.scenes[@trial.scene].lines
+  spec run = @trial.made[start..]
+  spec count = @found.size
+  for at, id in lines {
+    invariant @trial.made == old @trial.made and @found.size >= count
+    invariant if @found.is_empty() {
+      every way: Way {
+        if way.size() == @size
+            and is_branch(way, start, removed, run)
+            and way.inserted.get(run.size) is some(next)
+            and lines[..at].has(next) {
+          not works(way, @story, @route)
+        }
+      }
+    }
+
     if @step(id, is_late) {
-      @try_runs(start, removed, size, is_late)
+      @try_runs(start, removed, is_late)
       @rewind(depth)
     }
   }
@@ -81,6 +192,16 @@ fn Search.try_runs(edit self, start: Size, removed: Size, size: Size, is_late: f
 
 // The trial has just played the way's lines, and is left there.
 fn Search.try_way(edit self, take way: Way, is_late: fn() -> Bool) {
+  proved require way.start + way.removed < @route.size, way.size() == @size
+  proved require @trial.made == @route[..way.start] + way.inserted
+
+  claim if fails { fails Outcome.cut_short or not @found.is_empty() }
+  claim if succeeds {
+    @trial.made == old @trial.made and @found.size >= old @found.size
+  }
+
+  claim if succeeds and @found.is_empty() { not works(old way, @story, @route) }
+
   if not @found.is_empty() and @can_start_later(way) { return }
 
   depth = @trial.made.size
@@ -96,19 +217,47 @@ fn Search.try_way(edit self, take way: Way, is_late: fn() -> Bool) {
 
 // Whether the trial can play the route from this position to its end. If it can, it has.
 fn Search.finish_route(edit self, from: Size, is_late: fn() -> Bool) -> Bool {
+  claim if fails { fails Outcome.cut_short }
+  claim if succeeds {
+    (old @trial.made).is_prefix_of(@trial.made)
+      and from < @route.size
+      and result == can_be_played(@story, old @trial.made + @route[from..])
+      and if result { @trial.made == old @trial.made + @route[from..] }
+  }
+
   if from + @play(@route[from..@horizon], is_late) < @horizon { return false }
-  if not @hurdles.all(hurdle => hurdle.is_cleared(@story, @trial.ledger.values)) { return false }
+  prove @trial.made + @route[@horizon..] == old @trial.made + @route[from..]
+  if not @clears_hurdles() { return false }
 
   stop = @horizon + @play(@route[@horizon..], is_late)
   if @horizon < stop < @route.size { @add_hurdle(stop, is_late) }
   stop == @route.size
 }
 
+fn Search.clears_hurdles(self) -> Bool {
+  claim if can_be_played(@story, @trial.made + @route[@horizon..]) { result }
+
+  for hurdle in @hurdles {
+    if not hurdle.is_cleared(@story, @trial.ledger.values) {
+      proof hurdle.stops_the_replay(@story, @trial.made, @route[@horizon..])
+      return false
+    }
+  }
+
+  true
+}
+
 fn Search.add_hurdle(edit self, position: Size, is_late: fn() -> Bool) {
+  proved require @horizon <= position
+
+  claim if fails { fails Outcome.cut_short }
+
   var hurdle = Hurdle.new(@route[position])
-  for id in reverse @route[@horizon..position] {
+  for at in reverse @horizon..position {
+    invariant hurdle.is_on(@story, @route[at..])
+
     if is_late() { fail Outcome.cut_short }
-    hurdle.prepend(@story, id)
+    hurdle.prepend(@story, @route[at])
   }
 
   if @hurdles.size == max_hurdles { _ = @hurdles.remove(0) }
@@ -131,7 +280,16 @@ fn Search.can_start_later(self, way: Way) -> Bool {
 
 // Makes these choices until one is unavailable, and returns how many it made.
 fn Search.play(edit self, choices: [LineId], is_late: fn() -> Bool) -> Size {
+  claim if fails { fails Outcome.cut_short }
+  claim if succeeds {
+    result <= choices.size
+      and @trial.made == old @trial.made + choices[..result]
+      and (result == choices.size) == can_be_played(@story, old @trial.made + choices)
+  }
+
   for count, id in choices {
+    invariant @trial.made == old @trial.made + choices[..count]
+
     if not @step(id, is_late) { return count }
   }
 
@@ -140,6 +298,12 @@ fn Search.play(edit self, choices: [LineId], is_late: fn() -> Bool) -> Size {
 
 // Makes this choice if it's offered.
 fn Search.step(edit self, id: LineId, is_late: fn() -> Bool) -> Bool {
+  claim if fails { fails Outcome.cut_short }
+  claim if succeeds {
+    result == is_available(@story, after_choices(@story, old @trial.made), id)
+      and @trial.made == if result { old @trial.made + [id] } else { old @trial.made }
+  }
+
   if is_late() { fail Outcome.cut_short }
   if not @trial.is_offered(@story, id) { return false }
   @trial.choose(@story, id)
@@ -147,5 +311,12 @@ fn Search.step(edit self, id: LineId, is_late: fn() -> Bool) -> Bool {
 }
 
 fn Search.rewind(edit self, position: Size) {
-  while @trial.made.size > position { @trial.take_back(@story) }
+  claim @trial.made == (old @trial.made).first_items(position)
+
+  while @trial.made.size > position {
+    invariant @trial.made.is_prefix_of(old @trial.made) and @trial.follows(@story)
+    invariant @trial.made.size >= min(position, old @trial.made.size)
+
+    @trial.take_back(@story)
+  }
 }

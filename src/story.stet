@@ -44,11 +44,14 @@ pub data Story {
 
 pub const opening_scene = SceneId(0)
 
-// Whether each line can be found from its scene.
-pub spec fn lists_every_line(story: Story) -> Bool {
-  every id: LineId, line in story.lines {
+// Whether each scene lists all of its own lines, and no others.
+pub spec fn lists_its_lines(story: Story) -> Bool {
+  (every id: LineId, line in story.lines {
     story.scenes.get(Int(line.scene)) is some(scene) and scene.lines.has(id)
-  }
+  })
+    and every id: SceneId, scene in story.scenes {
+      every listed in scene.lines { story.lines.get(Int(listed))?.scene == id }
+    }
 }
 
 // Visits and hearings are counted by ordinary effects, and `once` is an ordinary condition. This

@@ -3,7 +3,7 @@ import ./condition { Test }
 import ./expressions { Use }
 import ./faults { Fault }
 import ./source { Mistake, Row }
-import ./story { Effect, Line, LineId, Scene, SceneId, Story, keeps_count, lists_every_line }
+import ./story { Effect, Line, LineId, Scene, SceneId, Story, keeps_count, lists_its_lines }
 import ./variables { Kind, Variable }
 
 // Each row begins with one of these.
@@ -36,12 +36,12 @@ type Reader {
 // All the names are declared first, so that a row can use one from further down. So mistakes aren't
 // found in the order of their rows, and every row is read before one is reported.
 pub fn parse(file: [u8]) -> Story {
-  claim if succeeds { keeps_count(result) and lists_every_line(result) }
+  claim if succeeds { keeps_count(result) and lists_its_lines(result) }
 
   rows = source.rows(file)
   var reader = Reader {}, details = List<(Owner, Statement)>(), found = List<Fault>()
   for row in rows {
-    invariant if found.is_empty() { keeps_count(reader.story) and lists_every_line(reader.story) }
+    invariant if found.is_empty() { keeps_count(reader.story) and lists_its_lines(reader.story) }
 
     {
       statement = to_statement(row)
@@ -60,7 +60,7 @@ pub fn parse(file: [u8]) -> Story {
   }
 
   for (owner, statement) in details {
-    invariant if found.is_empty() { keeps_count(reader.story) and lists_every_line(reader.story) }
+    invariant if found.is_empty() { keeps_count(reader.story) and lists_its_lines(reader.story) }
 
     reader.add_detail(owner, statement) catch mistake {
       undeclared = reader.undeclared_names(statement)
@@ -105,7 +105,7 @@ fn Statement.name_and_text(self) -> (Str, Str) {
 
 fn Reader.declare_variable(edit self, statement: Statement, kind: Kind) {
   claim if succeeds and keeps_count(old @story) { keeps_count(@story) }
-  claim if succeeds and lists_every_line(old @story) { lists_every_line(@story) }
+  claim if succeeds and lists_its_lines(old @story) { lists_its_lines(@story) }
 
   statement.row.check_encoding()
   (before, value) = statement.rest.cut('=')
@@ -144,7 +144,7 @@ fn Reader.begin_line(edit self, statement: Statement) {
 
 fn Reader.declare_scene(edit self, statement: Statement) {
   claim if succeeds and keeps_count(old @story) { keeps_count(@story) }
-  claim if succeeds and lists_every_line(old @story) { lists_every_line(@story) }
+  claim if succeeds and lists_its_lines(old @story) { lists_its_lines(@story) }
 
   (name, title) = statement.name_and_text()
   visits = @story.variables.add(Variable { name: "visits({name})", kind: :visits })
@@ -156,7 +156,7 @@ fn Reader.declare_scene(edit self, statement: Statement) {
 
 fn Reader.declare_line(edit self, scene: SceneId, statement: Statement) {
   claim if succeeds and keeps_count(old @story) { keeps_count(@story) }
-  claim if succeeds and lists_every_line(old @story) { lists_every_line(@story) }
+  claim if succeeds and lists_its_lines(old @story) { lists_its_lines(@story) }
 
   (short_name, text) = statement.name_and_text()
   name = "{@story.scenes[scene].name}.{short_name}"
@@ -180,7 +180,7 @@ fn Reader.add_detail(edit self, owner: Owner, statement: Statement) {
 
 fn Reader.add_to_scene(edit self, id: SceneId, statement: Statement) {
   claim if succeeds and keeps_count(old @story) { keeps_count(@story) }
-  claim if succeeds and lists_every_line(old @story) { lists_every_line(@story) }
+  claim if succeeds and lists_its_lines(old @story) { lists_its_lines(@story) }
 
   Statement { row, keyword, rest } = statement
   edit scene = @story.scenes[id]
@@ -193,7 +193,7 @@ fn Reader.add_to_scene(edit self, id: SceneId, statement: Statement) {
 
 fn Reader.add_to_line(edit self, id: LineId, statement: Statement) {
   claim if succeeds and keeps_count(old @story) { keeps_count(@story) }
-  claim if succeeds and lists_every_line(old @story) { lists_every_line(@story) }
+  claim if succeeds and lists_its_lines(old @story) { lists_its_lines(@story) }
   claim if succeeds {
     @story.lines[id].is_once == ((old @story).lines[id].is_once or statement.keyword is :once)
   }

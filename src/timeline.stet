@@ -8,7 +8,7 @@ import ./condition { VariableId }
 import ./counts
 import ./playthrough { Playthrough, after_choices, can_be_played, is_available, replay }
 import ./setters
-import ./story { LineId, SceneId, Story, keeps_count, lists_every_line }
+import ./story { LineId, SceneId, Story, keeps_count, lists_its_lines }
 import ./way { Way }
 
 // The fields are frozen because the interface copies its state for each key.
@@ -20,7 +20,7 @@ pub type Timeline {
   // The playthrough as it is at the current position.
   pub readonly now: Frozen<Playthrough>,
 }
-  claim keeps_count(@story.value) and lists_every_line(@story.value)
+  claim keeps_count(@story.value) and lists_its_lines(@story.value)
   claim stops_after(@story.value, @choices.value, @playable)
   claim @now.made.size <= @playable and @now.made.is_prefix_of(@choices.value)
   // However we got here, every variable is as it would be if only the earlier choices were made.
@@ -117,7 +117,7 @@ pub proof fn the_blamed_step_closed_it(timeline: Timeline, requirement: Requirem
 
 // Begins before the first choice.
 pub fn Timeline.new(take story: Story, take choices: List<LineId>) -> Timeline {
-  proved require keeps_count(story), lists_every_line(story)
+  proved require keeps_count(story), lists_its_lines(story)
 
   claim result.choices.value == choices and result.position() == 0
 
@@ -183,6 +183,13 @@ pub fn Timeline.remove_next(edit self) {
 
 // Changes the choices before the position in this way, and stays at the matching position.
 pub fn Timeline.apply(edit self, way: Way) {
+  proved require way.start + way.removed <= @position()
+  proved require can_be_played(@story.value, way.changed(@now.made))
+
+  claim @choices.value == way.changed(old @choices.value)
+    and @now.made == way.changed(old @now.made)
+  claim identical(@story, old @story)
+
   position = way.moved(@position())
   @replay_with(way.applied_to(@choices.value))
   @seek(position)
