@@ -277,6 +277,8 @@ pub fn App.take_way(edit self) {
   way = @selected_way() else return
   @remember_version(@selection.row)
   @timeline.apply(way)
+
+  // The line is offered here, so this is its scene again, and its row still selects it.
   prove @timeline.now.scene == old @timeline.now.scene
   @selection.move_to_line(@timeline, @selection.row)
 }

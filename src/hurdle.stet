@@ -39,8 +39,6 @@ pub proof fn Hurdle.stops_the_replay(self, story: Story, made: [LineId], rest: [
   }
 
   shifts.choices_have_their_effects(story, made, @lead_up)
-  prove (made + rest)[..made.size + @lead_up.size] == made + @lead_up
-  prove (made + rest)[made.size + @lead_up.size] == @line
 }
 
 // Begins with no choices before the line.
@@ -60,11 +58,7 @@ pub fn Hurdle.prepend(edit self, story: Story, id: LineId) {
 fn Hurdle.prepend_effects(edit self, effects: [Effect]) {
   claim @effects == effects + old @effects and @line == old @line and @lead_up == old @lead_up
 
-  for at, effect in reverse effects {
-    invariant @effects == effects[at..] + old @effects
-
-    @prepend_effect(effect)
-  }
+  for effect in reverse effects { @prepend_effect(effect) }
 }
 
 fn Hurdle.prepend_effect(edit self, effect: Effect) {

@@ -112,6 +112,7 @@ pub fn Ledger.rewind(edit self, count: Size) {
   claim @changes == (old @changes)[..count] and @initial == old @initial
 
   for at in reverse count..@changes.size {
+    // Each step back leaves the values that the earlier changes did.
     invariant @values == values_after(@initial, @changes[..at])
 
     @values[@changes[at].variable] = @changes[at].before

@@ -92,8 +92,6 @@ fn Search.run(edit self, is_late: fn() -> Bool) {
   }
 
   loop {
-    invariant @trial.made.is_empty()
-
     @try_starts(is_late)
     if not @found.is_empty() or @size == max_size { return }
     @size += 1
@@ -115,6 +113,8 @@ fn Search.try_starts(edit self, is_late: fn() -> Bool) {
   (@horizon, @hurdles) = (@position(), [])
   for start in reverse 0..@route.size {
     invariant @trial.made == @route[..min(start, @position())]
+
+    // Unless one has been found, no way that starts here or later works.
     invariant if @found.is_empty() {
       every way: Way {
         if way.size() == @size and way.start >= start { not works(way, @story, @route) }
@@ -124,7 +124,6 @@ fn Search.try_starts(edit self, is_late: fn() -> Bool) {
     @rewind(start)
     if @horizon > start + @size { @move_horizon_back() }
     for removed in 0..min(@size, @position() - start) + 1 {
-      invariant @trial.made == @route[..start]
       invariant if @found.is_empty() {
         every way: Way {
           if way.size() == @size
@@ -226,7 +225,6 @@ fn Search.finish_route(edit self, from: Size, is_late: fn() -> Bool) -> Bool {
   }
 
   if from + @play(@route[from..@horizon], is_late) < @horizon { return false }
-  prove @trial.made + @route[@horizon..] == old @trial.made + @route[from..]
   if not @clears_hurdles() { return false }
 
   stop = @horizon + @play(@route[@horizon..], is_late)
@@ -313,10 +311,5 @@ fn Search.step(edit self, id: LineId, is_late: fn() -> Bool) -> Bool {
 fn Search.rewind(edit self, position: Size) {
   claim @trial.made == (old @trial.made).first_items(position)
 
-  while @trial.made.size > position {
-    invariant @trial.made.is_prefix_of(old @trial.made) and @trial.follows(@story)
-    invariant @trial.made.size >= min(position, old @trial.made.size)
-
-    @trial.take_back(@story)
-  }
+  while @trial.made.size > position { @trial.take_back(@story) }
 }

@@ -41,15 +41,6 @@ pub proof fn choices_have_their_effects(story: Story, earlier: [LineId], later: 
   if later.first() is some(first) {
     values = after_choices(story, earlier).values
     choices_have_their_effects(story, earlier + [first], later[1..])
-    prove earlier + [first] + later[1..] == earlier + later
-    if story.lines.get(Int(first)) is some(line) and line.next is some(next) {
-      if story.scenes.get(Int(next)) is some(scene) {
-        effects_add_up(values, line.effects, scene.effects)
-      }
-    }
-
-    prove after_choices(story, earlier + [first]).values
-      == after_effects(values, effects_of_one(story, first))
     effects_add_up(values, effects_of_one(story, first), effects_of(story, later[1..]))
   }
 }
@@ -63,7 +54,6 @@ pub proof fn effects_shift_a_value(values: [Int], effects: [Effect], variable: V
     == shift.amount + if shift.is_set { 0 } else { values[variable] }
 
   if not effects.is_empty() {
-    effects_add_up(values, effects[..1], effects[1..])
     effects_shift_a_value(after_effects(values, effects[..1]), effects[1..], variable)
   }
 }

@@ -36,19 +36,4 @@ pub spec fn works(way: Way, story: Story, route: [LineId]) -> Bool {
 
 pub proof fn working_is_opening(way: Way, story: Story, made: [LineId], line: LineId) {
   claim works(way, story, made + [line]) == way.opens(story, made, line)
-
-  if way.start + way.removed <= made.size {
-    prove way.changed(made + [line]) == way.changed(made) + [line]
-    one_more_choice(story, way.changed(made), line)
-  }
-}
-
-proof fn one_more_choice(story: Story, made: [LineId], id: LineId) {
-  claim can_be_played(story, made + [id])
-    == (can_be_played(story, made) and is_available(story, after_choices(story, made), id))
-
-  prove (made + [id])[made.size] == id and (made + [id])[..made.size] == made
-  prove every at, choice in made {
-    (made + [id])[at] == choice and (made + [id])[..at] == made[..at]
-  }
 }
