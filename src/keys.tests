@@ -2,7 +2,7 @@
 import extra/term_ui as ui
 import extra/tui
 import ./app { App }
-import ./model { Choice, ModelClue, ModelStory, ModelTimeline, Report, Slot }
+import ./model { Choice, ModelClue, ModelStory, ModelTimeline, ModelWay, Report, Slot }
 import ./samples { app_for }
 import ./view
 
@@ -19,10 +19,21 @@ table Key | typed: Str {
   remove  | "x"
   undo    | "u"
   history | "h"
+  ways    | "w"
 }
 
-// `clue` is none unless the keys go to the explanation.
-data Screen { timeline: ModelTimeline, row: Int = 0, clue: Int? = none, is_full: Bool = false }
+data Page { ways: List<ModelWay>, row: Int = 0 }
+
+data Screen {
+  timeline: ModelTimeline,
+  row: Int = 0,
+  // This is none unless the keys go to the explanation.
+  clue: Int? = none,
+  is_full: Bool = false,
+  page: Page? = none,
+  // The line that each change opened, if it was a way, by how many changes came before it.
+  opened: Map<Int, Int> = Map(),
+}
 
 fn Screen.choice(self, row: Int) -> Choice {
   Choice { place: @timeline.world().place, slot: Slot.all[row] }
@@ -38,11 +49,13 @@ fn Screen.clues(self) -> List<ModelClue> {
 
 fn Screen.select_next_choice(edit self) {
   next = @timeline.choices.get(@timeline.position)
-  @row = Slot.all.find_where(slot => next == @choice(Int(slot))) else 0
+  undone = @opened.swap_remove(@timeline.change_count())
+  @row = undone else Slot.all.find_where(slot => next == @choice(Int(slot))) else 0
   @clue = if @clue is not none and @is_locked(@row) { 0 } else { none }
 }
 
 fn Screen.press(edit self, key: Key) {
+  if @page is not none { return @press_on_page(key) }
   before = (@timeline.position, @timeline.change_count())
   match key {
     :left => @timeline.go_to(@timeline.position - 1)
@@ -57,9 +70,27 @@ fn Screen.press(edit self, key: Key) {
     :remove => @timeline.remove()
     :undo => @timeline.undo()
     :history => (@is_full, @clue) = (not @is_full, @clue.map(_ => 0))
+    :ways => if @is_locked(@row) {
+      @page = Page { ways: @timeline.ways(@choice(@row)).first_items(20) }
+    }
   }
 
   if (@timeline.position, @timeline.change_count()) != before { @select_next_choice() }
+}
+
+fn Screen.press_on_page(edit self, key: Key) {
+  edit page = @page else panic("the page is open")
+  match key {
+    :up => page.row = max(page.row - 1, 0)
+    :down => if page.row + 1 < page.ways.size { page.row += 1 }
+    :escape | :ways => @page = none
+    :enter => if page.ways.get(page.row) is some(way) {
+      @opened[@timeline.change_count()] = @row
+      @timeline.take_way(way)
+      (@page, @clue) = (none, none)
+    }
+    else => {}
+  }
 }
 
 fn Screen.move_selection(edit self, by: Int) {
@@ -96,6 +127,13 @@ fn expect_same_screen(frame: tui.Frame, app: App, screen: Screen) {
     == screen.timeline.choices.map(choice => choice.name())
   expect app.timeline.position() == screen.timeline.position
 
+  if screen.page is some(page) {
+    expect frame.text().contains("╭ What would open it ─")
+    expect squeezed(ui.highlighted_text(frame)) == (page.ways.get(page.row)?.text else "")
+    expect frame.text().contains("No change to three") == page.ways.is_empty()
+    return
+  }
+
   (text, world) = (squeezed(frame.text()), screen.timeline.world())
   expect text.contains("╭ {world.place.title()} ─")
   for name in ["trust", "fear", "lied", "paid", "visits(dock)", "visits(boat)", "visits(shore)"] {
@@ -126,20 +164,24 @@ fn expect_same_screen(frame: tui.Frame, app: App, screen: Screen) {
 }
 
 // A trace goes to a line, presses Enter, moves among its clues, and presses Enter again. Random
-// keys would seldom do that.
-type Stroke = key(Key) | trace(Slot, Moves)
+// keys would seldom do that, or take a way, and then perhaps undo it.
+type Stroke = key(Key) | trace(Slot, Moves) | take_way(Slot, Moves, Bool)
 type Moves = Int where -2 <= it <= 2
 type Strokes = List<Stroke> where it.size <= 12
 
 fn Stroke.keys(self) -> List<Key> {
   match self {
     :key(key) => [key]
-    :trace(slot, moves) => {
-      to_line: List<Key> = [:escape, :up, :up]
-      to_clue = List.filled(moves.abs(), if moves < 0 { Key.up } else { Key.down })
-      to_line + List.filled(Int(slot), Key.down) + [Key.enter] + to_clue + [Key.enter]
-    }
+    :trace(slot, moves) => pick_from(slot, :enter, moves)
+    :take_way(slot, moves, false) => pick_from(slot, :ways, moves)
+    :take_way(slot, moves, true) => pick_from(slot, :ways, moves) + [Key.undo]
   }
+}
+
+fn pick_from(slot: Slot, opener: Key, moves: Moves) -> List<Key> {
+  to_line: List<Key> = [:escape, :up, :up]
+  to_item = List.filled(moves.abs(), if moves < 0 { Key.up } else { Key.down })
+  to_line + List.filled(Int(slot), Key.down) + [opener] + to_item + [Key.enter]
 }
 
 test "the keys and the screen agree with a plain model" (
@@ -147,6 +189,7 @@ test "the keys and the screen agree with a plain model" (
   report: Report,
   strokes: Strokes,
 ) {
+  set_time_limit(120s)  // The model plays the whole story again for each way that it tries.
   var screen = Screen { timeline: ModelTimeline.new(story, report) }
   var app = app_for(screen.timeline), session = ui.Session.new((140, 40))  // Every variable fits.
   screen.select_next_choice()
