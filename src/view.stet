@@ -262,13 +262,15 @@ fn ways_page(edit app: App, findings: Findings) {
   })
 }
 
-// A list moves by whole items, so a way that's taller than the list scrolls inside its item.
+// A list moves by whole items, so a way that's taller than the list scrolls inside its item. The
+// others don't, since they'd take the wheel from the list.
 fn ways_list(edit app: App, ways: [Finding]) {
-  ui.with_size((_, rows) => {
+  ui.with_size((columns, rows) => {
+    width = max(columns - 2, 1)  // The list and the item each have a scrollbar.
     app.select_way(ui.list("ways", ways.size, app.selection.way_row, row => {
-      ui.scroll("way {row}", takes_focus: false, height: :at_most(rows), () => {
-        ui.text(wording.way(app.timeline, ways[row]))
-      })
+      text = wording.way(app.timeline, ways[row])
+      if tui.wrap([tui.Run { text }], width).size <= rows { return ui.text(text) }
+      ui.scroll("way {row}", takes_focus: false, height: :at_most(rows), () => ui.text(text))
     }))
   })
 }

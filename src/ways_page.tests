@@ -155,6 +155,15 @@ test "looking changes nothing, from any panel, whatever other keys are typed" {
   expect terminal.app.timeline.choices.value == app.timeline.choices.value
 }
 
+test "the wheel and a click select a way" {
+  var terminal = in_midstream()
+  ways = way_rows(terminal.press("{up}{up}w"))
+  _ = terminal.press("\x1b[<65;10;5M")
+  expect terminal.highlighted() == ways[1]
+  _ = terminal.press("\x1b[<0;10;7M")
+  expect terminal.highlighted() == ways[2]
+}
+
 test "q quits from the page" {
   var terminal = in_midstream()
   _ = terminal.press("{up}{up}wq")
