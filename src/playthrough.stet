@@ -143,7 +143,8 @@ fn start(story: Story) -> Playthrough {
   playthrough
 }
 
-pub fn Playthrough.choose(edit self, story: Story, id: LineId) {
+// Each step back or forward replays the list, which is a little slower if this is a call.
+pub inline fn Playthrough.choose(edit self, story: Story, id: LineId) {
   proved require is_available(story, @situation(), id)
 
   claim @made == old @made + [id] and @ledger.initial == old @ledger.initial
