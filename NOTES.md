@@ -46,6 +46,8 @@
   selected line is no longer a locked one, they go to the lines. They do after taking a way too.
 - On the page that `r` opens, keys only scroll it, close it or quit. For a locked line, it has the
   whole explanation. Closing it gives the keys back to the panel that had them.
+- On the page of ways, the line's text gets six rows at most. Page Up and Page Down scroll it and the
+  selected way together. With no way to take, Enter leaves the page open.
 - The message about where the replay stops is cut off after six rows.
 - For a value that has never been set, the explanation names up to five places that could set it.
 - Choosing the line that the list already has is just a step. After a real change, the screen goes

@@ -21,6 +21,33 @@ Leave out the second file to play the story from its start. Neither file is ever
 4. Press `↑` and Enter to pay him instead. The remaining choices replay.
 5. Press `←`. The confession is now offered.
 
+## What would open it?
+In place of step 3, press `w`. A page lists what the tester could have done instead:
+
+    insert midstream.haggle after 8 midstream.mara
+    insert midstream.haggle after 7 shallows.row
+    replace 6 toll.plead with toll.pay
+
+Press `↓` twice and Enter to pay him. You're still in Midstream with the confession selected, and
+now it's offered. `u` brings back the old list and the locked line. To leave the page with nothing
+changed, press Esc or `w`. If a way or the line's text doesn't fit, Page Up and Page Down scroll it.
+
+A way takes out a run of up to three neighbouring choices, from those made so far, and puts up to
+three lines there. Either run may be empty. It counts if all the choices up to your place then
+replay, and the line is offered. The later choices stay in your list, and if one of them would be
+unavailable, the way ends with `(then stops at NAME)`.
+
+Its limits:
+- It doesn't look for a change to more than three choices, or for changes in two separate places.
+- A way's size is the length of its longer run, and only the smallest that has any is listed.
+- It shows 20 ways at most, with the latest first, and then `There are more.`
+- It searches for four seconds at most, so that the page is ready in five. Then it shows what it has
+  found, and `The search was cut short.` With six lines in each scene, 200 choices took 0.03 s, or
+  1.5 s if every line had 500 effects and 500 comparisons. With 2,000 of each, it was cut short.
+  20,000 choices took 2 s, and 200 in a scene of 30 lines took 2.6 s.
+- That leaves a second to draw the page, which is enough for about 10 MB of text in the scene.
+
+## The keys
 | Key | What it does |
 |-|-|
 | `←` `→` | Step back or forward by one choice. `▸` marks the line that the list chooses next. |
@@ -28,6 +55,7 @@ Leave out the second file to play the story from its start. Neither file is ever
 | `↑` `↓` Tab | Select or scroll, and move between panels. The mouse works too. |
 | Enter | On an offered line, choose it in place of the next choice, and replay the rest. On a locked line, move to its explanation. There, rewind to the selected choice, or go back with Esc. |
 | `i` `x` | Insert the selected line before the next choice, or remove the next choice, and replay the rest. |
+| `w` | On a locked line, list the ways to open it. There, Enter takes the selected one. |
 | `u` | Undo the last change to the choices. |
 | `h` | Show or hide every change to the values in a failing condition. |
 | `r` | Read the selected line, its conditions and the selected choice in full. |
@@ -107,6 +135,13 @@ These are proved, for any story and choices once they've been read:
 - Replacing, inserting or removing a choice leaves all the others in the list.
 - Every change to the list can be undone, latest first, and undo restores the list and the position
   from just before it.
+- Each way that's listed is for the selected line, and opens it: the changed choices up to your
+  place replay, and the line is then offered. No smaller way does. If none is listed, and the search
+  wasn't cut short, no change to three neighbouring choices or fewer opens it.
+- Listing the ways, selecting one and closing the list change neither the choices, your place, the
+  selected line nor what can be undone.
+- Taking a way changes just the choices that it names, and leaves you at the matching place with the
+  same line selected and offered. It's one change, and undoing it selects that line again.
 - The comparisons that are found to lock a line are exactly those that fail, outside any part that's
   satisfied. The line stays locked until one of them is met.
 - Each effect that has happened is recorded, in order, with its scene, its choice and the values
@@ -132,12 +167,17 @@ there's a choice to remove are checked at run time. The rest is only tested:
   names.
 - Putting the comparisons and changes that were picked into clues: their words and their order, the
   count of hidden changes, and the places that could set a value.
+- That all the smallest ways are listed, up to 20, in order and without repeats, and their words,
+  including where they'd stop and whether there are more. That the search finishes, or is cut short
+  in time.
 - The keys, including which clue Enter selects and where it rewinds to, and all that's drawn.
 
 Tests compare the program with a plain model on generated stories, whose lines have several effects
-and nested conditions. They check every variable and every word of every clue, and type keys and
-read the screen. Another model says which mistake to report in generated drafts. Generated keys and
-clicks check which panel has the keys. Generated names, lines and conditions are read back from a
-screen of 80 by 24.
-A script runs the built program on the example above, a story of 10,000 scenes with 100,000 choices,
-a condition that's 1,000 deep, a line of 100,000 words, and a draft with 100,000 faulty rows.
+and nested conditions. They check every variable and every word of every clue and every way, and
+type keys and read the screen. Another model says which mistake to report in generated drafts.
+Generated keys and clicks check which panel has the keys. Generated names, lines and conditions are
+read back from a screen of 80 by 24.
+A script runs the built program on the examples above, a story of 10,000 scenes with 100,000
+choices, a condition that's 1,000 deep, a line of 100,000 words, and a draft with 100,000 faulty
+rows. It times `w` on 200 choices with 100 effects and comparisons each, on 100,000 choices, and on
+a scene of 10,000 lines.
