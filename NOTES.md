@@ -4,6 +4,8 @@
   lines in each scene. But a line can have any number of effects and comparisons, so with enough of
   them it can't do both. The five seconds win, and the page says that the search was cut short. Is
   that right? README.md gives the sizes that finish.
+- A scene with over about 10 MB of text takes more than a second to draw, after any key. If a search
+  is cut short there, its page misses the five seconds. Does a story that large matter?
 
 ## Rules that must always hold
 1. A line is offered exactly when the story is in its scene and its condition holds.
