@@ -1,11 +1,9 @@
 # Notes
 ## Open questions
-- The search for ways has to end within five seconds, and has to finish for 200 choices with six
-  lines in each scene. But a line can have any number of effects and comparisons, so with enough of
-  them it can't do both. The five seconds win, and the page says that the search was cut short. Is
-  that right? README.md gives the sizes that finish.
-- A scene with over about 10 MB of text takes more than a second to draw, after any key. If a search
-  is cut short there, its page misses the five seconds. Does a story that large matter?
+- What should `l` do if I've renamed or deleted a line that my choices name? At the start, that's a
+  mistake in the tester's list. But the list isn't read again, and a refusal would leave me unable
+  to reload until I quit. So the story is reloaded, and the choice stays in my list as one that's
+  unavailable, until I change it or the line comes back. Is that right?
 
 ## Rules that must always hold
 1. A line is offered exactly when the story is in its scene and its condition holds.
@@ -27,7 +25,13 @@
     none.
 12. Looking at the ways changes nothing. Taking one changes just the choices that it names, and one
     undo puts them back.
-13. The page of ways is ready within five seconds of `w`, whatever the story and the list.
+13. The page of ways is ready within five seconds of `w`, even if the search has to be cut short
+    for that. Only a scene with over 10 MB of text needn't meet the five seconds.
+14. After a reload, all that I'm shown comes from the story as I saved it, and nothing from the old
+    one.
+15. A reload that fails changes nothing but the message.
+16. A reload isn't a change to my choices. They keep their names and their order, and `u` still
+    undoes the changes that I made before it.
 
 ## Other rules
 - Prose has no conditions, and is shown on every visit. Only a dialogue option can be heard once.
@@ -50,7 +54,12 @@
   whole explanation. Closing it gives the keys back to the panel that had them.
 - On the page of ways, the line's text gets six rows at most. Page Up and Page Down scroll it and the
   selected way together. With no way to take, Enter leaves the page open.
-- The message about where the replay stops is cut off after six rows.
+- The message about where the replay stops is cut off after six rows, and so is the one about a
+  reload. That one has rows of its own, which the panels give up. The mouse doesn't clear it.
+- After a reload, a line is the same line if it has the same `SCENE.LINE`. If the replay now stops
+  before my place, I'm where it stops. If my line isn't in the scene that I'm then in, the selection
+  is as after a step. The same goes for the place and the line that `u` goes back to.
+- A reload leaves `h` as it was. The scene's text stays scrolled, unless my place or scene changes.
 - For a value that has never been set, the explanation names up to five places that could set it.
 - Choosing the line that the list already has is just a step. After a real change, the screen goes
   to where the replay ended, but after taking a way it stays at my line. Undo goes back to where
@@ -62,7 +71,7 @@
   shorter run before one that it begins. Of ways that give the same list, only the first is shown.
 - A search is cut short after four seconds, which leaves one to draw the page. The ways that it
   shows are then the first of those that a whole search would. Keys wait until it has ended.
-- A choice that names no line of the story is a mistake in the tester's list.
+- At the start, a choice that names no line of the story is a mistake in the tester's list.
 - In either file, a row ends at LF, CR LF or a CR by itself.
 - A row is passed over as a whole, even if it has another mistake as well.
 - A faulty row declares no name, but a faulty `scene` or `line` row still owns the rows below it.
