@@ -4,9 +4,7 @@ import ./story { LineId, Story }
 
 // A name includes its scene, so a choice can't be mistaken for a like-named line in another.
 pub fn parse(file: [u8], story: Story) -> List<LineId> {
-  var ids = Map<Text, LineId>()
-  for id: LineId, line in story.lines { ids[line.name] = id }
-
+  ids = story.line_ids()
   var choices = List<LineId>()
   for row in source.rows(file) {
     row.check_encoding()

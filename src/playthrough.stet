@@ -99,7 +99,7 @@ pub spec fn Playthrough.follows(self, story: Story) -> Bool {
 pub fn Playthrough.is_offered(self, story: Story, id: LineId) -> Bool {
   claim result == is_available(story, @situation(), id)
 
-  line = story.lines[id]
+  line = story.lines.get(Int(id)) else return false  // An edit has taken it out of the story.
   line.scene == @scene and line.condition.holds(@ledger.values)
 }
 

@@ -56,9 +56,12 @@ pub fn lines_named(story: Story, names: Str) -> List<LineId> {
   choices_file.parse(names.replace(" ", "\n"), story)
 }
 
-// Takes a story with ` / ` between its rows, and the names of the choices.
+// Takes a story with ` / ` between its rows.
+pub fn story_of(rows: Str) -> Story { story_file.parse(rows.replace(" / ", "\n")) }
+
+// Takes such rows, and the names of the choices.
 pub fn app_of(rows: Str, names: Str = "") -> App {
-  story = story_file.parse(rows.replace(" / ", "\n"))
+  story = story_of(rows)
   App.new(Timeline.new(story, lines_named(story, names)))
 }
 

@@ -44,6 +44,13 @@ pub data Story {
 
 pub const opening_scene = SceneId(0)
 
+// Each line's id, by its name.
+pub fn Story.line_ids(self) -> Map<Text, LineId> {
+  var ids = Map<Text, LineId>()
+  for id: LineId, line in @lines { ids[line.name] = id }
+  ids
+}
+
 // Whether each scene lists all of its own lines, and no others.
 pub spec fn lists_its_lines(story: Story) -> Bool {
   (every id: LineId, line in story.lines {

@@ -7,6 +7,7 @@ import ./closers { is_met_before_step }
 import ./condition { VariableId }
 import ./counts
 import ./playthrough { Playthrough, after_choices, can_be_played, is_available, replay }
+import ./renumbering { Renumbering, lacks_all, names_of }
 import ./setters
 import ./story { LineId, SceneId, Story, keeps_count, lists_its_lines }
 import ./way { Way }
@@ -14,6 +15,8 @@ import ./way { Way }
 // The fields are frozen because the interface copies its state for each key.
 pub type Timeline {
   pub readonly story: Frozen<Story>,
+  // The names of the lines that edits have taken out. Their ids follow those of the story's lines.
+  pub readonly missing: Frozen<List<Text>> = Frozen.of([]),
   pub readonly choices: Frozen<List<LineId>>,
   // How many of the choices can be made before one is unavailable.
   pub readonly playable: Size,
@@ -21,6 +24,7 @@ pub type Timeline {
   pub readonly now: Frozen<Playthrough>,
 }
   claim keeps_count(@story.value) and lists_its_lines(@story.value)
+  claim lacks_all(@story.value, @missing.value)
   claim stops_after(@story.value, @choices.value, @playable)
   claim @now.made.size <= @playable and @now.made.is_prefix_of(@choices.value)
   // However we got here, every variable is as it would be if only the earlier choices were made.
@@ -132,6 +136,18 @@ pub fn Timeline.position(self) -> Size { @now.made.size }
 // The choice that the list makes from here, whether or not it's available.
 pub fn Timeline.next_choice(self) -> LineId? { try @choices.value.get(@position()) }
 
+pub spec fn Timeline.name_of(self, id: LineId) -> Text? {
+  names_of(@story.value, @missing.value).get(Int(id))
+}
+
+// The name of a choice, whether or not the story still has its line.
+pub fn Timeline.name(self, id: LineId) -> Str {
+  claim @name_of(id) == result
+
+  count = @story.lines.size
+  if Int(id) < count { @story.lines[id].name } else { @missing.value[Int(id) - count] }
+}
+
 pub fn Timeline.seek(edit self, position: Size) {
   require position <= @playable
   proved require position <= @playable
@@ -210,4 +226,38 @@ pub fn Timeline.replay_with(edit self, take choices: List<LineId>) {
   @playable = now.made.size
   @now = Frozen.of(now)
   @choices = Frozen.of(choices)
+}
+
+// Whether these choices have the names that those had in an earlier timeline, in the same order.
+pub spec fn Timeline.names_alike(
+  self,
+  these: [LineId],
+  earlier: Timeline,
+  those: [LineId],
+) -> Bool {
+  these.size == those.size and every at, id in these { @name_of(id) == earlier.name_of(those[at]) }
+}
+
+// Replays the same choices in an edited story, to the same position or as near as they can be
+// played. Any ids that the caller has kept have to go through the result.
+pub fn Timeline.reload(edit self, take story: Story) -> Renumbering {
+  proved require keeps_count(story), lists_its_lines(story)
+
+  claim identical(@story.value, old story)
+  claim @names_alike(@choices.value, old self, old @choices.value)
+  claim @position() == min(old @position(), @playable)
+
+  renumbering = Renumbering.new(@story.lines.map(line => line.name) + @missing.value, story)
+  choices = renumbering.choices(@choices.value)
+  playable = replay(story, choices).made.size
+  now = replay(story, choices[..min(@position(), playable)])
+  self = Timeline {
+    story: Frozen.of(story),
+    missing: Frozen.of(renumbering.missing),
+    choices: Frozen.of(choices),
+    playable,
+    now: Frozen.of(now),
+  }
+
+  renumbering
 }

@@ -83,7 +83,7 @@ fn choice_row(app: App, row: Size) {
     ("·", muted)
   }
 
-  marked_text("{mark} {row + 1} ", app.line(id).name, style)
+  marked_text("{mark} {row + 1} ", app.timeline.name(id), style)
 }
 
 // Text that doesn't fit continues on the next row, clear of its mark.

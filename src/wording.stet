@@ -23,16 +23,15 @@ pub fn replay_outcome(timeline: Timeline) -> Text {
     return if count == 0 { "There are no choices yet." } else { "Every choice replays." }
   }
 
-  line = timeline.story.lines[blocked]
-  reason = if timeline.position() < timeline.playable {
-    "isn't available"
-  } else if line.scene == timeline.now.scene {
-    "is locked"
-  } else {
-    "isn't in this scene"
+  reason = match timeline.story.lines.get(Int(blocked)) {
+    none => "is no longer in the story"
+    some(_) if timeline.position() < timeline.playable => "isn't available"
+    some(line) if line.scene == timeline.now.scene => "is locked"
+    some(_) => "isn't in this scene"
   }
 
-  "The replay stops at choice {timeline.playable + 1} of {count}: {line.name} {reason}."
+  name = timeline.name(blocked)
+  "The replay stops at choice {timeline.playable + 1} of {count}: {name} {reason}."
 }
 
 // Such as `replace 6 toll.plead with toll.pay`.
@@ -48,7 +47,7 @@ pub fn way(timeline: Timeline, finding: Finding) -> Text {
   }
 
   stop = finding.stops_at else return action
-  "{action} (then stops at {timeline.story.lines[stop].name})"
+  "{action} (then stops at {timeline.name(stop)})"
 }
 
 fn numbered_choice(timeline: Timeline, position: Size) -> Text {
