@@ -1,15 +1,15 @@
 // The state of the interface, and what the user can do to it.
 import ./condition { VariableId }
 import ./explanation { Clue }
-import ./playthrough { can_be_played, is_available }
+import ./playthrough { is_available }
 import ./search { Findings }
-import ./story { Line, LineId, Scene, Story }
+import ./story { Line, LineId, Scene, Story, keeps_count, lists_its_lines }
 import ./timeline { Timeline }
 import ./way { Way }
 
 // The choices as they were before a change, and where that change was made. If it was made to open
-// a locked line, `row` is that line's.
-type Version { choices: Frozen<List<LineId>>, position: Size, row: Size? }
+// a locked line, `opened` is that line.
+type Version { choices: Frozen<List<LineId>>, position: Size, opened: LineId? }
 
 pub data Selection {
   // A position in the list of choices.
@@ -34,7 +34,8 @@ pub type App {
   pub readonly is_reading: Bool = false,
   earlier_versions: List<Version> = [],
 }
-  // The explanation that's kept is never out of date.
+  // The list of variables and the explanation that are kept are never out of date.
+  claim @watched.value == watched_variables(@timeline.story.value)
   claim @selection.clues.value == clues_for(@timeline, @selection.row, @selection.has_full_history)
 
   // The ways that are shown are for the selected line, the choices and the place as they are now.
@@ -48,19 +49,16 @@ pub type App {
   claim @selection.choice_row == @timeline.position()
     or @timeline.position() == @timeline.playable < @selection.choice_row
 
-  // Undo can always get back to where a change was made.
-  claim every version in @earlier_versions {
-    version.position <= version.choices.value.size
-      and can_be_played(@timeline.story.value, version.choices.value[..version.position])
+  // Only a reload changes the story, and the choices change only in undoable ways, or by undo.
+  claim every method except [reload] {
+    @has_same_story(old self)
+      and (@has_same_choices(old self) or @is_one_change_after(old self) or @is_undo_of(old self))
   }
 
-  // Nothing changes the story, and the choices change only in ways that can be undone, or by undo.
-  claim every method {
-    identical(@timeline.story, old @timeline.story)
-      and (@has_same_choices(old self)
-        or @is_one_change_after(old self)
-        or (old self).is_one_change_after(self))
-  }
+pub spec fn App.has_same_story(self, other: App) -> Bool {
+  identical(@timeline.story, other.timeline.story)
+    and identical(@timeline.missing, other.timeline.missing)
+}
 
 pub spec fn App.has_same_choices(self, other: App) -> Bool {
   @timeline.choices.value == other.timeline.choices.value
@@ -73,6 +71,38 @@ pub spec fn App.is_one_change_after(self, earlier: App) -> Bool {
     and version.choices.value == earlier.timeline.choices.value
     and version.position == earlier.timeline.position()
     and @earlier_versions[..@earlier_versions.size - 1] == earlier.earlier_versions
+}
+
+// Whether it has the latest version that `later` could go back to, and is as near to that version's
+// position as the story now allows.
+pub spec fn App.is_undo_of(self, later: App) -> Bool {
+  later.earlier_versions.last() is some(version)
+    and @timeline.choices.value == version.choices.value
+    and @timeline.position() == min(version.position, @timeline.playable)
+    and @earlier_versions == later.earlier_versions[..later.earlier_versions.size - 1]
+}
+
+// Unless the story is edited in between, undo gets back to just where a change was made.
+pub proof fn undo_reverses_a_change(before: App, changed: App, undone: App) {
+  require changed.is_one_change_after(before), undone.is_undo_of(changed)
+  require undone.has_same_story(before)
+
+  claim undone.has_same_choices(before) and undone.timeline.position() == before.timeline.position()
+}
+
+// Whether the choices, and each version to go back to, are those of `earlier` apart from their ids.
+pub spec fn App.has_same_names(self, earlier: App) -> Bool {
+  @timeline.names_alike(@timeline.choices.value, earlier.timeline, earlier.timeline.choices.value)
+    and @earlier_versions.size == earlier.earlier_versions.size
+    and every at, version in @earlier_versions {
+      version.is_alike(@timeline, earlier.earlier_versions[at], earlier.timeline)
+    }
+}
+
+spec fn Version.is_alike(self, timeline: Timeline, other: Version, earlier: Timeline) -> Bool {
+  timeline.names_alike(@choices.value, earlier, other.choices.value)
+    and @position == other.position
+    and @opened.map(id => timeline.name_of(id)) == other.opened.map(id => earlier.name_of(id))
 }
 
 pub fn App.new(take timeline: Timeline) -> App {
@@ -269,13 +299,13 @@ pub fn App.take_way(edit self) {
       and id == line_at(old @timeline, old @selection.row)
       and @can_choose(id)
       and @is_one_change_after(old self)
-      and @row_to_restore() == old @selection.row
+      and @line_to_restore() == id
   } else {
     identical(self, old self)
   }
 
   way = @selected_way() else return
-  @remember_version(@selection.row)
+  @remember_version(@selected_line())
   @timeline.apply(way)
 
   // The line is offered here, so this is its scene again, and its row still selects it.
@@ -285,32 +315,67 @@ pub fn App.take_way(edit self) {
 
 pub fn App.change_count(self) -> Size { @earlier_versions.size }
 
-pub spec fn App.row_to_restore(self) -> Size? { @earlier_versions.last()?.row }
+pub spec fn App.line_to_restore(self) -> LineId? { @earlier_versions.last()?.opened }
 
 pub fn App.undo(edit self) {
   // The choices and the position are as they were just before the latest change that's left.
   claim if (old self).change_count() == 0 {
     identical(self, old self)
   } else {
-    (old self).is_one_change_after(self)
+    @is_undo_of(old self)
   }
 
-  claim if (old self).row_to_restore() is some(row) { @selection.row == row }
+  claim if (old self).line_to_restore() is some(id) and @scene().lines.has(id) {
+    line_at(@timeline, @selection.row) == id
+  }
 
   version = @earlier_versions.pop() else return
   @timeline.replay_with(version.choices.value)
-  @timeline.seek(version.position)
-  @selection.move_to_line(@timeline, version.row else next_choice_row(@timeline))
+  @timeline.seek(min(version.position, @timeline.playable))
+  @selection.move_to_line(@timeline, row_to_select(@timeline, version.opened))
 }
 
-fn App.remember_version(edit self, row: Size? = none) {
+fn App.remember_version(edit self, opened: LineId? = none) {
   position = @timeline.position()
-  @earlier_versions.push(Version { choices: @timeline.choices, position, row })
+  @earlier_versions.push(Version { choices: @timeline.choices, position, opened })
 }
 
-fn next_choice_row(timeline: Timeline) -> Size {
-  next = timeline.next_choice()
-  timeline.story.scenes[timeline.now.scene].lines.find_where(id => id == next) else 0
+// Goes on with an edited story, from the same place and line as far as that story allows.
+pub fn App.reload(edit self, take story: Story) {
+  proved require keeps_count(story), lists_its_lines(story)
+
+  claim identical(@timeline.story.value, old story) and @has_same_names(old self)
+  claim @timeline.position() == min(old @timeline.position(), @timeline.playable)
+
+  // If this scene has a line with the name of the one that was selected, that's selected.
+  claim if line_at(old @timeline, old @selection.row) is some(was)
+      and @scene().lines.any(id => @timeline.name_of(id) == (old @timeline).name_of(was)) {
+    line_at(@timeline, @selection.row) is some(now)
+      and @timeline.name_of(now) == (old @timeline).name_of(was)
+  }
+
+  selected = @selected_line()
+  renumbering = @timeline.reload(story)
+  @earlier_versions = @earlier_versions.map(version => Version {
+    choices: Frozen.of(renumbering.choices(version.choices.value)),
+    position: version.position,
+    opened: version.opened.map(id => renumbering.line(id)),
+  })
+
+  @watched = Frozen.of(watched_variables(@timeline.story.value))
+  row = row_to_select(@timeline, selected.map(id => renumbering.line(id)))
+  @selection.move_to_line(@timeline, row)
+}
+
+fn row_of(timeline: Timeline, line: LineId?) -> Size? {
+  timeline.story.scenes[timeline.now.scene].lines.find_where(id => id == line)
+}
+
+fn next_choice_row(timeline: Timeline) -> Size { row_of(timeline, timeline.next_choice()) else 0 }
+
+// After an edit, the line that's wanted may be gone, or the choices may lead to another scene.
+fn row_to_select(timeline: Timeline, wanted: LineId?) -> Size {
+  row_of(timeline, wanted) else next_choice_row(timeline)
 }
 
 fn Selection.move_to_next_choice(edit self, timeline: Timeline) {

@@ -34,9 +34,30 @@ type Outcomes = List<Outcome> where it.size <= 4
 type Lock = rule(Rule) | once
 type Locks = List<Lock> where it.size <= 3
 
-data ModelLine { locks: Locks, outcomes: Outcomes, next: Place? }
+pub data ModelLine { locks: Locks, outcomes: Outcomes, next: Place? }
 data ModelScene { outcomes: Outcomes, lines: [ModelLine; 3] }
-pub data ModelStory { trust: Small, has_paid: Bool, scenes: [ModelScene; 3] }
+
+pub data ModelStory {
+  trust: Small,
+  has_paid: Bool,
+  scenes: [ModelScene; 3],
+  // A scene that nothing leads to. It moves the later scenes, lines and variables down the file.
+  has_spare_scene: Bool = false,
+}
+
+// What the writer may do to a story between two reloads.
+pub type Edit = rewrite(ModelStory) | change_line(Choice, ModelLine) | toggle_spare_scene
+
+pub fn ModelStory.edited(self, change: Edit) -> ModelStory {
+  var story = copy self
+  match change {
+    :rewrite(other) => story = other
+    :change_line(choice, line) => story.scenes[Int(choice.place)].lines[Int(choice.slot)] = line
+    :toggle_spare_scene => story.has_spare_scene = not @has_spare_scene
+  }
+
+  story
+}
 
 pub fn Choice.name(self) -> Text { "{@place.name}.{@slot.name}" }
 
@@ -108,6 +129,7 @@ fn Outcome.written(self) -> Text {
 pub fn ModelStory.written(self) -> Text {
   var rows: List<Text> = ["score trust = {@trust}", "flag lied"]
   for place in Place.all {
+    if place is :boat and @has_spare_scene { rows.push("scene spare: Spare\nline ask: Spare?") }
     rows.push("scene {place.name}: {place.title()}")
     for outcome in @scenes[Int(place)].outcomes { rows.push(outcome.written()) }
     for slot in Slot.all {
@@ -377,7 +399,14 @@ pub fn ModelTimeline.remove(edit self) {
 }
 
 pub fn ModelTimeline.undo(edit self) {
-  if @versions.pop() is some(version) { (@choices, @position) = version }
+  (choices, position) = @versions.pop() else return
+  @choices = choices
+  @go_to(position)
+}
+
+pub fn ModelTimeline.reload(edit self, take story: ModelStory) {
+  @story = story
+  @go_to(@position)
 }
 
 fn ModelTimeline.alter(edit self, take choices: List<Choice>) {
