@@ -25,6 +25,9 @@ pub data Selection {
   way_row: Size = 0,
 }
 
+// How a reload ended. A failure holds the reason.
+pub type Notice = reloaded | not_reloaded(Text)
+
 pub type App {
   pub readonly timeline: Timeline,
   // The variables that are listed beside the scene.
@@ -32,6 +35,8 @@ pub type App {
   pub readonly selection: Selection,
   // Whether the panels are covered by the page that shows the selection in full.
   pub readonly is_reading: Bool = false,
+  // This lasts from a reload until the next key.
+  pub readonly notice: Notice? = none,
   earlier_versions: List<Version> = [],
 }
   // The list of variables and the explanation that are kept are never out of date.
@@ -365,6 +370,15 @@ pub fn App.reload(edit self, take story: Story) {
   @watched = Frozen.of(watched_variables(@timeline.story.value))
   row = row_to_select(@timeline, selected.map(id => renumbering.line(id)))
   @selection.move_to_line(@timeline, row)
+  @notice = :reloaded
+}
+
+pub fn App.refuse_reload(edit self, take reason: Text) { @notice = :not_reloaded(reason) }
+
+pub fn App.clear_notice(edit self) { @notice = none }
+
+pub spec fn App.differs_only_in_notice(self, other: App) -> Bool {
+  identical(self, App { ..other, notice: @notice })
 }
 
 fn row_of(timeline: Timeline, line: LineId?) -> Size? {

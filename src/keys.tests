@@ -4,6 +4,7 @@ import extra/tui
 import ./app { App }
 import ./model { Choice, ModelClue, ModelStory, ModelTimeline, ModelWay, Report, Slot }
 import ./samples { app_for }
+import ./screens { reload_unedited }
 import ./view
 
 table Key | typed: Str {
@@ -116,7 +117,9 @@ fn Screen.press_enter(edit self) {
 }
 
 fn render(edit session: ui.Session, edit app: App) -> tui.Frame {
-  session.render((edit provider) => with ui.View = edit provider { view.show(edit app) })
+  session.render((edit provider) => with ui.View = edit provider {
+    view.show(edit app, reload_unedited)
+  })
 }
 
 // Makes each run of spaces into one.

@@ -38,11 +38,24 @@ fn load<T: Owned>(file: cli.File, parse: fn([u8]) -> T fails Mistake) -> T {
   }
 }
 
+// Reads the story's file again, but not the tester's list.
+fn reload(edit app: App, file: cli.File) {
+  // A reload that fails changes nothing but the message.
+  claim app.notice is some(:reloaded)
+    or app.notice is some(:not_reloaded(_)) and app.differs_only_in_notice(old app)
+
+  story = load(file, story_file.parse) catch failure {
+    return app.refuse_reload("{failure.message}")
+  }
+
+  app.reload(story)
+}
+
 // Takes over the terminal, runs the view until it ends, and then puts the terminal back.
-fn run_on_screen(edit app: App) -> ui.Ending {
+fn run_on_screen(edit app: App, story: cli.File) -> ui.Ending {
   (ending, received) = terminal.full_screen(time_to_stop, screen => with ScreenIo = screen.io() {
     ui.run(edit app, (edit draft, edit provider) => with ui.View = edit provider {
-      view.show(edit draft)
+      view.show(edit draft, (edit current) => reload(edit current, story))
     })
   }) catch e {
     fail Failure { message: "can't use the terminal: {e}" }
@@ -53,7 +66,7 @@ fn run_on_screen(edit app: App) -> ui.Ending {
   ending
 }
 
-fn run(options: Options) -> ui.Ending {
+fn open(options: Options) -> App {
   story = load(options.story, story_file.parse)
   choices = if options.choices is some(file) {
     load(file, bytes => choices_file.parse(bytes, story))
@@ -61,8 +74,12 @@ fn run(options: Options) -> ui.Ending {
     []
   }
 
-  var app = App.new(Timeline.new(story, choices))
-  run_on_screen(edit app)
+  App.new(Timeline.new(story, choices))
+}
+
+fn run(options: Options) -> ui.Ending {
+  var app = open(options)
+  run_on_screen(edit app, options.story)
 }
 
 fn main() -> u8 {

@@ -6,18 +6,28 @@ import ./view
 
 pub data Terminal { app: App, session: ui.Session = ui.Session.new((80, 24)) }
 
+// Stands for a reload when the story's file hasn't been edited.
+pub fn reload_unedited(edit app: App) { app.reload(copy app.story()) }
+
 // Returns the screen after these keys.
-pub fn Terminal.press(edit self, keys: Str) -> Text {
+pub fn Terminal.press(edit self, keys: Str, reload: fn(edit App) = reload_unedited) -> Text {
   @session.send_keys(keys)
-  @render().text()
+  @render(reload).text()
 }
 
 // What's selected in the control that has the keys.
-pub fn Terminal.highlighted(edit self) -> Text { ui.highlighted_text(@render()) }
+pub fn Terminal.highlighted(edit self) -> Text { ui.highlighted_text(@render(reload_unedited)) }
 
-fn Terminal.render(edit self) -> tui.Frame {
+// Such as `8 of 9: midstream.mara locked`, for the user's place and the selected line.
+pub fn Terminal.place(self) -> Text {
+  id = @app.selected_line() else panic("the scene has lines")
+  state = if @app.is_offered(id) { "offered" } else { "locked" }
+  "{@app.timeline.position()} of {@app.timeline.choices.value.size}: {@app.line(id).name} {state}"
+}
+
+fn Terminal.render(edit self, reload: fn(edit App)) -> tui.Frame {
   edit app = @app
-  @session.render((edit provider) => with ui.View = edit provider { view.show(edit app) })
+  @session.render((edit provider) => with ui.View = edit provider { view.show(edit app, reload) })
 }
 
 // The rows of a panel at the screen's left edge, without their scrollbar or any runs of spaces.

@@ -1,7 +1,7 @@
 // What the screen shows, and what each key does.
 import extra/term_ui as ui
 import extra/tui { Style }
-import ./app { App }
+import ./app { App, Notice }
 import ./explanation { Clue, ClueKind }
 import ./search { Finding, Findings }
 import ./story { LineId }
@@ -19,8 +19,13 @@ const time_to_search = 4s
 // How much of that page a long line's text gets. At 80 by 24, the ways get more.
 const text_rows = 6
 
-// This runs again after every key, so the state changes only inside a handler.
-pub fn show(edit app: App) {
+// How many rows a message below the panels gets. It may quote a name, and however long that is, the
+// panels need their room.
+const message_rows = 6
+
+// This runs again after every key, so the state changes only inside a handler. `reload` reads the
+// story's file again, and leaves a notice in the app.
+pub fn show(edit app: App, reload: fn(edit App)) {
   ui.row(height: :fill, () => {
     ui.column(width: :percent(35), () => {
       choices_panel(edit app)
@@ -34,7 +39,14 @@ pub fn show(edit app: App) {
   })
 
   ui.autofocus("lines")
+  if app.notice is some(notice) { notice_row(notice) }
   status_row(app)
+
+  // Any key clears the notice, and then goes on to do what it always does.
+  ui.intercept_keys(event => {
+    if event is :key(_, _) { app.clear_notice() }
+    false
+  })
 
   if ui.is_pressed(:left) { app.step_back() }
   if ui.is_pressed(:right) { app.step_forward() }
@@ -50,11 +62,17 @@ pub fn show(edit app: App) {
     app.show_ways(() => Clock.monotonic() >= deadline)
   }
 
+  if ui.is_pressed(:char('l'), help: "reload") {
+    reload(edit app)
+    if app.notice is some(:reloaded) { ui.focus("lines") }
+  }
+
   if ui.is_pressed(:char('h')) { app.toggle_full_history() }
   if ui.is_pressed(:char('r')) { app.toggle_reading() }
   if ui.is_pressed(:char('q')) { ui.quit() }
 
   // One row has the keys that depend on the selection, and the other has those that always work.
+  // That one is full at 80 columns, so `l` is in the first.
   ui.column(height: :fixed(1), () => ui.key_help())
   ui.label("←→ step  ↑↓ select  tab panel  s start  e end  h history  r read  q quit", style: muted)
 
@@ -113,8 +131,9 @@ fn scene_panel(edit app: App) {
   title = copy app.scene().title
   ui.panel(title, height: :fill, () => {
     // Each step's text starts at its top. A new control for each would do that, but lose the focus.
-    latest = app.timeline.now.made.last_items(1).map(id => Int(id))
-    if ui.has_changed("step", "{app.timeline.position()} {latest}") {
+    // A step is known by its names, since a reload can change the ids.
+    latest = app.timeline.now.made.last_items(1).map(id => app.line(id).name)
+    if ui.has_changed("step", "{app.timeline.position()} {latest} {app.scene().name}") {
       ui.scroll_by("prose", i32.min_value())
     }
 
@@ -290,10 +309,18 @@ fn scroll_keys(way_row: Size) {
   })
 }
 
+fn notice_row(notice: Notice) {
+  match notice {
+    :reloaded => message("Story reloaded.", changed)
+    :not_reloaded(reason) => message("Not reloaded: {reason}", failing)
+  }
+}
+
 fn status_row(app: App) {
   is_blocked = app.timeline.playable < app.timeline.choices.value.size
-  style = if is_blocked { failing } else { muted }
+  message(wording.replay_outcome(app.timeline), if is_blocked { failing } else { muted })
+}
 
-  // This may name a choice, and however long that is, the panels need their room.
-  ui.column(height: :at_most(6), () => ui.text(wording.replay_outcome(app.timeline), style: style))
+fn message(text: Str, style: Style) {
+  ui.column(height: :at_most(message_rows), () => ui.text(text, style: style))
 }

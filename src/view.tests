@@ -1,6 +1,7 @@
 // A Session runs the view with no terminal.
 import extra/tui
 import ./samples { app_of, boat_story, gift_story, lines_named }
+import ./screens { reload_unedited }
 import ./story_file
 import ./timeline { Timeline }
 
@@ -15,7 +16,9 @@ fn app_with(names: Str) -> App {
 }
 
 fn render(edit session: ui.Session, edit app: App) -> Text {
-  session.render((edit provider) => with ui.View = edit provider { show(edit app) }).text()
+  session
+    .render((edit provider) => with ui.View = edit provider { show(edit app, reload_unedited) })
+    .text()
 }
 
 // Returns the screen after these keys are typed, with each run of spaces made into one.
@@ -49,7 +52,10 @@ test "a step shows its own choice and changes, and the text of the scene that it
 test "the variables that the latest choice set stand out" {
   var app = app_with("dock.lie dock.leave"), session = ui.Session.new((100, 30))
   session.send_keys("e")
-  frame = session.render((edit provider) => with ui.View = edit provider { show(edit app) })
+  frame = session.render((edit provider) => with ui.View = edit provider {
+    show(edit app, reload_unedited)
+  })
+
   runs = frame.runs().flat_map(row => row.filter(run => run.style == changed))
   names = app.watched.value.map(id => app.story().variables.all[id].name)
   expect names.filter(name => runs.any(run => run.text.trim() == name)) == ["trust", "visits(boat)"]
@@ -236,6 +242,7 @@ fn pick_event(session: ui.Session, pick: u8) -> tui.Event {
 
 // The control that should have the keys after this event, which doesn't pick one by Tab or a click.
 fn focus_after(event: tui.Event, focus: Str, before: App, after: App) -> Text {
+  if event is :key(:char('l'), _) { return "lines" }
   is_enter = event is :key(:enter, _)
   if is_enter and focus is "prose" | "lines" and is_locked(before) { return "clues" }
   if focus != "clues" { return focus }
@@ -247,7 +254,7 @@ fn is_locked(app: App) -> Bool { app.selected_line() is some(id) and not app.is_
 
 fn shows_ways(app: App) -> Bool { app.selection.findings is not none }
 
-test "the keys stay in their panel, except on the way into an explanation or back to its line" (
+test "the keys stay in their panel, except on the way into an explanation or back to the lines" (
   start: u8,
   picks: List<u8>,
 ) {

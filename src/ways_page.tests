@@ -26,13 +26,6 @@ fn way_rows(screen: Str) -> List<Text> {
   rows[rule + 1..]
 }
 
-// Such as `8 of 9: midstream.mara locked`, for the user's place and the selected line.
-fn Terminal.place(self) -> Text {
-  id = @app.selected_line() else panic("the scene has lines")
-  state = if @app.is_offered(id) { "offered" } else { "locked" }
-  "{@app.timeline.position()} of {@app.timeline.choices.value.size}: {@app.line(id).name} {state}"
-}
-
 fn trust(screen: Str) -> Text { panel_rows(screen, "Variables")[0] }
 
 test "w shows the line and its ways, with the first selected" {
