@@ -2,9 +2,8 @@
 import extra/term_ui as ui
 import extra/tui
 import ./app { App }
-import ./model { Choice, ModelClue, ModelStory, ModelTimeline, ModelWay, Report, Slot }
-import ./samples { app_for }
-import ./screens { reload_unedited }
+import ./model { Choice, Edit, ModelClue, ModelStory, ModelTimeline, ModelWay, Report, Slot }
+import ./samples { app_for, story_of }
 import ./view
 
 table Key | typed: Str {
@@ -21,6 +20,7 @@ table Key | typed: Str {
   undo    | "u"
   history | "h"
   ways    | "w"
+  reload  | "l"
 }
 
 data Page { ways: List<ModelWay>, row: Int = 0 }
@@ -33,7 +33,10 @@ data Screen {
   is_full: Bool = false,
   page: Page? = none,
   // The line that each change opened, if it was a way, by how many changes came before it.
-  opened: Map<Int, Int> = Map(),
+  opened: Map<Int, Choice> = Map(),
+  // The story's file, which is none while it can't be read.
+  saved: ModelStory?,
+  notice: Text? = none,
 }
 
 fn Screen.choice(self, row: Int) -> Choice {
@@ -48,14 +51,19 @@ fn Screen.clues(self) -> List<ModelClue> {
   @timeline.world().explain(@timeline.story, Slot.all[@row], @is_full)
 }
 
+fn Screen.row_of(self, line: Choice?) -> Int? {
+  try Slot.all.find_where(slot => line == @choice(Int(slot)))
+}
+
 fn Screen.select_next_choice(edit self) {
   next = @timeline.choices.get(@timeline.position)
   undone = @opened.swap_remove(@timeline.change_count())
-  @row = undone else Slot.all.find_where(slot => next == @choice(Int(slot))) else 0
+  @row = @row_of(undone) else @row_of(next) else 0
   @clue = if @clue is not none and @is_locked(@row) { 0 } else { none }
 }
 
 fn Screen.press(edit self, key: Key) {
+  @notice = none
   if @page is not none { return @press_on_page(key) }
   before = (@timeline.position, @timeline.change_count())
   match key {
@@ -71,12 +79,21 @@ fn Screen.press(edit self, key: Key) {
     :remove => @timeline.remove()
     :undo => @timeline.undo()
     :history => (@is_full, @clue) = (not @is_full, @clue.map(_ => 0))
+    :reload => return @reload()
     :ways => if @is_locked(@row) {
       @page = Page { ways: @timeline.ways(@choice(@row)).first_items(20) }
     }
   }
 
   if (@timeline.position, @timeline.change_count()) != before { @select_next_choice() }
+}
+
+fn Screen.reload(edit self) {
+  @notice = if @saved is none { "Not reloaded: it's gone" } else { "Story reloaded." }
+  selected = @choice(@row)
+  @timeline.reload(@saved else return)
+  @row = @row_of(selected) else @row_of(@timeline.choices.get(@timeline.position)) else 0
+  @clue = none
 }
 
 fn Screen.press_on_page(edit self, key: Key) {
@@ -86,7 +103,7 @@ fn Screen.press_on_page(edit self, key: Key) {
     :down => if page.row + 1 < page.ways.size { page.row += 1 }
     :escape | :ways => @page = none
     :enter => if page.ways.get(page.row) is some(way) {
-      @opened[@timeline.change_count()] = @row
+      @opened[@timeline.change_count()] = @choice(@row)
       @timeline.take_way(way)
       (@page, @clue) = (none, none)
     }
@@ -116,9 +133,12 @@ fn Screen.press_enter(edit self) {
   }
 }
 
-fn render(edit session: ui.Session, edit app: App) -> tui.Frame {
+fn render(edit session: ui.Session, edit app: App, saved: ModelStory? = none) -> tui.Frame {
   session.render((edit provider) => with ui.View = edit provider {
-    view.show(edit app, reload_unedited)
+    view.show(edit app, (edit current) => match saved {
+      some(story) => current.reload(story_of(story.written()))
+      none => current.refuse_reload("it's gone")
+    })
   })
 }
 
@@ -142,6 +162,9 @@ fn expect_same_screen(frame: tui.Frame, app: App, screen: Screen) {
   for name in ["trust", "fear", "lied", "paid", "visits(dock)", "visits(boat)", "visits(shore)"] {
     expect text.contains("│{world.shown(name)} │")
   }
+
+  notices = frame.text().lines().map(row => squeezed(row)).filter(row => row.contains("reloaded"))
+  expect notices == if screen.notice is some(notice) { [notice] } else { [] }
 
   position = screen.timeline.position
   next = screen.timeline.choices.get(position)
@@ -167,8 +190,9 @@ fn expect_same_screen(frame: tui.Frame, app: App, screen: Screen) {
 }
 
 // A trace goes to a line, presses Enter, moves among its clues, and presses Enter again. Random
-// keys would seldom do that, or take a way, and then perhaps undo it.
-type Stroke = key(Key) | trace(Slot, Moves) | take_way(Slot, Moves, Bool)
+// keys would seldom do that, or take a way, and then perhaps undo it. A save edits the story's file
+// or deletes it, and is perhaps followed by `l`.
+type Stroke = key(Key) | trace(Slot, Moves) | take_way(Slot, Moves, Bool) | save(Edit?, Bool)
 type Moves = Int where -2 <= it <= 2
 type Strokes = List<Stroke> where it.size <= 12
 
@@ -178,6 +202,8 @@ fn Stroke.keys(self) -> List<Key> {
     :trace(slot, moves) => pick_from(slot, :enter, moves)
     :take_way(slot, moves, false) => pick_from(slot, :ways, moves)
     :take_way(slot, moves, true) => pick_from(slot, :ways, moves) + [Key.undo]
+    :save(_, false) => []
+    :save(_, true) => [Key.reload]
   }
 }
 
@@ -193,15 +219,21 @@ test "the keys and the screen agree with a plain model" (
   strokes: Strokes,
 ) {
   set_time_limit(120s)  // The model plays the whole story again for each way that it tries.
-  var screen = Screen { timeline: ModelTimeline.new(story, report) }
+  var screen = Screen { timeline: ModelTimeline.new(story, report), saved: story }
   var app = app_for(screen.timeline), session = ui.Session.new((140, 40))  // Every variable fits.
   screen.select_next_choice()
   expect_same_screen(render(edit session, edit app), app, screen)
 
-  for key in [Key.end] + strokes.flat_map(stroke => stroke.keys()) {
-    screen.press(key)
-    session.send_keys(key.typed)
-    expect_same_screen(render(edit session, edit app), app, screen)
+  for stroke in [Stroke.key(:end)] + strokes {
+    if stroke is :save(change, _) {
+      screen.saved = change.map(it => screen.timeline.story.edited(it))
+    }
+
+    for key in stroke.keys() {
+      screen.press(key)
+      session.send_keys(key.typed)
+      expect_same_screen(render(edit session, edit app, screen.saved), app, screen)
+    }
   }
 }
 
