@@ -6,7 +6,7 @@ import settings
 import tasks
 import extra/tui
 
-const ferryman: [u8] = embed "../examples/ferryman.story"
+const ferryman: Str = embed "../examples/ferryman.story"
 const report: [u8] = embed "../examples/report.choices"
 
 const up = "\x1b[A"
@@ -15,8 +15,9 @@ const left = "\x1b[D"
 const end = "\x1b[F"
 
 // Runs the program on a story and its choices. For each step, it types the keys and then waits for
-// the screen to show the text, or any of several that have `|` between them.
-fn play(story: [u8], choices: [u8], steps: [(Str, Str)]) {
+// the screen to show the text, or any of several that have `|` between them. Before each step
+// that's just `l`, it saves the next of `edits` as the story, by a rename as many editors do.
+fn play(story: [u8], choices: [u8], steps: [(Str, Str)], edits: [Text] = []) {
   io.save("a.story", story)
   io.save("a.choices", choices)
   program = settings.program("PROGRAM") else panic("PROGRAM isn't set")
@@ -30,8 +31,14 @@ fn play(story: [u8], choices: [u8], steps: [(Str, Str)]) {
 
   :started(child) = exec.start("{program} a.story a.choices", options) else panic("it didn't start")
   terminal = Exec.stream(child, :input) else panic("it has no terminal")
-  var screen = tui.Pane.new(80, 24, 0)
+  var screen = tui.Pane.new(80, 24, 0), saved = copy story, edit_count = 0
   for (keys, expected) in steps {
+    if keys == "l" {
+      saved = copy edits[edit_count].bytes
+      io.save("a.story", saved)
+      edit_count += 1
+    }
+
     began = Clock.monotonic()
     terminal.add(keys.bytes)
     wait_for(terminal, edit screen, expected)
@@ -42,7 +49,7 @@ fn play(story: [u8], choices: [u8], steps: [(Str, Str)]) {
   terminal.add("q".bytes)
   while tasks.limit_waits(10s, () => terminal.next()) is not none {}
   if not exec.wait_for_end(child) is :exited(0) { panic("it didn't end cleanly") }
-  if io.read("a.story") != story or io.read("a.choices") != choices { panic("it changed a file") }
+  if io.read("a.story") != saved or io.read("a.choices") != choices { panic("it changed a file") }
 }
 
 // Plays the program's output on `screen`, which is a terminal emulator, until that shows `text`.
@@ -72,6 +79,26 @@ fn open_the_confession() {
     ("{down}{down}\r", "That line is offered."),
     ("u", "✓ 6 toll.plead"),
   ])
+}
+
+// This is README.md's example of a reload, with a slip on the way.
+fn mend_the_confession() {
+  edits = [
+    ferryman.replace("go toll", "go tol"),
+    ferryman.replace("if trust >= 4 and not lied", "if trust >= 3"),
+  ]
+
+  play(
+    ferryman,
+    report,
+    [
+      ("e{left}{up}{up}", "Why that line is locked"),
+      ("l", "Not reloaded: a.story:19: the story has no scene `tol`"),
+      ("l", "That line is offered."),
+      ("\r", "The Confession"),
+    ],
+    edits: edits,
+  )
 }
 
 // 200 choices among six lines that have 100 effects and 100 comparisons each. Nearly every way
@@ -116,25 +143,41 @@ fn trace_a_long_playthrough() {
   }
 
   for step in 0..100_000 { choices.add("s{step % 10_000}.walk\n") }
-  play(story, choices, [
-    ("", "Scene 0"),
-    ("e", "closed and last set in Scene 0 by choice 1,"),
-    ("h", "set in Scene 9998 by choice 100000"),
-    (left.repeat(10) + up + up, "trust is 99990"),
-    ("sx", "✓ 100000 s9999.walk"),
-    ("u", "▸ Lie."),
-  ])
+  edited = story.replace("line confess", "line wait: Wait.\nline confess").replace("Mist", "Fog")
+  play(
+    story,
+    choices,
+    [
+      ("", "Scene 0"),
+      ("e", "closed and last set in Scene 0 by choice 1,"),
+      ("h", "set in Scene 9998 by choice 100000"),
+      (left.repeat(10) + up + up, "trust is 99990"),
+      ("sx", "✓ 100000 s9999.walk"),
+      ("u", "▸ Lie."),
+      ("x", "✓ 100000 s9999.walk"),
+      ("l", "Fog."),
+      ("ue", "✓ 100001 s9999.walk"),
+    ],
+    edits: [edited],
+  )
 }
 
 // The deepest condition that's allowed has to fit on the stack as it's read, tested and explained.
 fn trace_the_deepest_condition() {
   nested = "(key or not lied and ".repeat(999) + "(lied)" + ")".repeat(999)
   story = "flag key\nflag lied\nscene a: A\nline open: Open.\nif {nested}\n"
-  play(story + "line look: Look.\nset key = true\n", "a.look\n", [
-    (up, "Why that line is locked"),
-    ("\r{end}", "✗ lied (lied is false)"),
-    ("e", "That line is offered."),
-  ])
+  whole = story + "line look: Look.\nset key = true\n"
+  play(
+    whole,
+    "a.look\n",
+    [
+      (up, "Why that line is locked"),
+      ("\r{end}", "✗ lied (lied is false)"),
+      ("e", "That line is offered."),
+      ("l", "Story reloaded."),
+    ],
+    edits: [whole],
+  )
 }
 
 // A line of 100,000 words with 10,000 conditions can be read to the end of each.
@@ -165,6 +208,7 @@ fn refuse_a_long_draft() {
 fn main() {
   find_the_confession()
   open_the_confession()
+  mend_the_confession()
   search_a_heavy_story()
   search_for_too_long()
   trace_a_long_playthrough()
