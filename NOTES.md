@@ -59,6 +59,7 @@
 - After a reload, a line is the same line if it has the same `SCENE.LINE`. If the replay now stops
   before my place, I'm where it stops. If my line isn't in the scene that I'm then in, the selection
   is as after a step. The same goes for the place and the line that `u` goes back to.
+- A story that's given as a pipe is never reloaded, since waiting for its writer could hang.
 - A reload leaves `h` as it was. The scene's text stays scrolled, unless my place or scene changes.
 - For a value that has never been set, the explanation names up to five places that could set it.
 - Choosing the line that the list already has is just a step. After a real change, the screen goes

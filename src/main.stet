@@ -44,6 +44,12 @@ fn reload(edit app: App, file: cli.File) {
   claim app.notice is some(:reloaded)
     or app.notice is some(:not_reloaded(_)) and app.differs_only_in_notice(old app)
 
+  // Opening a named pipe would wait for a writer, and no key could stop that.
+  details = io.stat(file.path()) catch _ { none }  // Reading it will say what's wrong.
+  if details is some(it) and it.kind is :pipe {
+    return app.refuse_reload("{file.text()} is a pipe, and can't be read again")
+  }
+
   story = load(file, story_file.parse) catch failure {
     return app.refuse_reload("{failure.message}")
   }

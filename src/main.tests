@@ -1,4 +1,5 @@
 // These tests run the real main on a fake terminal. Time is simulated, so waiting takes no time.
+import file_details
 import sockets { FakeSignals }
 import system { FakeDisk, FakeEnv, FakeLog, FakeStdin, FakeStdout }
 import unix { FakeTerminal }
@@ -15,7 +16,7 @@ fn disk_with_story() -> FakeDisk {
 }
 
 with Env = FakeEnv { vars: Map(), arguments: ["a.story", "a.choices"] },
-  Fs, Disk = disk_with_story(),
+  Fs, Disk, FileInfo, FileControl = disk_with_story(),
   Log = FakeLog.new(),
   Signals = FakeSignals.new(),
   Stdin = FakeStdin { input: [], stays_open: true },
@@ -265,4 +266,19 @@ test "l works from any panel but not on a page, and doesn't read the tester's li
   expect desk.terminal.place() == "8 of 9: midstream.confession locked"
   _ = desk.press(down)
   expect desk.terminal.place() == "8 of 9: midstream.haggle offered"
+}
+
+test "a story that came through a pipe isn't waited for again" {
+  var desk = at_the_confession()
+  io.remove("a.story")
+  file_details.make_pipe("a.story", 0o600)
+  expect desk.press("l").contains("Not reloaded: a.story is a pipe, and can't be read again")
+}
+
+test "a failed reload has the words that a start would, whatever they quote" {
+  var desk = at_the_confession()
+  save_rows("a.story", each("", "scene a: A / > It<92>s", "\"Hi\\\x07\" there", "go \{x}"))
+  screen = desk.press("l")
+  expect main() == 1
+  expect screen.words().list().join(" ").contains(Log.lines[0].replace("whylocked", "Not reloaded"))
 }
