@@ -2,6 +2,7 @@
 import ./condition { VariableId }
 import ./explanation { Clue }
 import ./playthrough { is_available }
+import ./renumbering { Renumbering }
 import ./search { Findings }
 import ./story { Line, LineId, Scene, Story, keeps_count, lists_its_lines }
 import ./timeline { Timeline }
@@ -334,10 +335,12 @@ pub fn App.undo(edit self) {
     line_at(@timeline, @selection.row) == id
   }
 
+  // After a reload, that position may be past where the replay stops, and that line may be gone.
   version = @earlier_versions.pop() else return
   @timeline.replay_with(version.choices.value)
   @timeline.seek(min(version.position, @timeline.playable))
-  @selection.move_to_line(@timeline, row_to_select(@timeline, version.opened))
+  row = row_of(@timeline, version.opened)
+  @selection.move_to_line(@timeline, row else next_choice_row(@timeline))
 }
 
 fn App.remember_version(edit self, opened: LineId? = none) {
@@ -359,17 +362,13 @@ pub fn App.reload(edit self, take story: Story) {
       and @timeline.name_of(now) == (old @timeline).name_of(was)
   }
 
-  selected = @selected_line()
+  name = @selected_line().map(id => copy @line(id).name)
   renumbering = @timeline.reload(story)
-  @earlier_versions = @earlier_versions.map(version => Version {
-    choices: Frozen.of(renumbering.choices(version.choices.value)),
-    position: version.position,
-    opened: version.opened.map(id => renumbering.line(id)),
-  })
+  for edit version in @earlier_versions { version.renumber(renumbering) }
 
   @watched = Frozen.of(watched_variables(@timeline.story.value))
-  row = row_to_select(@timeline, selected.map(id => renumbering.line(id)))
-  @selection.move_to_line(@timeline, row)
+  row = row_named(@timeline, name)
+  @selection.move_to_line(@timeline, row else next_choice_row(@timeline))
   @notice = :reloaded
 }
 
@@ -381,16 +380,20 @@ pub spec fn App.differs_only_in_notice(self, other: App) -> Bool {
   identical(self, App { ..other, notice: @notice })
 }
 
+fn Version.renumber(edit self, renumbering: Renumbering) {
+  @choices = Frozen.of(renumbering.choices(@choices.value))
+  if @opened is some(id) { @opened = renumbering.line(id) }
+}
+
 fn row_of(timeline: Timeline, line: LineId?) -> Size? {
   timeline.story.scenes[timeline.now.scene].lines.find_where(id => id == line)
 }
 
-fn next_choice_row(timeline: Timeline) -> Size { row_of(timeline, timeline.next_choice()) else 0 }
-
-// After an edit, the line that's wanted may be gone, or the choices may lead to another scene.
-fn row_to_select(timeline: Timeline, wanted: LineId?) -> Size {
-  row_of(timeline, wanted) else next_choice_row(timeline)
+fn row_named(timeline: Timeline, name: Text?) -> Size? {
+  timeline.story.scenes[timeline.now.scene].lines.find_where(id => timeline.name(id) == name)
 }
+
+fn next_choice_row(timeline: Timeline) -> Size { row_of(timeline, timeline.next_choice()) else 0 }
 
 fn Selection.move_to_next_choice(edit self, timeline: Timeline) {
   @move_to_line(timeline, next_choice_row(timeline))

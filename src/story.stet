@@ -46,6 +46,9 @@ pub const opening_scene = SceneId(0)
 
 // Each line's id, by its name.
 pub fn Story.line_ids(self) -> Map<Text, LineId> {
+  claim every line in @lines { result.has(line.name) }
+  claim every name, id in result { @lines.get(Int(id))?.name == name }
+
   var ids = Map<Text, LineId>()
   for id: LineId, line in @lines { ids[line.name] = id }
   ids

@@ -246,6 +246,9 @@ pub fn Timeline.reload(edit self, take story: Story) -> Renumbering {
   claim identical(@story.value, old story)
   claim @names_alike(@choices.value, old self, old @choices.value)
   claim @position() == min(old @position(), @playable)
+  claim every was: LineId {
+    if result.ids.get(Int(was)) is some(id) { @name_of(id) == (old self).name_of(was) }
+  }
 
   renumbering = Renumbering.new(@story.lines.map(line => line.name) + @missing.value, story)
   choices = renumbering.choices(@choices.value)
