@@ -1,7 +1,7 @@
 // What the screen shows, and what each key does.
 import extra/term_ui as ui
 import extra/tui { Style }
-import ./app { App, Notice }
+import ./app { App }
 import ./explanation { Clue, ClueKind }
 import ./search { Finding, Findings }
 import ./story { LineId }
@@ -39,14 +39,8 @@ pub fn show(edit app: App, reload: fn(edit App)) {
   })
 
   ui.autofocus("lines")
-  if app.notice is some(notice) { notice_row(notice) }
+  notice_row(edit app)
   status_row(app)
-
-  // Any key clears the notice, and then goes on to do what it always does.
-  ui.intercept_keys(event => {
-    if event is :key(_, _) { app.clear_notice() }
-    false
-  })
 
   if ui.is_pressed(:left) { app.step_back() }
   if ui.is_pressed(:right) { app.step_forward() }
@@ -309,11 +303,18 @@ fn scroll_keys(way_row: Size) {
   })
 }
 
-fn notice_row(notice: Notice) {
-  match notice {
-    :reloaded => message("Story reloaded.", changed)
-    :not_reloaded(reason) => message("Not reloaded: {reason}", failing)
+fn notice_row(edit app: App) {
+  match app.notice {
+    none => return
+    some(:reloaded) => message("Story reloaded.", changed)
+    some(:not_reloaded(reason)) => message("Not reloaded: {reason}", failing)
   }
+
+  // Any key clears it, and then goes on to do what it always does.
+  ui.intercept_keys(event => {
+    if event is :key(_, _) { app.clear_notice() }
+    false
+  })
 }
 
 fn status_row(app: App) {
