@@ -175,7 +175,13 @@ fn prose(app: App) {
     .map(change => wording.change(app.story(), change))
   if not changes.is_empty() { ui.text(changes.join(", "), style: changed) }
 
-  for paragraph in app.scene().prose { ui.text(paragraph) }
+  paragraphs(app.scene().prose)
+}
+
+// A widget for each would be too slow in a long scene, where the page of ways has a second to draw.
+// The final newline keeps the row of a last paragraph that's empty.
+fn paragraphs(texts: [Text]) {
+  if not texts.is_empty() { ui.text(texts.join("\n") + "\n") }
 }
 
 fn line_row(app: App, id: LineId) {

@@ -132,6 +132,13 @@ fn search_for_too_long() {
   play(story, "", [("", "n is 0"), ("w", "The search was cut short.")])
 }
 
+// It's ready in time too if the scene has 4 MB of short paragraphs, which take a while to draw.
+fn search_in_a_long_scene() {
+  var story = "score n\nscene a: A\n" + "> Mist lies.\n".repeat(300_000) + "line y: Y\nif n > 0\n"
+  for at in 0..3000 { story.add("line x{at}: Wait.\n") }
+  play(story, "", [("", "n is 0"), ("w", "The search was cut short.")])
+}
+
 // 10,000 scenes in a ring, with 30,000 lines, and 100,000 choices that go ten times around it.
 fn trace_a_long_playthrough() {
   var story = "score trust\nflag lied\n", choices = "s0.lie\n"
@@ -211,6 +218,7 @@ fn main() {
   mend_the_confession()
   search_a_heavy_story()
   search_for_too_long()
+  search_in_a_long_scene()
   trace_a_long_playthrough()
   trace_the_deepest_condition()
   read_a_long_line()
