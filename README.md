@@ -45,7 +45,22 @@ Its limits:
   found, and `The search was cut short.` With six lines in each scene, 200 choices took 0.03 s, or
   1.5 s if every line had 500 effects and 500 comparisons. With 2,000 of each, it was cut short.
   20,000 choices took 2 s, and 200 in a scene of 30 lines took 2.6 s.
-- That leaves a second to draw the page, which is enough for about 10 MB of text in the scene.
+- That leaves a second to draw the page. In a scene of over 10 MB of text, it may be late.
+
+## Did my edit open it?
+After step 2, change `if trust >= 4 and not lied` to `if trust >= 3` in your editor, save it, and
+press `l`. The screen says `Story reloaded.`, and the confession is still selected, and now offered.
+
+`l` reads the story's file again, and replays your choices in it, altered or not. You're back at
+your place, with the same line selected and the keys in the lines. The tester's list isn't read
+again, and nothing is until you press `l`. It works from any panel, but not on the pages that `r`
+and `w` open. `u` doesn't undo a reload, and still undoes the changes that you made before it.
+
+- If the file has a mistake or can't be read, the screen says `Not reloaded: ` and why, and you go
+  on with the story that you had. Either message stays until your next key.
+- If the replay now stops before your place, you're where it stops.
+- If you've renamed or deleted a line that a choice names, the replay stops at that choice, and says
+  that it's no longer in the story. Choose another line there, press `x`, or put the line back.
 
 ## The keys
 | Key | What it does |
@@ -57,6 +72,7 @@ Its limits:
 | `i` `x` | Insert the selected line before the next choice, or remove the next choice, and replay the rest. |
 | `w` | On a locked line, list the ways to open it. There, Enter takes the selected one. |
 | `u` | Undo the last change to the choices. |
+| `l` | Load the story again, after you've edited it. |
 | `h` | Show or hide every change to the values in a failing condition. |
 | `r` | Read the selected line, its conditions and the selected choice in full. |
 | `q` | Quit. |
@@ -66,9 +82,10 @@ conditions don't fit, select the line and press `r`. That opens a page with all 
 the selected choice's whole name. `↑` `↓`, Page Up, Page Down, Home and End scroll it, and Esc or
 `r` closes it. Your choices and your place in them stay as they were.
 
-A replay stops at the first choice that's locked or belongs to another scene, and marks it `✗`. The
-later choices stay in the list, and replay again once you've changed or removed that one. You can
-move down the list to read them. While one of them is selected, `x` does nothing, and `e` goes back.
+A replay stops at the first choice that's locked, belongs to another scene or is no longer in the
+story, and marks it `✗`. The later choices stay in the list, and replay again once you've changed or
+removed that one. You can move down the list to read them. While one of them is selected, `x` does
+nothing, and `e` goes back.
 
 ## The files
 Both are UTF-8 text. Indentation, blank rows and rows that begin with `#` are ignored. A story:
@@ -134,7 +151,16 @@ These are proved, for any story and choices once they've been read:
 - The selected choice is the next one, unless the story is where the replay stops and it's later.
 - Replacing, inserting or removing a choice leaves all the others in the list.
 - Every change to the list can be undone, latest first, and undo restores the list and the position
-  from just before it.
+  from just before it. If a reload has made the replay stop before that position, undo goes as far
+  as it can.
+- After a reload, the scene, the variables and their values, the explanation and the ways are those
+  of the story that was just read, and all that's proved here holds of that story.
+- A reload keeps the names and the order of the choices, in the list and in all that undo can bring
+  back. A choice counts as no longer in the story only if no line has its name. Your place is the
+  same, or where the replay stops if that's earlier. If the scene there has a line with the selected
+  one's name, that's selected.
+- A reload that says `Not reloaded` changes neither the story, the choices, your place, the selected
+  line and clue, nor what can be undone.
 - Each way that's listed is for the selected line, and opens it: the changed choices up to your
   place replay, and the line is then offered. No smaller way does. If none is listed, and the search
   wasn't cut short, no change to three neighbouring choices or fewer opens it.
@@ -170,14 +196,17 @@ there's a choice to remove are checked at run time. The rest is only tested:
 - That all the smallest ways are listed, up to 20, in order and without repeats, and their words,
   including where they'd stop and whether there are more. That the search finishes, or is cut short
   in time.
+- That `l` reads the story's file as it's now saved, when that fails, and the messages.
 - The keys, including which clue Enter selects and where it rewinds to, and all that's drawn.
 
 Tests compare the program with a plain model on generated stories, whose lines have several effects
 and nested conditions. They check every variable and every word of every clue and every way, and
-type keys and read the screen. Another model says which mistake to report in generated drafts.
+type keys and read the screen, with edits and reloads in between. After generated edits that move,
+add and take out lines, the panels are compared with those of a new start.
+Another model says which mistake to report in generated drafts.
 Generated keys and clicks check which panel has the keys. Generated names, lines and conditions are
 read back from a screen of 80 by 24.
 A script runs the built program on the examples above, a story of 10,000 scenes with 100,000
 choices, a condition that's 1,000 deep, a line of 100,000 words, and a draft with 100,000 faulty
-rows. It times `w` on 200 choices with 100 effects and comparisons each, on 100,000 choices, and on
-a scene of 10,000 lines.
+rows. It reloads the long story and the deep condition. It times `w` on 200 choices with 100 effects
+and comparisons each, on 100,000 choices, and on scenes of 10,000 lines and of 300,000 paragraphs.
