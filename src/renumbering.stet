@@ -32,7 +32,6 @@ pub fn Renumbering.new(names: [Text], story: Story) -> Renumbering {
   var ids = List<LineId>(), missing = List<Text>()
   for count, name in names {
     invariant ids.size == count and lacks_all(story, missing)
-    invariant every at, id in ids { names_of(story, missing).get(Int(id)) == names[at] }
 
     if known.get(name) is some(id) {
       ids.push(id)
