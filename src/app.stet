@@ -94,6 +94,9 @@ pub proof fn undo_reverses_a_change(before: App, changed: App, undone: App) {
   require undone.has_same_story(before)
 
   claim undone.has_same_choices(before) and undone.timeline.position() == before.timeline.position()
+
+  // So if the change opened a line, that's in the scene for undo to select.
+  claim undone.timeline.now.scene == before.timeline.now.scene
 }
 
 // Whether the choices, and each version to go back to, are those of `earlier` apart from their ids.
