@@ -138,66 +138,79 @@ never causes another to be passed over. Of two `go boat` rows with no such scene
 reported.
 
 ## What's proved and what's tested
-These are proved, for any story and choices once they've been read:
-- A line counts as offered exactly when the story is in its scene and its condition holds, and no
-  other line can be chosen or inserted.
+These are proved, for any story and choices once they've been read.
+
+Playing and rewinding:
+- A line is offered exactly when the story is in its scene and its condition holds. No other line
+  can be chosen or inserted.
 - After any steps, rewinds and changes, the scene and every variable are what they'd be in a new
-  playthrough of just the choices up to that point.
-- At any such point, a scene's visit count is the number of times that it's been entered, a line is
-  heard exactly if it's been chosen, and a line marked `once` is locked if it has been. The reader
-  is proved to give every story that it accepts the effects and conditions that make this so.
+  playthrough of just the choices up to your place.
+- A scene's visit count is the number of times that those choices enter it, counting the story's
+  opening. A line is heard exactly if it's among them, and is then locked if it's marked `once`.
 - A replay makes the choices in order, skips and substitutes none, and stops early only at the first
   that's unavailable.
-- The selected choice is the next one, unless the story is where the replay stops and it's later.
+- The selected choice is the next one, except while you read past where the replay stops.
+
+Changing the choices:
 - Replacing, inserting or removing a choice leaves all the others in the list.
-- Every change to the list can be undone, latest first, and undo restores the list and the position
-  from just before it. If a reload has made the replay stop before that position, undo goes as far
-  as it can.
-- After a reload, the scene, the variables and their values, the explanation and the ways are those
-  of the story that was just read, and all that's proved here holds of that story.
-- A reload keeps the names and the order of the choices, in the list and in all that undo can bring
-  back. A choice counts as no longer in the story only if no line has its name. Your place is the
-  same, or where the replay stops if that's earlier. If the scene there has a line with the selected
-  one's name, that's selected.
-- A reload that says `Not reloaded` changes neither the story, the choices, your place, the selected
-  line and clue, nor what can be undone.
-- Each way that's listed is for the selected line, and opens it: the changed choices up to your
-  place replay, and the line is then offered. No smaller way does. If none is listed, and the search
-  wasn't cut short, no change to three neighbouring choices or fewer opens it.
-- Listing the ways, selecting one and closing the list change neither the choices, your place, the
-  selected line nor what can be undone.
-- Taking a way changes just the choices that it names, and leaves you at the matching place with the
-  same line selected and offered. It's one change, and undoing it selects that line again.
-- The comparisons that are found to lock a line are exactly those that fail, outside any part that's
-  satisfied. The line stays locked until one of them is met.
+- Every change can be undone, latest first. Undo restores the list, and your place from just before
+  the change. If a reload has made the replay stop before that place, you're where it stops.
+
+Finding why a line is locked:
+- The comparisons that are blamed are exactly those that fail, outside any part of the condition
+  that's satisfied. The line stays locked at least until one of them is met.
 - Each effect that has happened is recorded, in order, with its scene, its choice and the values
-  before and after it, and nothing else is.
-- The change that's found to have last set a value is credited to the scene and choice that did, and
-  left the value that it has now. None is found only if nothing has set it.
-- The changes that are picked for a failing comparison include the last to each of its values, and
-  the one that closed it. No other is marked as either.
-- The change that closed it belongs to a choice before which it was met, and it hasn't been met
-  between choices since. It's that choice's last effect, or its next scene's, before which it was
-  met. The opening scene counts as a choice that's made with the declared values. Nothing is found
-  to have closed it only if it was met at none of those points.
-- The explanation that's kept for the selected line is the one that would be worked out afresh.
-- If the reader has found any faulty rows, one of them is picked. Given one mistake for each, it's
-  the first that isn't passed over.
+  before and after it. Nothing else is.
+- The scene and choice that are found to have last set a value are the ones that did, and they left
+  the value that it has now. None is found only if nothing has set it.
+- The choice that's found to have closed a comparison is the latest that began with it met. The
+  effect that's blamed is the last before which it was still met, in that choice or the scene that
+  it enters. The story's opening counts as a choice that begins with the declared values. Nothing is
+  said to have closed it only if no choice began with it met.
+- For each failing comparison, the effects that last set its values and the one that closed it are
+  always picked to be shown. No other is marked as either.
+- The explanation is never out of date.
+
+The ways to open a line:
+- Each way that's listed opens the selected line: the changed choices replay up to your place, and
+  the line is then offered. No smaller way does that.
+- If none is listed, and the search wasn't cut short, no change to three neighbouring choices or
+  fewer does that.
+- Looking at the ways doesn't change the choices, your place, the selected line or what can be
+  undone.
+- Taking a way changes just the choices that it names, and leaves you at the matching place with the
+  same line selected and offered. One undo reverses it. That selects the line again, at least if
+  you haven't reloaded since.
+
+Reloading:
+- After a reload, the scene, the variables, the explanation and the ways come from the story that
+  was just read, and all that's proved here holds of that story.
+- The choices keep their names and their order, in the list and in all that undo can bring back. A
+  choice counts as no longer in the story only if no line has its name.
+- Your place is the same, or where the replay stops if that's earlier. The same line is selected, if
+  the scene there has a line of that name.
+- A reload that says `Not reloaded` doesn't change the story, the choices, your place, the selected
+  line, the selected row of its explanation, or what can be undone.
+
+Mistakes in a story:
+- Of the rows that are found to be faulty, the one that's picked is the first that isn't passed
+  over. They're never all passed over.
 
 The compiler checks that the program only reads files, and a write would be refused at run time too.
 
-The proofs cover calls that finish, so they don't rule out a panic. Lookups, arithmetic, and that
-there's a choice to remove are checked at run time. The rest is only tested:
+The proofs don't rule out a crash or a long wait. These are only tested:
 - Reading the files: which scene or line a row belongs to, what its names, conditions and effects
-  mean, how deep a condition can be, which rows are faulty, and a row's second word and undeclared
-  names.
-- Putting the comparisons and changes that were picked into clues: their words and their order, the
-  count of hidden changes, and the places that could set a value.
+  mean, and how deep a condition can be. Also which rows are faulty, that each has just one mistake
+  listed, which names decide whether it's passed over, and the message that you get.
+- Writing the explanation from what was found: that it's about the selected line and leaves nothing
+  out, its words and their order, the count of hidden changes, and the places that could set a
+  value.
 - That all the smallest ways are listed, up to 20, in order and without repeats, and their words,
   including where they'd stop and whether there are more. That the search finishes, or is cut short
   in time.
 - That `l` reads the story's file as it's now saved, when that fails, and the messages.
-- The keys, including which clue Enter selects and where it rewinds to, and all that's drawn.
+- The keys, including which choice Enter selects in an explanation and where it rewinds to. All
+  that's drawn, including which variables are listed.
 
 Tests compare the program with a plain model on generated stories, whose lines have several effects
 and nested conditions. They check every variable and every word of every clue and every way, and
