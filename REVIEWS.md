@@ -45,3 +45,58 @@ README.md or NOTES.md allows each of these, but they could hurt.
 4. **At 80 by 24, a scene with six rows of lines leaves one row for its text,** which the reply and
    the list of what changed share. It scrolls a row at a time, and `r` doesn't show it. Is that
    enough?
+
+## 2027-01-07, a second review, of b36bd3d
+I looked where the review above didn't, and found two minor bugs. I found no wrong explanation or
+panic. The code is the same, so that review's bug and questions still stand.
+
+### What I tried
+All of it was on the built program.
+- Every word of every clue, against a model that I wrote from NOTES.md: 300 generated stories of 60
+  actions each, with nested conditions, `h`, changes, reloads and all three kinds of row ending.
+  That was about 3,200 screens of locked lines, and 200 rewinds from a clue, by Enter or a click.
+- 200 runs of keys, each typed one at a time, all at once, and with the terminal resized in between,
+  down to one column or row. Keys typed during a search.
+- About 70 likely slips in a row, each control character and several odd spaces in ten places, and
+  6,000 damaged copies of the example files. Prose and names that look like keywords, and repeated
+  conditions.
+- Clicks, the wheel and other keys over the pages of `r` and `w`. Long messages that squeeze the
+  panels, and a reload that shortens what's scrolled.
+- Ctrl-Z and `fg`, four signals, a closed terminal, redirected input and output, and a file whose
+  name isn't UTF-8.
+- 100,000 variables, 300,000 locked lines in a scene, a line of 600,000 words, 1,000 changes to
+  100,000 choices, and a search whose ways fail at 34 different choices.
+
+### Bug 1: Esc during a search is lost with the next key, so Enter can take a way unasked
+This makes a search of about three seconds:
+
+    python3 -c 'print("score k\nscene a: A\nline look: Look.\nset k += 1\nline on: On.\ngo b\n"
+      + "scene b: B\nline y: Y\nif k >= 3\n"
+      + "".join(f"line x{i}: Wait.\n" for i in range(29)))' > a.story
+    python3 -c 'print("a.on\n" + "b.x0\n" * 199)' > a.choices
+
+Run it at 80 by 24, and press `e` and `w`. Before the page appears, press Esc, `h` and Enter, 0.4 s
+apart. If the search is cut short on your machine, use fewer lines than 29.
+- **Right:** NOTES.md says that keys wait until the search has ended. So Esc closes the page, Enter
+  moves to the explanation, and the choices are as they were. That's what happens if I wait for the
+  page first, or press `w` in place of Esc.
+- **Seen:** Esc and `h` did nothing, and Enter took `insert a.look, a.look, a.look at the start`.
+  The title was "Choices (altered)", with 203 choices, in four runs of four, one of them in tmux.
+  `u` undoes it.
+- Esc and then `q`, or Esc and then Ctrl-C, neither closed the page nor quit. Each works by itself.
+
+### Bug 2: a reload that fails can leave a list scrolled
+It's only cosmetic. Run a copy of the ferryman's story with the tester's report at 80 by 24, and
+press `→` seven times. Choices shows 1 to 8. Add the row `oops` to the story, press `l`, and then
+`z` to clear the message, which takes two rows.
+- **Right:** Choices shows 1 to 8 again, since by rule 15 nothing changes but the message.
+- **Seen:** it showed 2 to 9. The place and the selection were right. With a message of six rows, a
+  scene's list of lines moved too.
+
+### For the owner to decide
+1. **Should an explanation have a time limit?** After 100,000 choices, selecting a line took 0.4 s
+   with 100 failing comparisons, 4 s with 1,000, and 37 s with 10,000, each time. With 100 on a
+   score that every choice sets, `h` took 3 s and 1.8 GB. I doubt that a real story is like that.
+2. **Should a story on standard input work?** `cat a.story | whylocked /dev/stdin` is refused with
+   "can't use the terminal: the path or the operation is invalid", which doesn't say what to do.
+   `whylocked <(cat a.story)` works.
