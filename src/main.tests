@@ -3,6 +3,7 @@ import file_details
 import sockets { FakeSignals }
 import system { FakeDisk, FakeEnv, FakeLog, FakeStdin, FakeStdout }
 import unix { FakeTerminal }
+import extra/tui
 import ./samples { to_midstream }
 import ./screens { panel_rows }
 
@@ -150,6 +151,7 @@ const down = "\x1b[B"
 const right = "\x1b[C"
 const left = "\x1b[D"
 const escape = "\x1b"
+const leave_screen = "\x1b[?1049l"
 
 const confession = `"You can tell me what happened."`
 
@@ -281,4 +283,51 @@ test "a failed reload has the words that a start would, whatever they quote" {
   screen = desk.press("l")
   expect main() == 1
   expect screen.words().list().join(" ").contains(Log.lines[0].replace("whylocked", "Not reloaded"))
+}
+
+// How a run ended, and the last screen that it drew.
+data Outcome { exit_code: u8, screen: tui.Frame }
+
+// Runs main on the ferryman and the tester's report. Each burst of keys arrives together, after its
+// pause. If they haven't ended the program, q does a minute later.
+fn type_bursts(bursts: [(Duration, Text)]) -> Outcome {
+  run_as_written()
+  Fs.files["a.story"] = copy ferryman
+  save_rows("a.choices", "{to_midstream} midstream.silence".replace(" ", "\n"))
+  Stdout.out = []
+
+  var time = 1s
+  for (pause, keys) in bursts {
+    time += pause
+    Stdin.after(time, keys)
+  }
+
+  Stdin.after(time + 1m, "q")
+  exit_code = main()
+
+  var pane = tui.Pane.new(80, 24, 0)
+  _ = pane.push(Stdout.out.cut_bytes(leave_screen).0)
+  Outcome { exit_code, screen: pane.frame(0) }
+}
+
+// These keys arrive together, once the ways to open the confession are on the screen.
+fn on_the_page_of_ways(keys: Str) -> Outcome { type_bursts([(0s, "e{left}{up}{up}w"), (1s, keys)]) }
+
+test "Esc, h and Enter each act, even if they arrive together" {
+  screen = on_the_page_of_ways("{escape}h\r").screen
+  expect screen.text().contains("╭ Choices ─") and not screen.text().contains("h shows")
+  expect ui.highlighted_text(screen).contains("closed")
+}
+
+test "Esc and an arrow each act, and an arrow by itself is no Esc" {
+  stepped = on_the_page_of_ways(escape + left).screen.text()
+  expect stepped.contains("✓ 7 shallows.row") and stepped.contains("│  8 midstream.mara")
+  expect ui.highlighted_text(on_the_page_of_ways(down).screen).trim()
+    == "insert midstream.haggle after 7 shallows.row"
+}
+
+test "q and Ctrl-C quit straight after Esc" {
+  // Each is followed by the other, which would end the program with the wrong code.
+  (key, other, code) = each(("q", "\x03", 0), ("\x03", "q", 130))
+  expect type_bursts([(0s, "e{left}{up}{up}w"), (1s, escape + key), (1s, other)]).exit_code == code
 }

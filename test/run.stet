@@ -12,6 +12,7 @@ const report: [u8] = embed "../examples/report.choices"
 const up = "\x1b[A"
 const down = "\x1b[B"
 const left = "\x1b[D"
+const escape = "\x1b"
 const end = "\x1b[F"
 
 // Runs the program on a story and its choices. For each step, it types the keys and then waits for
@@ -99,6 +100,19 @@ fn mend_the_confession() {
     ],
     edits: edits,
   )
+}
+
+// The search takes seconds, and the keys behind `w` wait for it. Had Enter taken a way, the page
+// that `r` opens would have no failing condition.
+fn type_during_a_search() {
+  var story = "score k\nscene a: A\nline look: Look.\nset k += 1\nline on: On.\ngo b\n"
+  story.add("scene b: B\nline y: Y\nif k >= 3\n")
+  for at in 0..29 { story.add("line x{at}: Wait.\n") }
+  play(story, "a.on\n" + "b.x0\n".repeat(199), [
+    ("e", "k is 0"),
+    ("w{escape}h\rr", "│ ✗ k >= 3"),
+    ("r", "╭ Choices ─"),
+  ])
 }
 
 // 200 choices among six lines that have 100 effects and 100 comparisons each. Nearly every way
@@ -216,6 +230,7 @@ fn main() {
   find_the_confession()
   open_the_confession()
   mend_the_confession()
+  type_during_a_search()
   search_a_heavy_story()
   search_for_too_long()
   search_in_a_long_scene()
