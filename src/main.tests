@@ -331,3 +331,30 @@ test "q and Ctrl-C quit straight after Esc" {
   (key, other, code) = each(("q", "\x03", 0), ("\x03", "q", 130))
   expect type_bursts([(0s, "e{left}{up}{up}w"), (1s, escape + key), (1s, other)]).exit_code == code
 }
+
+// All that the program listens for, apart from the keys that end it.
+const inputs: List<Text> = [escape, up, down, left, right, "\r", "\t", "\x1b[Z", "\x1b[H", "\x1b[F"]
+  + ["\x1b[5~", "\x1b[6~", "s", "e", "i", "x", "w", "u", "l", "h", "r"]
+  + ["\x1b[<0;10;6M", "\x1b[<65;10;6M"]  // A click, and a turn of the wheel.
+
+table Pause | length: Duration {
+  together  | 0s
+  quick     | 20ms
+  slow      | 1s
+}
+
+// A stroke is one of those, perhaps after Esc, which begins most of the others' bytes.
+type Strokes = List<(Pause, Bool, u8)> where it.size <= 10
+
+test "each key does the same however fast it's typed" (strokes: Strokes) {
+  set_time_limit(120s)  // It runs the program twice.
+  var bursts: List<(Duration, Text)> = [(0s, "e{left}{up}{up}")]
+  for (pause, follows_escape, pick) in strokes {
+    if follows_escape { bursts.push((pause.length, escape)) }
+    bursts.push((pause.length, inputs[pick % inputs.size]))
+  }
+
+  (hurried, patient) = (type_bursts(bursts), type_bursts(bursts.map(((_, keys)) => (1s, keys))))
+  expect hurried.screen.text() == patient.screen.text()
+  expect hurried.screen.runs() == patient.screen.runs()  // These show which panel has the keys.
+}
