@@ -32,6 +32,7 @@
 15. A reload that fails changes nothing but the message.
 16. A reload isn't a change to my choices. They keep their names and their order, and `u` still
     undoes the changes that I made before it.
+17. Each of the program's keys does the same however fast I type it.
 
 ## Other rules
 - Prose has no conditions, and is shown on every visit. Only a dialogue option can be heard once.

@@ -77,6 +77,11 @@ and `w` open. `u` doesn't undo a reload, and still undoes the changes that you m
 | `r` | Read the selected line, its conditions and the selected choice in full. |
 | `q` | Quit. |
 
+Keys that you type while the program is busy each act in turn, as if you'd waited for the screen.
+There are no Alt keys. Most terminals send Alt with a key as Esc and then that key, and that's how
+it's taken. But Esc with `[` or `O` straight after it is how a terminal begins a key such as an
+arrow, so those two can take the next key with them.
+
 In Choices and Variables, a name that doesn't fit continues on the next row. If a line's text or its
 conditions don't fit, select the line and press `r`. That opens a page with all of both, and then
 the selected choice's whole name. `↑` `↓`, Page Up, Page Down, Home and End scroll it, and Esc or

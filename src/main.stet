@@ -28,6 +28,10 @@ claim never uses files except [files.read]
 // How long the program has to finish after a signal such as SIGTERM.
 const time_to_stop = 5s
 
+// Keys that are typed while the program is busy arrive together, and Esc and the key after it would
+// be read as Alt with that key.
+const key_options = ui.Options { uses_alt: false }
+
 type Failure { message: LogLine }
 
 // Reads a file and parses it. A mistake is reported as FILE:ROW, which an editor can jump to.
@@ -60,7 +64,7 @@ fn reload(edit app: App, file: cli.File) {
 // Takes over the terminal, runs the view until it ends, and then puts the terminal back.
 fn run_on_screen(edit app: App, story: cli.File) -> ui.Ending {
   (ending, received) = terminal.full_screen(time_to_stop, screen => with ScreenIo = screen.io() {
-    ui.run(edit app, (edit draft, edit provider) => with ui.View = edit provider {
+    ui.run(edit app, key_options, (edit draft, edit provider) => with ui.View = edit provider {
       view.show(edit draft, (edit current) => reload(edit current, story))
     })
   }) catch e {

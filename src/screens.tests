@@ -11,7 +11,7 @@ pub fn reload_unedited(edit app: App) { app.reload(copy app.story()) }
 
 // Returns the screen after these keys.
 pub fn Terminal.press(edit self, keys: Str, reload: fn(edit App) = reload_unedited) -> Text {
-  @session.send_keys(keys)
+  @session.send_keys(keys, uses_alt: false)  // As in main.
   @render(reload).text()
 }
 
