@@ -4,7 +4,7 @@ import sockets { FakeSignals }
 import system { FakeDisk, FakeEnv, FakeLog, FakeStdin, FakeStdout }
 import unix { FakeTerminal }
 import extra/tui
-import ./samples { to_midstream }
+import ./samples { crowded_ferryman, to_midstream }
 import ./screens { panel_rows }
 
 const ferryman: [u8] = embed "../examples/ferryman.story"
@@ -239,6 +239,24 @@ test "a reload that fails says why, and changes nothing else, from any panel" {
 
   Fs.files["a.story"] = copy ferryman
   expect desk.press("l").contains("Story reloaded.")
+}
+
+test "once its message has gone, a failed reload has left the lists where they were" {
+  var desk = Desk.open("{to_midstream} midstream.silence")
+  if each(false, true) {
+    Fs.files["a.story"] = copy crowded_ferryman().bytes
+    _ = desk.press("l{right.repeat(7)}{down.repeat(4)}")
+    expect desk.terminal.highlighted() == "Look at the stars."
+  } else {
+    _ = desk.press(right.repeat(7))
+  }
+
+  before = desk.press("")
+  expect before.contains("✓ 1 landing.greet") and before.contains("8 midstream.mara")
+  row = each("oops", "x".repeat(400))
+  Fs.files["a.story"].extend(row)
+  expect desk.press("l").contains("Not reloaded: ")
+  expect desk.press("z") == before
 }
 
 test "a replay that had stopped goes on in the edited story" {

@@ -44,6 +44,12 @@ pub const ferryman: Str = embed "../examples/ferryman.story"
 pub const to_midstream = "landing.greet landing.chapel chapel.plaque chapel.leave landing.board"
   + " toll.plead shallows.row midstream.mara"
 
+// The ferryman with six lines in Midstream, which leave one row for its text at 80 by 24.
+pub fn crowded_ferryman() -> Text {
+  added = "line hum: Hum a tune.\nline stars: Look at the stars.\n"
+  ferryman.replace("line silence", added + "line silence")
+}
+
 // The gift adds 2 to trust, and the scene that it leads to takes `loss` away.
 pub fn gift_story(trust: Int, loss: Int) -> Text {
   "score trust = {trust} / scene dock: The Dock / line insult: Insult him. / set trust -= 3"
