@@ -1,7 +1,7 @@
 // Reloads on the smallest terminal, after edits that move or take out what's on the screen. The
 // tests that read a file are in main.tests.
-import ./samples { app_of, story_of }
-import ./screens { Terminal, name_of, panel_rows }
+import ./samples { app_of, overflowing_app, story_of }
+import ./screens { Terminal, name_of, panel_rows, pick_event }
 
 const down = "\x1b[B"
 const right = "\x1b[C"
@@ -148,6 +148,25 @@ test "a long message wraps, and hides neither the one about the replay nor the h
   expect screen.replace("\n", "").contains(name_of("r", 300))
   expect screen.contains("The replay stops at choice 1") and screen.contains("l reload")
   expect terminal.press("z") == before
+}
+
+type ReasonSize = Int where 1 <= it <= 600
+type Steps = List<(u8, ReasonSize?)> where it.size <= 30
+
+test "each screen is as it would be if no failed reload had come before it" (steps: Steps) {
+  var undisturbed = Terminal { app: overflowing_app() }
+  _ = undisturbed.press("")
+  var terminal = copy undisturbed
+  for (pick, reason_size) in steps {
+    event = pick_event(undisturbed.session, pick)
+    if reason_size is some(size) {
+      _ = undisturbed.press("z")  // This key does nothing.
+      _ = terminal.press("l", (edit app) => app.refuse_reload(name_of("r", size)))
+      if event is :mouse(_) { _ = terminal.press("z") }  // Only a key clears the message.
+    }
+
+    expect terminal.send(event) == undisturbed.send(event)
+  }
 }
 
 test "the message stays until a key, whichever that is" {

@@ -50,6 +50,26 @@ pub fn crowded_ferryman() -> Text {
   ferryman.replace("line silence", added + "line silence")
 }
 
+// Every panel has more than fits at 80 by 24, in items of several heights. It's after choice 12 of
+// 20, and each line but the first two is locked.
+pub fn overflowing_app() -> App {
+  name = "waits_for_a_long_time_by_the_river"
+  var rows = "flag key / scene a: A"
+  for at in 0..20 {
+    rows.add(" / score n{at}{"_long".repeat(at % 7)} / > Paragraph {at}.")
+  }
+
+  rows.add(" / line {name}: Wait. / > Reply. / line look: Look. / set key = true")
+  for at in 0..9 {
+    rows.add(" / line x{at}: {List.filled_by(at * at + 1, word => "w{at}.{word}").join(" ")}")
+    for part in 0..at + 1 { rows.add(" / if key or n0 > {part}") }
+  }
+
+  var app = app_of(rows, "a.{name} ".repeat(20))
+  app.go_to(12)
+  app
+}
+
 // The gift adds 2 to trust, and the scene that it leads to takes `loss` away.
 pub fn gift_story(trust: Int, loss: Int) -> Text {
   "score trust = {trust} / scene dock: The Dock / line insult: Insult him. / set trust -= 3"

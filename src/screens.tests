@@ -15,6 +15,18 @@ pub fn Terminal.press(edit self, keys: Str, reload: fn(edit App) = reload_unedit
   @render(reload).text()
 }
 
+// Returns the screen after this event, with its styles.
+pub fn Terminal.send(edit self, take event: tui.Event) -> List<List<tui.Run>> {
+  @session.send_event(event)
+  @render(reload_unedited).runs()
+}
+
+// One of the events that the screen listens for. It's never q, after which a session ignores them.
+pub fn pick_event(session: ui.Session, pick: u8) -> tui.Event {
+  events = session.active_events().filter(event => event is not :key(:char('q'), _))
+  events[pick % events.size]
+}
+
 // What's selected in the control that has the keys.
 pub fn Terminal.highlighted(edit self) -> Text { ui.highlighted_text(@render(reload_unedited)) }
 

@@ -1,7 +1,7 @@
 // A Session runs the view with no terminal.
 import extra/tui
 import ./samples { app_of, boat_story, gift_story, lines_named }
-import ./screens { reload_unedited }
+import ./screens { pick_event, reload_unedited }
 import ./story_file
 import ./timeline { Timeline }
 
@@ -232,12 +232,6 @@ test "no keys or clicks cause a panic, on a screen of any size" (
   session.send_keys("q")
   _ = render(edit session, edit app)
   expect session.has_quit()
-}
-
-// One of the events that the screen listens for. It's never q, after which a session ignores them.
-fn pick_event(session: ui.Session, pick: u8) -> tui.Event {
-  events = session.active_events().filter(event => event is not :key(:char('q'), _))
-  events[pick % events.size]
 }
 
 // The control that should have the keys after this event, which doesn't pick one by Tab or a click.
