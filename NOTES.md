@@ -29,7 +29,8 @@
     for that. Only a scene with over 10 MB of text needn't meet the five seconds.
 14. After a reload, all that I'm shown comes from the story as I saved it, and nothing from the old
     one.
-15. A reload that fails changes nothing but the message.
+15. A reload that fails changes nothing but the message. Once that has gone, it has left no trace on
+    the screen.
 16. A reload isn't a change to my choices. They keep their names and their order, and `u` still
     undoes the changes that I made before it.
 17. Each of the program's keys does the same however fast I type it.
@@ -56,7 +57,8 @@
 - On the page of ways, the line's text gets six rows at most. Page Up and Page Down scroll it and the
   selected way together. With no way to take, Enter leaves the page open.
 - The message about where the replay stops is cut off after six rows, and so is the one about a
-  reload. That one has rows of its own, which the panels give up. The mouse doesn't clear it.
+  reload. `Story reloaded.` has a row of its own, which the panels give up, but `Not reloaded` covers
+  their last rows. The mouse doesn't clear either.
 - After a reload, a line is the same line if it has the same `SCENE.LINE`. If the replay now stops
   before my place, I'm where it stops. If my line isn't in the scene that I'm then in, the selection
   is as after a step. The same goes for the place and the line that `u` goes back to.

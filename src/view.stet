@@ -39,8 +39,7 @@ pub fn show(edit app: App, reload: fn(edit App)) {
   })
 
   ui.autofocus("lines")
-  notice_row(edit app)
-  status_row(app)
+  if app.notice is not none { clear_notice_at_any_key(edit app) }
 
   if ui.is_pressed(:left) { app.step_back() }
   if ui.is_pressed(:right) { app.step_forward() }
@@ -65,11 +64,7 @@ pub fn show(edit app: App, reload: fn(edit App)) {
   if ui.is_pressed(:char('r')) { app.toggle_reading() }
   if ui.is_pressed(:char('q')) { ui.quit() }
 
-  // One row has the keys that depend on the selection, and the other has those that always work.
-  // That one is full at 80 columns, so `l` is in the first.
-  ui.column(height: :fixed(1), () => ui.key_help())
-  ui.label("←→ step  ↑↓ select  tab panel  s start  e end  h history  r read  q quit", style: muted)
-
+  bottom_rows(app)
   if app.is_reading { reading_page(edit app) }
   if copy app.selection.findings is some(findings) { ways_page(edit app, findings.value) }
 }
@@ -309,18 +304,33 @@ fn scroll_keys(way_row: Size) {
   })
 }
 
-fn notice_row(edit app: App) {
-  match app.notice {
-    none => return
-    some(:reloaded) => message("Story reloaded.", changed)
-    some(:not_reloaded(reason)) => message("Not reloaded: {reason}", failing)
-  }
-
-  // Any key clears it, and then goes on to do what it always does.
+// The key then goes on to do what it always does.
+fn clear_notice_at_any_key(edit app: App) {
   ui.intercept_keys(event => {
     if event is :key(_, _) { app.clear_notice() }
     false
   })
+}
+
+fn bottom_rows(app: App) {
+  ui.column(() => {
+    if app.notice is some(:reloaded) { message("Story reloaded.", changed) }
+    status_row(app)
+
+    // One row has the keys that depend on the selection, and the other has those that always work.
+    // That one is full at 80 columns, so `l` is in the first.
+    ui.column(height: :fixed(1), () => ui.key_help())
+    ui.label(
+      "←→ step  ↑↓ select  tab panel  s start  e end  h history  r read  q quit",
+      style: muted,
+    )
+  })
+
+  // There's no room below those rows, so this goes above them, over the panels. If the panels gave
+  // up rows for it, a list would scroll to keep its selection in view, and stay there afterwards.
+  if app.notice is some(:not_reloaded(reason)) {
+    ui.overlay(:below, width: :fill, () => message("Not reloaded: {reason}", failing))
+  }
 }
 
 fn status_row(app: App) {
