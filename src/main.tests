@@ -65,6 +65,28 @@ test "it says so if there's no terminal" {
   expect main() == 1 and Log.lines.any(line => line.contains("can't use the terminal"))
 }
 
+const not_a_keyboard = "whylocked: keys are read from standard input, which isn't a terminal."
+  + " Name the files on the command line, and don't pipe them in"
+
+test "it says what to do if its input is redirected, wherever its output goes" {
+  run_as_written()
+  (Terminal.has_piped_input, Terminal.has_piped_output) = (true, each(false, true))
+  Stdin.after(1s, "q")
+  expect main() == 1 and Log.lines == [not_a_keyboard] and Stdout.out.is_empty()
+}
+
+test "a file that has a mistake or can't be read is reported before redirected input is" {
+  Terminal.has_piped_input = true
+  save_rows("b.story", "scene a: A / line x: X / go tol")
+  (names, report) = each(
+    ("b.story", "b.story:3: the story has no scene `tol`"),
+    ("a.story b.choices", `"b.choices": no such file or folder`),
+  )
+
+  Env.arguments = names.words().map(name => copy name)
+  expect main() == 1 and Log.lines == ["whylocked: {report}"]
+}
+
 test "a mistake in the story is reported with its file and row" {
   Fs.files["a.story"] = copy "scene a: A\nscene a: B".bytes
   Stdin.after(1s, "q")
