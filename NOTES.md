@@ -85,4 +85,6 @@
 - A number in a story has to fit in 32 bits, though a score can grow past that.
 - A condition can be nested 1,000 deep. Each pair of parentheses is a level, and so is each `not`.
 - `and`, `or`, `not`, `true` and `false` can't name a variable.
+- A file that has a mistake or can't be read is reported before redirected input is, and that before
+  redirected output.
 - Ctrl-C exits with 130.

@@ -7,6 +7,9 @@ dialogue option back to the choices that closed it. It runs in a terminal of 80 
 
 Leave out the second file to play the story from its start. Neither file is ever changed.
 
+Keys are read from standard input, so a run whose input is piped or redirected is refused, with exit
+code 1. To play another program's output, write `whylocked <(cat a.story)`.
+
 ## Why doesn't the ferryman confess?
 1. Press `e` for the end of the tester's choices, and `←` to step back to Midstream.
 2. Press `↑` twice to select the locked line. The panel below it says why it's locked:

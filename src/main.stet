@@ -32,6 +32,9 @@ const time_to_stop = 5s
 // be read as Alt with that key.
 const key_options = ui.Options { uses_alt: false }
 
+const input_is_redirected = "keys are read from standard input, which isn't a terminal."
+  + " Name the files on the command line, and don't pipe them in"
+
 type Failure { message: LogLine }
 
 // Reads a file and parses it. A mistake is reported as FILE:ROW, which an editor can jump to.
@@ -63,6 +66,10 @@ fn reload(edit app: App, file: cli.File) {
 
 // Takes over the terminal, runs the view until it ends, and then puts the terminal back.
 fn run_on_screen(edit app: App, story: cli.File) -> ui.Ending {
+  if not Terminal.is_terminal(:input) {
+    fail Failure { message: unquoted_line(input_is_redirected) }
+  }
+
   (ending, received) = terminal.full_screen(time_to_stop, screen => with ScreenIo = screen.io() {
     ui.run(edit app, key_options, (edit draft, edit provider) => with ui.View = edit provider {
       view.show(edit draft, (edit current) => reload(edit current, story))

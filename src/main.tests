@@ -60,8 +60,8 @@ test "the terminal is put back after SIGTERM" {
   expect Terminal.mode is :normal and Signals.exit_signal == :term
 }
 
-test "it says so if there's no terminal" {
-  Terminal.attached = false
+test "it says so if there's no terminal to draw on" {
+  Terminal.has_piped_output = true
   expect main() == 1 and Log.lines.any(line => line.contains("can't use the terminal"))
 }
 
@@ -73,6 +73,11 @@ test "it says what to do if its input is redirected, wherever its output goes" {
   (Terminal.has_piped_input, Terminal.has_piped_output) = (true, each(false, true))
   Stdin.after(1s, "q")
   expect main() == 1 and Log.lines == [not_a_keyboard] and Stdout.out.is_empty()
+}
+
+test "it says the same if there's no terminal at all" {
+  Terminal.attached = false
+  expect main() == 1 and Log.lines == [not_a_keyboard]
 }
 
 test "a file that has a mistake or can't be read is reported before redirected input is" {
