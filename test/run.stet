@@ -153,6 +153,16 @@ fn search_in_a_long_scene() {
   play(story, "", [("", "n is 0"), ("w", "The search was cut short.")])
 }
 
+// And so it is with nearly 10 MB of them, in the last reply or in the scene.
+fn search_behind_the_longest_text() {
+  start = "score n\nscene a: A\n"
+  var lines = "line y: Y\nif n > 0\n"
+  for at in 0..3000 { lines.add("line x{at}: Wait.\n") }
+  steps = [("", "Choices"), ("e", "✓ 1 a."), ("w", "The search was cut short.")]
+  play(start + lines + "line r: R\n" + "> Mist lies.\n".repeat(700_000), "a.r\n", steps)
+  play(start + "> a\n".repeat(2_400_000) + lines, "a.x0\n", steps)
+}
+
 // 10,000 scenes in a ring, with 30,000 lines, and 100,000 choices that go ten times around it.
 fn trace_a_long_playthrough() {
   var story = "score trust\nflag lied\n", choices = "s0.lie\n"
@@ -234,6 +244,7 @@ fn main() {
   search_a_heavy_story()
   search_for_too_long()
   search_in_a_long_scene()
+  search_behind_the_longest_text()
   trace_a_long_playthrough()
   trace_the_deepest_condition()
   read_a_long_line()
