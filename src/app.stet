@@ -188,6 +188,8 @@ pub fn App.toggle_full_history(edit self) {
 
 pub fn App.toggle_reading(edit self) { @is_reading = not @is_reading }
 
+pub fn App.has_page_open(self) -> Bool { @is_reading or @selection.findings is not none }
+
 // Goes as far toward this position as the choices can be played.
 pub fn App.go_to(edit self, position: Size) {
   claim @timeline.position() == min(position, @timeline.playable) and @has_same_choices(old self)

@@ -105,6 +105,7 @@ fn variables_panel(app: App) {
   latest = app.timeline.now.value.latest_changes()
   ui.panel("Variables", height: :fill, () => {
     ui.scroll_list("variables", app.watched.value.size, row => {
+      if app.has_page_open() { return stand_in() }
       variable = app.watched.value[row]
       style = if latest.any(change => change.variable == variable) { changed } else { plain }
       value = wording.value(app.story(), variable, app.timeline.now.ledger.values[variable])
@@ -114,6 +115,12 @@ fn variables_panel(app: App) {
       })
     })
   })
+}
+
+// Takes the place of text that a page covers, which could take seconds to lay out. It's taller than
+// any text, so the panel stays scrolled as it was.
+fn stand_in() {
+  ui.column(height: :fixed(i32.max_value()), () => {})
 }
 
 fn scene_panel(edit app: App) {
@@ -126,7 +133,7 @@ fn scene_panel(edit app: App) {
       ui.scroll_by("prose", i32.min_value())
     }
 
-    ui.scroll("prose", () => prose(app))
+    ui.scroll("prose", () => if app.has_page_open() { stand_in() } else { prose(app) })
     ui.separator()
 
     lines = app.scene().lines
@@ -162,7 +169,7 @@ fn line_keys(edit app: App, id: LineId) {
 fn prose(app: App) {
   if app.timeline.now.made.last() is some(id) {
     ui.text("› {app.line(id).text}", style: muted)
-    for paragraph in app.line(id).reply { ui.text(paragraph) }
+    paragraphs(app.line(id).reply)
   }
 
   changes = app.timeline.now.value.latest_changes()
@@ -173,7 +180,7 @@ fn prose(app: App) {
   paragraphs(app.scene().prose)
 }
 
-// A widget for each would be too slow in a long scene, where the page of ways has a second to draw.
+// A widget for each would take seconds, and gigabytes, in a long scene or reply.
 // The final newline keeps the row of a last paragraph that's empty.
 fn paragraphs(texts: [Text]) {
   if not texts.is_empty() { ui.text(texts.join("\n") + "\n") }

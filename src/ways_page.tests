@@ -1,6 +1,6 @@
 // Looks at the ways to open a line, and takes them, on the smallest terminal.
-import ./samples { app_of, ferryman, to_midstream }
-import ./screens { Terminal, name_of, panel_rows }
+import ./samples { app_of, ferryman, overflowing_app, to_midstream }
+import ./screens { Terminal, name_of, panel_rows, pick_event }
 
 const up = "\x1b[A"
 const down = "\x1b[B"
@@ -146,6 +146,24 @@ test "looking changes nothing, from any panel, whatever other keys are typed" {
   expect terminal.press(down + each("w", escape)) == before
   expect terminal.session.focused_name() == focus and terminal.app.change_count() == 1
   expect terminal.app.timeline.choices.value == app.timeline.choices.value
+}
+
+type Steps = List<(u8, Bool)> where it.size <= 30
+
+test "each screen is as it would be if no page had been looked at before it" (steps: Steps) {
+  var undisturbed = Terminal { app: overflowing_app() }
+  _ = undisturbed.press(down + down)  // This selects a locked line.
+  var terminal = copy undisturbed
+  for (pick, is_ways) in steps {
+    if not terminal.app.has_page_open() {
+      _ = undisturbed.press("z")  // This key only clears a message, as any does.
+      _ = terminal.press(if is_ways and terminal.app.is_line_locked() { "w" } else { "r" })
+      _ = terminal.press(page_down + escape)
+    }
+
+    event = pick_event(undisturbed.session, pick)
+    expect terminal.send(event) == undisturbed.send(event)
+  }
 }
 
 test "the wheel and a click select a way" {
