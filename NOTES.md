@@ -26,7 +26,8 @@
 12. Looking at the ways changes nothing. Taking one changes just the choices that it names, and one
     undo puts them back.
 13. The page of ways is ready within five seconds of `w`, even if the search has to be cut short
-    for that. Only a scene with over 10 MB of text needn't meet the five seconds.
+    for that. That holds whether the text is in the scene, a reply or a line. Only a scene with
+    over 10 MB of text needn't meet the five seconds.
 14. After a reload, all that I'm shown comes from the story as I saved it, and nothing from the old
     one.
 15. A reload that fails changes nothing but the message. Once that has gone, it has left no trace on
@@ -56,6 +57,7 @@
   whole explanation. Closing it gives the keys back to the panel that had them.
 - On the page of ways, the line's text gets six rows at most. Page Up and Page Down scroll it and the
   selected way together. With no way to take, Enter leaves the page open.
+- On that page, a text of over 64 KB begins a new row about every 64 KB.
 - The message about where the replay stops is cut off after six rows, and so is the one about a
   reload. `Story reloaded.` has a row of its own, which the panels give up, but `Not reloaded` covers
   their last rows. The mouse doesn't clear either.

@@ -48,7 +48,8 @@ Its limits:
   found, and `The search was cut short.` With six lines in each scene, 200 choices took 0.03 s, or
   1.5 s if every line had 500 effects and 500 comparisons. With 2,000 of each, it was cut short.
   20,000 choices took 2 s, and 200 in a scene of 30 lines took 2.6 s.
-- That leaves a second to draw the page. In a scene of over 10 MB of text, it may be late.
+- That leaves a second to draw the page. That's enough for 10 MB of text, whether it's in the scene,
+  a reply or a line. With more, it may be late.
 
 ## Did my edit open it?
 After step 2, change `if trust >= 4 and not lied` to `if trust >= 3` in your editor, save it, and

@@ -3,6 +3,7 @@ import extra/term_ui as ui
 import extra/tui { Style }
 import ./app { App }
 import ./explanation { Clue, ClueKind }
+import ./pieces
 import ./search { Finding, Findings }
 import ./story { LineId }
 import ./wording
@@ -26,6 +27,7 @@ const message_rows = 6
 // This runs again after every key, so the state changes only inside a handler. `reload` reads the
 // story's file again, and leaves a notice in the app.
 pub fn show(edit app: App, reload: fn(edit App)) {
+  began = Clock.monotonic()
   ui.row(height: :fill, () => {
     ui.column(width: :percent(35), () => {
       choices_panel(edit app)
@@ -51,8 +53,7 @@ pub fn show(edit app: App, reload: fn(edit App)) {
 
   if app.change_count() > 0 and ui.is_pressed(:char('u'), help: "undo") { app.undo() }
   if app.is_line_locked() and ui.is_pressed(:char('w'), help: "what would open it") {
-    deadline = Clock.monotonic() + time_to_search
-    app.show_ways(() => Clock.monotonic() >= deadline)
+    app.show_ways(() => Clock.monotonic() >= began + time_to_search)
   }
 
   if ui.is_pressed(:char('l'), help: "reload") {
@@ -74,11 +75,11 @@ fn choices_panel(edit app: App) {
   ui.panel(title, height: :fill, () => {
     count = app.timeline.choices.value.size
     selected = app.selection.choice_row
-    app.select_choice(ui.list("choices", count + 1, selected, row => choice_row(app, row)))
+    app.select_choice(ui.list("choices", count + 1, selected, row => choice_row(app, row, :ends)))
   })
 }
 
-fn choice_row(app: App, row: Size) {
+fn choice_row(app: App, row: Size, extent: Extent) {
   id = app.timeline.choices.value.get(row) else return ui.label("  (end)", style: muted)
   (mark, style) = if row < app.timeline.position() {
     ("✓", plain)
@@ -90,14 +91,18 @@ fn choice_row(app: App, row: Size) {
     ("·", muted)
   }
 
-  marked_text("{mark} {row + 1} ", app.timeline.name(id), style)
+  marked_text("{mark} {row + 1} ", app.timeline.name(id), style, extent)
 }
 
+// How much of a text can come into view. A list shows only the ends of an item that's taller than
+// it.
+type Extent = whole | ends
+
 // Text that doesn't fit continues on the next row, clear of its mark.
-fn marked_text(mark: Str, text: Str, style: Style) {
+fn marked_text(mark: Str, text: Str, style: Style, extent: Extent) {
   ui.row(() => {
     ui.label(mark, style: style, width: :fixed(mark.char_count()))
-    ui.text(text, style: style, width: :fill)
+    ui.text(if extent is :whole { text } else { pieces.ends(text) }, style: style, width: :fill)
   })
 }
 
@@ -124,7 +129,7 @@ fn stand_in() {
 }
 
 fn scene_panel(edit app: App) {
-  title = copy app.scene().title
+  title = pieces.ends(app.scene().title)
   ui.panel(title, height: :fill, () => {
     // Each step's text starts at its top. A new control for each would do that, but lose the focus.
     // A step is known by its names, since a reload can change the ids.
@@ -191,7 +196,7 @@ fn line_row(app: App, id: LineId) {
   style = if is_offered { plain } else { failing }
   ui.row(gap: 1, () => {
     ui.label(if id == app.timeline.next_choice() { "▸" } else { " " }, width: :fixed(1))
-    ui.text(app.line(id).text, style: style, width: :fill)
+    ui.text(pieces.ends(app.line(id).text), style: style, width: :fill)
     if not is_offered { ui.label("locked", style: style, width: :fixed(6)) }
   })
 }
@@ -204,9 +209,9 @@ table clue_look(kind: ClueKind) -> (Str, Style) {
   :remark  => ("    ", muted)
 }
 
-fn clue_row(clue: Clue) {
+fn clue_row(clue: Clue, extent: Extent) {
   (mark, style) = clue_look(clue.kind)
-  marked_text(mark, clue.text, style)
+  marked_text(mark, clue.text, style, extent)
 }
 
 fn why_panel(edit app: App) {
@@ -224,7 +229,7 @@ fn why_panel(edit app: App) {
     }
 
     app.select_clue(ui.list("clues", clues.value.size, app.selection.clue_row, row => {
-      clue_row(clues.value[row])
+      clue_row(clues.value[row], :ends)
     }))
 
     if app.clue_position() is some(position) and ui.is_pressed(:enter, help: "rewind to it") {
@@ -247,10 +252,10 @@ fn reading_page(edit app: App) {
         ui.label("Selected line", style: heading)
         ui.text(if app.selected_line() is some(id) { app.line(id).text } else { "(none)" })
       } else if row <= clues.value.size {
-        clue_row(clues.value[row - 1])
+        clue_row(clues.value[row - 1], :whole)
       } else {
         ui.label("Selected choice", style: heading)
-        choice_row(app, app.selection.choice_row)
+        choice_row(app, app.selection.choice_row, :whole)
       }
     })
 
@@ -264,10 +269,7 @@ fn ways_page(edit app: App, findings: Findings) {
     ways = findings.ways
     keys = if ways.is_empty() { "" } else { "↑↓ select  enter take it  " }
     ui.label("{keys}pgup pgdn scroll  esc or w back  q quit", style: muted)
-    ui.scroll("text", takes_focus: false, height: :at_most(text_rows), () => {
-      if app.selected_line() is some(id) { ui.text(app.line(id).text, style: heading) }
-    })
-
+    if app.selected_line() is some(id) { long_text("text", app.line(id).text, text_rows, heading) }
     ui.separator()
     if not ways.is_empty() { ways_list(edit app, ways) }
     if wording.search_outcome(findings) is some(text) { ui.text(text, style: changed) }
@@ -290,9 +292,17 @@ fn ways_list(edit app: App, ways: [Finding]) {
     width = max(columns - 2, 1)  // The list and the item each have a scrollbar.
     app.select_way(ui.list("ways", ways.size, app.selection.way_row, row => {
       text = wording.way(app.timeline, ways[row])
-      if tui.wrap([tui.Run { text }], width).size <= rows { return ui.text(text) }
-      ui.scroll("way {row}", takes_focus: false, height: :at_most(rows), () => ui.text(text))
+      fits = pieces.count(text) == 1 and tui.wrap([tui.Run { text }], width).size <= rows
+      if fits { ui.text(text) } else { long_text("way {row}", text, rows, plain) }
     }))
+  })
+}
+
+// Text that scrolls if it needs more than these rows. Only the pieces that are in view are laid
+// out.
+fn long_text(name: Str, text: Str, rows: Size, style: Style) {
+  ui.scroll_list(name, pieces.count(text), takes_focus: false, height: :at_most(rows), index => {
+    ui.text(pieces.piece(text, index), style: style)
   })
 }
 
@@ -346,5 +356,5 @@ fn status_row(app: App) {
 }
 
 fn message(text: Str, style: Style) {
-  ui.column(height: :at_most(message_rows), () => ui.text(text, style: style))
+  ui.column(height: :at_most(message_rows), () => ui.text(pieces.ends(text), style: style))
 }

@@ -1,4 +1,5 @@
 // Looks at the ways to open a line, and takes them, on the smallest terminal.
+import ./pieces
 import ./samples { app_of, ferryman, overflowing_app, to_midstream }
 import ./screens { Terminal, name_of, panel_rows, pick_event }
 
@@ -213,6 +214,16 @@ test "each way can be read to its end, however long its names and the line's tex
     expect read == way.replace(" ", "")
     _ = terminal.press(down)
   }
+}
+
+test "a line's text can be read across the pieces that it's laid out in" {
+  words = List.filled_by(pieces.piece_size / 5, at => "w{at}")
+  text = words.join(" ")
+  expect pieces.count(text) == 2
+  var terminal = Terminal { app: app_of("flag key / scene a: A / line y: {text} / if key") }
+  page = terminal.press("w")
+  expect terminal.page_through((edit it) => panel_rows(it.press(""), title)[1..7]) == words.join("")
+  expect terminal.press(page_up.repeat(200)) == page
 }
 
 test "a long line's text can be read, and doesn't crowd out what's said about it" {
