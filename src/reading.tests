@@ -1,9 +1,11 @@
 // Checks that long names and text can be read to their ends, on the smallest terminal.
-import ./samples { app_of }
+import ./samples { app_of, crowded_ferryman, ferryman, to_midstream }
 import ./screens { Terminal, name_of, panel_rows }
 
 const down = "\x1b[B"
 const right = "\x1b[C"
+const end = "\x1b[F"
+const escape = "\x1b"
 
 // Presses down until the panel stops scrolling, and returns each row that it showed.
 fn Terminal.scroll_through(edit self, title: Str) -> List<Text> {
@@ -142,7 +144,37 @@ test "any line and all its conditions can be read from any panel, and nothing el
 
   expect without_spaces(terminal.read_in_full().join(""))
     .contains(without_spaces((words + conditions).join("")))
-  expect terminal.press(each("r", "\x1b")) == screen
+  expect terminal.press(each("r", escape)) == screen
   expect terminal.session.focused_name() == focus and terminal.app.selection == app.selection
   expect terminal.app.timeline.position() == 1 and terminal.app.change_count() == 0
+}
+
+const report = "{to_midstream} midstream.silence"
+
+test "the page ends with the text that six lines leave one row for" {
+  var terminal = Terminal { app: app_of(crowded_ferryman(), report) }
+  before = terminal.press(right.repeat(7))
+  expect terminal.read_in_full().last_items(6) == [
+    "8 midstream.mara",
+    "Scene: Midstream",
+    "› Offer to take an oar.",
+    "He makes room on the bench.",
+    "trust 1 → 2",
+    "Both banks are gone. He ships the oars, and lets the boat turn.",
+  ]
+
+  expect terminal.press(escape) == before
+}
+
+test "a scene with no lines has its text on the page too, and End shows the last of it" {
+  var terminal = Terminal { app: app_of(ferryman, report) }
+  expect panel_rows(terminal.press("er"), "In full").last_items(3) == [
+    "Scene: The Far Bank",
+    "› Say nothing.",
+    "The keel grates on shingle. When you look back, there's only mist.",
+  ]
+
+  more = List.filled_by(100, at => "> Paragraph {at + 1}.").join("\n")
+  terminal = Terminal { app: app_of(ferryman + more, report) }
+  expect panel_rows(terminal.press("er{end}"), "In full").last() == "Paragraph 100."
 }
