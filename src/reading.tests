@@ -178,3 +178,34 @@ test "a scene with no lines has its text on the page too, and End shows the last
   terminal = Terminal { app: app_of(ferryman + more, report) }
   expect panel_rows(terminal.press("er{end}"), "In full").last() == "Paragraph 100."
 }
+
+// Numbered words, then one that may be wider than the screen. No two parts have a word in common.
+fn wording_for(part: Str, size: Count) -> Text {
+  (List.filled_by(size / 3, at => "{part}語{at}") + [name_of(part, size)]).join(" ")
+}
+
+type LineCount = Int where 0 <= it <= 8
+
+test "all of a scene's title and text, and of the last reply, can be read in order" (
+  title_size: Count,
+  choice_size: Count,
+  reply_sizes: Counts,
+  prose_sizes: Counts,
+  line_count: LineCount,
+) {
+  set_time_limit(120s)  // It draws a screen for each row.
+  (title, choice) = (wording_for("t", title_size), wording_for("c", choice_size))
+  reply = List.filled_by(reply_sizes.size, at => wording_for("r{at}", reply_sizes[at]))
+  prose = List.filled_by(prose_sizes.size, at => wording_for("p{at}", prose_sizes[at]))
+  rows = ["score n / flag key / scene a: A / > Old. / line on: {choice} / set n += 2 / go b"]
+    + reply.map(text => "> {text}")
+    + ["scene b: {title} / set key = true"]
+    + prose.map(text => "> {text}")
+    + List.filled_by(line_count, at => "line x{at}: Wait.")
+
+  var terminal = Terminal { app: app_of(rows.join(" / "), "a.on") }
+  _ = terminal.press("e")
+  expected = ["Scene: {title}", "› {choice}"] + reply + ["n 0 → 2, key false → true"] + prose
+  expect without_spaces(terminal.read_in_full().join(""))
+    .ends_with(without_spaces(expected.join("")))
+}
