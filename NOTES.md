@@ -20,7 +20,8 @@
 9. A choice that I'm told closed a comparison is one before which it was met, and it hasn't been met
    between choices since.
 10. At 80 by 24, I can read the whole of each name in Choices and Variables, each line's text, and
-    each of its conditions. I can read the whole of each way too.
+    each of its conditions. I can read the whole of each way too, and of a scene's text and the last
+    reply.
 11. Each way that I'm shown really opens my line, and I'm told that there's none only if there's
     none.
 12. Looking at the ways changes nothing. Taking one changes just the choices that it names, and one

@@ -78,7 +78,7 @@ and `w` open. `u` doesn't undo a reload, and still undoes the changes that you m
 | `u` | Undo the last change to the choices. |
 | `l` | Load the story again, after you've edited it. |
 | `h` | Show or hide every change to the values in a failing condition. |
-| `r` | Read the selected line, its conditions and the selected choice in full. |
+| `r` | Read the selected line, its conditions, the selected choice and the scene's text in full. |
 | `q` | Quit. |
 
 Keys that you type while the program is busy each act in turn, as if you'd waited for the screen.
@@ -88,8 +88,10 @@ arrow, so those two can take the next key with them.
 
 In Choices and Variables, a name that doesn't fit continues on the next row. If a line's text or its
 conditions don't fit, select the line and press `r`. That opens a page with all of both, and then
-the selected choice's whole name. `↑` `↓`, Page Up, Page Down, Home and End scroll it, and Esc or
-`r` closes it. Your choices and your place in them stay as they were.
+the selected choice's whole name. It ends with the scene's title and all that its panel has above
+the lines: the last choice, its reply, what it changed and the scene's own paragraphs. `↑` `↓`, Page
+Up, Page Down, Home and End scroll it, and Esc or `r` closes it. Your choices and your place in them
+stay as they were.
 
 A replay stops at the first choice that's locked, belongs to another scene or is no longer in the
 story, and marks it `✗`. The later choices stay in the list, and replay again once you've changed or

@@ -247,15 +247,18 @@ fn reading_page(edit app: App) {
   ui.dialog("reading", "In full", width: :fill, height: :fill, () => {
     ui.label("↑↓ scroll  esc back  q quit", style: muted)
     clues = app.selection.clues
-    ui.scroll_list("page", clues.value.size + 2, row => {
+    ui.scroll_list("page", clues.value.size + 3, row => {
       if row == 0 {
         ui.label("Selected line", style: heading)
         ui.text(if app.selected_line() is some(id) { app.line(id).text } else { "(none)" })
       } else if row <= clues.value.size {
         clue_row(clues.value[row - 1], :whole)
-      } else {
+      } else if row == clues.value.size + 1 {
         ui.label("Selected choice", style: heading)
         choice_row(app, app.selection.choice_row, :whole)
+      } else {
+        ui.text("Scene: {app.scene().title}", style: heading)
+        prose(app)
       }
     })
 

@@ -105,14 +105,22 @@ fn search_in_a_long_scene() {
   play(story, "", [("", "n is 0"), ("w", "The search was cut short.")])
 }
 
-// And so it is with nearly 10 MB of them, in the last reply or in the scene.
+// And so it is with nearly 10 MB of them, in the last reply or in the scene. Those can be read to
+// their end.
 fn search_behind_the_longest_text() {
   start = "score n\nscene a: A\n"
   var lines = "line y: Y\nif n > 0\n"
   for at in 0..3000 { lines.add("line x{at}: Wait.\n") }
-  steps = [("", "Choices"), ("e", "✓ 1 a."), ("w", "The search was cut short.")]
-  play(start + lines + "line r: R\n" + "> Mist lies.\n".repeat(700_000), "a.r\n", steps)
-  play(start + "> a\n".repeat(2_400_000) + lines, "a.x0\n", steps)
+  steps: [(Str, Str)] = [
+    ("", "Choices"),
+    ("e", "✓ 1 a."),
+    ("w", "The search was cut short."),
+    ("wr{end}", "The last."),
+  ]
+
+  last = "> The last.\n"
+  play(start + lines + "line r: R\n" + "> Mist lies.\n".repeat(700_000) + last, "a.r\n", steps)
+  play(start + "> a\n".repeat(2_400_000) + last + lines, "a.x0\n", steps)
 }
 
 // 10,000 scenes in a ring, with 30,000 lines, and 100,000 choices that go ten times around it.
