@@ -1,10 +1,4 @@
 # Notes
-## Open questions
-- What should `l` do if I've renamed or deleted a line that my choices name? At the start, that's a
-  mistake in the tester's list. But the list isn't read again, and a refusal would leave me unable
-  to reload until I quit. So the story is reloaded, and the choice stays in my list as one that's
-  unavailable, until I change it or the line comes back. Is that right?
-
 ## Rules that must always hold
 1. A line is offered exactly when the story is in its scene and its condition holds.
 2. Rewinding puts everything back: scores, flags, visit counts and lines that may be heard only once.
@@ -36,10 +30,12 @@
 16. A reload isn't a change to my choices. They keep their names and their order, and `u` still
     undoes the changes that I made before it.
 17. Each of the program's keys does the same however fast I type it.
+18. A reload succeeds even if a line that my choices name has gone, and the replay stops at that
+    choice.
 
 ## Other rules
 - Prose has no conditions, and is shown on every visit. Only a dialogue option can be heard once.
-- An altered list of choices isn't saved, so it lasts only until the program ends.
+- An explanation has no time limit.
 - A line's effects happen in the order written, and then those of the scene that it leads to.
 - Entering a scene counts as a visit before its effects happen. That includes the opening scene, and
   a `go` to the scene that the story is already in. A line with no `go` isn't another visit.
@@ -65,6 +61,7 @@
 - After a reload, a line is the same line if it has the same `SCENE.LINE`. If the replay now stops
   before my place, I'm where it stops. If my line isn't in the scene that I'm then in, the selection
   is as after a step. The same goes for the place and the line that `u` goes back to.
+- Mending the story and reloading again doesn't bring back the place that I had before that.
 - A story that's given as a pipe is never reloaded, since waiting for its writer could hang.
 - A reload leaves `h` as it was. The scene's text stays scrolled, unless my place or scene changes.
 - For a value that has never been set, the explanation names up to five places that could set it.

@@ -75,11 +75,13 @@ and `w` open. `u` doesn't undo a reload, and still undoes the changes that you m
 | Enter | On an offered line, choose it in place of the next choice, and replay the rest. On a locked line, move to its explanation. There, rewind to the selected choice, or go back with Esc. |
 | `i` `x` | Insert the selected line before the next choice, or remove the next choice, and replay the rest. |
 | `w` | On a locked line, list the ways to open it. There, Enter takes the selected one. |
-| `u` | Undo the last change to the choices. |
+| `u` | Undo the last change to the choices. There's no redo. |
 | `l` | Load the story again, after you've edited it. |
 | `h` | Show or hide every change to the values in a failing condition. |
 | `r` | Read the selected line, its conditions, the selected choice and the scene's text in full. |
-| `q` | Quit. |
+| `q` | Quit at once. |
+
+**An altered list of choices is lost when you quit.** It's never saved, and `q` doesn't ask first.
 
 Keys that you type while the program is busy each act in turn, as if you'd waited for the screen.
 There are no Alt keys. Most terminals send Alt with a key as Esc and then that key, and that's how
@@ -127,6 +129,9 @@ Both are UTF-8 text. Indentation, blank rows and rows that begin with `#` are ig
 | `if CONDITION` | The line is offered only while this holds. If there are several, all of them have to. |
 | `once` | The line may be heard only once. |
 | `go SCENE` | Where the line leads. Without it, the story stays in the scene. |
+
+A `set` or a paragraph that's below a line belongs to that line, however it's indented. So put a
+scene's own effects and paragraphs above its first line.
 
 A condition tests a flag or `heard(SCENE.LINE)`, or compares a score or `visits(SCENE)` with a number
 or another of those, by `<`, `<=`, `==`, `!=`, `>=` or `>`. Combine them with `not`, `and` and `or`,
@@ -220,17 +225,22 @@ The proofs don't rule out a crash or a long wait. These are only tested:
   including where they'd stop and whether there are more. That the search finishes, or is cut short
   in time.
 - That `l` reads the story's file as it's now saved, when that fails, and the messages.
-- The keys, including which choice Enter selects in an explanation and where it rewinds to. All
-  that's drawn, including which variables are listed.
+  That a failed reload leaves the panels scrolled as they were.
+- That redirected input is refused.
+- The keys, including which choice Enter selects in an explanation and where it rewinds to, and
+  that they do the same at any speed. All that's drawn, including which variables are listed.
 
 Tests compare the program with a plain model on generated stories, whose lines have several effects
 and nested conditions. They check every variable and every word of every clue and every way, and
 type keys and read the screen, with edits and reloads in between. After generated edits that move,
 add and take out lines, the panels are compared with those of a new start.
 Another model says which mistake to report in generated drafts.
-Generated keys and clicks check which panel has the keys. Generated names, lines and conditions are
-read back from a screen of 80 by 24.
+Generated keys and clicks check which panel has the keys. They're also typed with and without
+pauses, failed reloads and looks at a page, and the screens are compared. Generated names, lines,
+conditions, replies and scenes are read back from a screen of 80 by 24.
 A script runs the built program on the examples above, a story of 10,000 scenes with 100,000
 choices, a condition that's 1,000 deep, a line of 100,000 words, and a draft with 100,000 faulty
 rows. It reloads the long story and the deep condition. It times `w` on 200 choices with 100 effects
-and comparisons each, on 100,000 choices, and on scenes of 10,000 lines and of 300,000 paragraphs.
+and comparisons each, on 100,000 choices, on scenes of 10,000 lines and of 2,400,000 paragraphs, and
+after a reply of 700,000. It types keys during a search. Another script times the page of ways with
+9.9 MB of text in a title, a scene, a reply, a line, a condition or a name.
