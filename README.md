@@ -62,7 +62,8 @@ and `w` open. `u` doesn't undo a reload, and still undoes the changes that you m
 
 - If the file has a mistake or can't be read, the screen says `Not reloaded: ` and why, and you go
   on with the story that you had. Either message stays until your next key.
-- If the replay now stops before your place, you're where it stops.
+- If the replay now stops before your place, you're where it stops. You're still there after you
+  mend the story and reload it again.
 - If you've renamed or deleted a line that a choice names, the replay stops at that choice, and says
   that it's no longer in the story. Choose another line there, press `x`, or put the line back.
 
@@ -124,7 +125,7 @@ Both are UTF-8 text. Indentation, blank rows and rows that begin with `#` are ig
 | `score NAME = 1`, `flag NAME = true` | Declares a variable. Without a value, it starts at 0 or false. |
 | `scene NAME: TITLE` | Begins a scene. The story opens in the first, and ends in one that has no lines. |
 | `line NAME: TEXT` | Begins a dialogue option in that scene. The rows below it belong to it. |
-| `> TEXT` | A paragraph of the scene, or of the reply to the line. |
+| `> TEXT` | A paragraph of the scene, or of the reply to the line. It has no condition, and is shown every time. |
 | `set NAME += 1` | An effect of entering the scene or choosing the line. There are also `-=` and `=`. |
 | `if CONDITION` | The line is offered only while this holds. If there are several, all of them have to. |
 | `once` | The line may be heard only once. |
@@ -214,7 +215,8 @@ Mistakes in a story:
 
 The compiler checks that the program only reads files, and a write would be refused at run time too.
 
-The proofs don't rule out a crash or a long wait. These are only tested:
+The proofs don't rule out a crash or a long wait, and an explanation has no time limit. These are
+only tested:
 - Reading the files: which scene or line a row belongs to, what its names, conditions and effects
   mean, and how deep a condition can be. Also which rows are faulty, that each has just one mistake
   listed, which names decide whether it's passed over, and the message that you get.
