@@ -5,14 +5,15 @@ import ./app { App }
 import ./model { Choice, Edit, ModelClue, ModelStory, ModelTimeline, ModelWay, Report, Slot }
 import ./samples { app_for, story_of }
 import ./view
+import /test/key_codes { back_tab, down, escape, left, right, up }
 
 table Key | typed: Str {
-  left    | "\x1b[D"
-  right   | "\x1b[C"
-  up      | "\x1b[A"
-  down    | "\x1b[B"
+  left    | left
+  right   | right
+  up      | up
+  down    | down
   enter   | "\r"
-  escape  | "\x1b"
+  escape  | escape
   start   | "s"
   end     | "e"
   insert  | "i"
@@ -236,8 +237,6 @@ test "the keys and the screen agree with a plain model" (
     }
   }
 }
-
-const back_tab = "\x1b[Z"
 
 test "every choice can be selected, and x never removes one that isn't" (
   story: ModelStory,

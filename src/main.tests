@@ -6,6 +6,9 @@ import unix { FakeTerminal }
 import extra/tui
 import ./samples { crowded_ferryman, to_midstream }
 import ./screens { panel_rows }
+import /test/key_codes {
+  back_tab, click, ctrl_c, down, end, escape, home, left, page_down, page_up, right, up, wheel_down,
+}
 
 const ferryman: [u8] = embed "../examples/ferryman.story"
 
@@ -49,7 +52,7 @@ test "a story can be given with no list" {
 
 test "Ctrl-C isn't a success" {
   run_as_written()
-  Stdin.after(1s, "\x03")
+  Stdin.after(1s, ctrl_c)
   expect main() == 130
 }
 
@@ -173,11 +176,6 @@ test "it says so if the story is missing" {
   expect main() == 1 and Log.lines == [`whylocked: "a.story": no such file or folder`]
 }
 
-const up = "\x1b[A"
-const down = "\x1b[B"
-const right = "\x1b[C"
-const left = "\x1b[D"
-const escape = "\x1b"
 const leave_screen = "\x1b[?1049l"
 
 const confession = `"You can tell me what happened."`
@@ -373,14 +371,14 @@ test "Esc and an arrow each act, and an arrow by itself is no Esc" {
 
 test "q and Ctrl-C quit straight after Esc" {
   // Each is followed by the other, which would end the program with the wrong code.
-  (key, other, code) = each(("q", "\x03", 0), ("\x03", "q", 130))
+  (key, other, code) = each(("q", ctrl_c, 0), (ctrl_c, "q", 130))
   expect type_bursts([(0s, "e{left}{up}{up}w"), (1s, escape + key), (1s, other)]).exit_code == code
 }
 
 // All that the program listens for, apart from the keys that end it.
-const inputs: List<Text> = [escape, up, down, left, right, "\r", "\t", "\x1b[Z", "\x1b[H", "\x1b[F"]
-  + ["\x1b[5~", "\x1b[6~", "s", "e", "i", "x", "w", "u", "l", "h", "r"]
-  + ["\x1b[<0;10;6M", "\x1b[<65;10;6M"]  // A click, and a turn of the wheel.
+const inputs: List<Text> = [escape, up, down, left, right, "\r", "\t", back_tab, home, end]
+  + [page_up, page_down, "s", "e", "i", "x", "w", "u", "l", "h", "r"]
+  + [click(10, 6), wheel_down(10, 6)]
 
 table Pause | length: Duration {
   together  | 0s

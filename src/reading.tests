@@ -1,11 +1,7 @@
 // Checks that long names and text can be read to their ends, on the smallest terminal.
 import ./samples { app_of, crowded_ferryman, ferryman, to_midstream }
 import ./screens { Terminal, name_of, panel_rows }
-
-const down = "\x1b[B"
-const right = "\x1b[C"
-const end = "\x1b[F"
-const escape = "\x1b"
+import /test/key_codes { back_tab, down, end, escape, right }
 
 // Presses down until the panel stops scrolling, and returns each row that it showed.
 fn Terminal.scroll_through(edit self, title: Str) -> List<Text> {
@@ -79,7 +75,7 @@ test "each choice's name can be read with its mark and number, on one row if the
   }
 
   var terminal = Terminal { app: app_of(story + " / line x: X", names.join(" ")) }
-  _ = terminal.press("\x1b[Z".repeat(3))  // This goes from the lines to the choices.
+  _ = terminal.press(back_tab.repeat(3))  // This goes from the lines to the choices.
   for at, name in names {
     mark = if at < stop { "" } else if at == stop { "✗ " } else { "· " }
     rows = panel_rows(terminal.press(""), "Choices")

@@ -2,11 +2,7 @@
 // tests that read a file are in main.tests.
 import ./samples { app_of, overflowing_app, story_of }
 import ./screens { Terminal, name_of, panel_rows, pick_event }
-
-const down = "\x1b[B"
-const right = "\x1b[C"
-const end = "\x1b[F"
-const back_tab = "\x1b[Z"
+import /test/key_codes { back_tab, down, end, escape, right }
 
 // Presses l with these rows saved as the story, and returns the screen.
 fn Terminal.reload(edit self, rows: Str) -> Text {
@@ -175,7 +171,7 @@ test "the message stays until a key, whichever that is" {
   terminal.session.advance(1h)
   terminal.session.resize((100, 30))
   expect terminal.press("").contains("Story reloaded.")
-  expect not terminal.press(each("z", "\t", "\x1b", "\r", down, right, "rr")).contains("reloaded")
+  expect not terminal.press(each("z", "\t", escape, "\r", down, right, "rr")).contains("reloaded")
 }
 
 test "the help names l, even beside the most that it ever has" {

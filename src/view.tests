@@ -4,12 +4,7 @@ import ./samples { app_of, boat_story, gift_story, lines_named }
 import ./screens { pick_event, reload_unedited }
 import ./story_file
 import ./timeline { Timeline }
-
-const up = "\x1b[A"
-const down = "\x1b[B"
-const right = "\x1b[C"
-const left = "\x1b[D"
-const back_tab = "\x1b[Z"
+import /test/key_codes { back_tab, down, left, right, up }
 
 fn app_with(names: Str) -> App {
   App.new(Timeline.new(boat_story(), lines_named(boat_story(), names)))

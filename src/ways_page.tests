@@ -2,13 +2,7 @@
 import ./pieces
 import ./samples { app_of, ferryman, overflowing_app, to_midstream }
 import ./screens { Terminal, name_of, panel_rows, pick_event }
-
-const up = "\x1b[A"
-const down = "\x1b[B"
-const left = "\x1b[D"
-const page_down = "\x1b[6~"
-const page_up = "\x1b[5~"
-const escape = "\x1b"
+import /test/key_codes { click, down, escape, left, page_down, page_up, right, up, wheel_down }
 
 const title = "What would open it"
 const confession = `"You can tell me what happened."`
@@ -142,7 +136,7 @@ test "looking changes nothing, from any panel, whatever other keys are typed" {
   before = terminal.press("{left}{left}{left}{up}\r{left}{up}{up}{up}" + "\t".repeat(each(0..5)))
   (app, focus) = (copy terminal.app, terminal.session.focused_name())
   page = terminal.press("w")
-  expect page.contains(title) and terminal.press("xiusehr\t\x1b[C{left}") == page
+  expect page.contains(title) and terminal.press("xiusehr\t{right}{left}") == page
 
   expect terminal.press(down + each("w", escape)) == before
   expect terminal.session.focused_name() == focus and terminal.app.change_count() == 1
@@ -170,9 +164,9 @@ test "each screen is as it would be if no page had been looked at before it" (st
 test "the wheel and a click select a way" {
   var terminal = in_midstream()
   ways = way_rows(terminal.press("{up}{up}w"))
-  _ = terminal.press("\x1b[<65;10;5M")
+  _ = terminal.press(wheel_down(10, 5))
   expect terminal.highlighted() == ways[1]
-  _ = terminal.press("\x1b[<0;10;7M")
+  _ = terminal.press(click(10, 7))
   expect terminal.highlighted() == ways[2]
 }
 

@@ -3,15 +3,10 @@ import exec
 import io
 import settings
 import ./playing { play }
+import ./key_codes { down, end, escape, left, up }
 
 const ferryman: Str = embed "../examples/ferryman.story"
 const report: [u8] = embed "../examples/report.choices"
-
-const up = "\x1b[A"
-const down = "\x1b[B"
-const left = "\x1b[D"
-const escape = "\x1b"
-const end = "\x1b[F"
 
 // This is the walk-through in README.md.
 fn find_the_confession() {
