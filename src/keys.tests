@@ -4,7 +4,7 @@ import extra/tui
 import ./app { App }
 import ./model { Choice, Edit, ModelClue, ModelStory, ModelTimeline, ModelWay, Report, Slot }
 import ./samples { app_for, story_of }
-import ./view
+import ./screens { Driver, squeezed }
 import /test/key_codes { back_tab, down, escape, left, right, up }
 
 table Key | typed: Str {
@@ -24,15 +24,15 @@ table Key | typed: Str {
   reload  | "l"
 }
 
-data Page { ways: List<ModelWay>, row: Int = 0 }
+data ModelPage { ways: List<ModelWay>, row: Int = 0 }
 
-data Screen {
+data ModelScreen {
   timeline: ModelTimeline,
   row: Int = 0,
   // This is none unless the keys go to the explanation.
   clue: Int? = none,
   is_full: Bool = false,
-  page: Page? = none,
+  page: ModelPage? = none,
   // The line that each change opened, if it was a way, by how many changes came before it.
   opened: Map<Int, Choice> = Map(),
   // The story's file, which is none while it can't be read.
@@ -40,30 +40,30 @@ data Screen {
   notice: Text? = none,
 }
 
-fn Screen.choice(self, row: Int) -> Choice {
+fn ModelScreen.choice(self, row: Int) -> Choice {
   Choice { place: @timeline.world().place, slot: Slot.all[row] }
 }
 
-fn Screen.is_locked(self, row: Int) -> Bool {
+fn ModelScreen.is_locked(self, row: Int) -> Bool {
   not @timeline.world().offers(@timeline.story, @choice(row))
 }
 
-fn Screen.clues(self) -> List<ModelClue> {
+fn ModelScreen.clues(self) -> List<ModelClue> {
   @timeline.world().explain(@timeline.story, Slot.all[@row], @is_full)
 }
 
-fn Screen.row_of(self, line: Choice?) -> Int? {
+fn ModelScreen.row_of(self, line: Choice?) -> Int? {
   try Slot.all.find_where(slot => line == @choice(Int(slot)))
 }
 
-fn Screen.select_next_choice(edit self) {
+fn ModelScreen.select_next_choice(edit self) {
   next = @timeline.choices.get(@timeline.position)
   undone = @opened.swap_remove(@timeline.change_count())
   @row = @row_of(undone) else @row_of(next) else 0
   @clue = if @clue is not none and @is_locked(@row) { 0 } else { none }
 }
 
-fn Screen.press(edit self, key: Key) {
+fn ModelScreen.press(edit self, key: Key) {
   @notice = none
   if @page is not none { return @press_on_page(key) }
   before = (@timeline.position, @timeline.change_count())
@@ -82,14 +82,14 @@ fn Screen.press(edit self, key: Key) {
     :history => (@is_full, @clue) = (not @is_full, @clue.map(_ => 0))
     :reload => return @reload()
     :ways => if @is_locked(@row) {
-      @page = Page { ways: @timeline.ways(@choice(@row)).first_items(20) }
+      @page = ModelPage { ways: @timeline.ways(@choice(@row)).first_items(20) }
     }
   }
 
   if (@timeline.position, @timeline.change_count()) != before { @select_next_choice() }
 }
 
-fn Screen.reload(edit self) {
+fn ModelScreen.reload(edit self) {
   @notice = if @saved is none { "Not reloaded: it's gone" } else { "Story reloaded." }
   selected = @choice(@row)
   @timeline.reload(@saved else return)
@@ -97,7 +97,7 @@ fn Screen.reload(edit self) {
   @clue = none
 }
 
-fn Screen.press_on_page(edit self, key: Key) {
+fn ModelScreen.press_on_page(edit self, key: Key) {
   edit page = @page else panic("the page is open")
   match key {
     :up => page.row = max(page.row - 1, 0)
@@ -112,7 +112,7 @@ fn Screen.press_on_page(edit self, key: Key) {
   }
 }
 
-fn Screen.move_selection(edit self, by: Int) {
+fn ModelScreen.move_selection(edit self, by: Int) {
   if @clue is some(at) {
     @clue = (at + by).clamp(0, @clues().size - 1)
   } else {
@@ -120,7 +120,7 @@ fn Screen.move_selection(edit self, by: Int) {
   }
 }
 
-fn Screen.press_enter(edit self) {
+fn ModelScreen.press_enter(edit self) {
   clues = @clues()
   if @clue is some(at) {
     @timeline.go_to(clues[at].position else return)
@@ -134,19 +134,15 @@ fn Screen.press_enter(edit self) {
   }
 }
 
-fn render(edit session: ui.Session, edit app: App, saved: ModelStory? = none) -> tui.Frame {
-  session.render((edit provider) => with ui.View = edit provider {
-    view.show(edit app, (edit current) => match saved {
-      some(story) => current.reload(story_of(story.written()))
-      none => current.refuse_reload("it's gone")
-    })
-  })
+// What `l` does, given the story's file.
+fn reload_from(edit app: App, saved: ModelStory?) {
+  match saved {
+    some(story) => app.reload(story_of(story.written()))
+    none => app.refuse_reload("it's gone")
+  }
 }
 
-// Makes each run of spaces into one.
-fn squeezed(text: Str) -> Text { text.words().map(word => copy word).join(" ") }
-
-fn expect_same_screen(frame: tui.Frame, app: App, screen: Screen) {
+fn expect_same_screen(frame: tui.Frame, app: App, screen: ModelScreen) {
   expect app.timeline.choices.value.map(id => app.line(id).name)
     == screen.timeline.choices.map(choice => choice.name())
   expect app.timeline.position() == screen.timeline.position
@@ -220,10 +216,11 @@ test "the keys and the screen agree with a plain model" (
   strokes: Strokes,
 ) {
   set_time_limit(120s)  // The model plays the whole story again for each way that it tries.
-  var screen = Screen { timeline: ModelTimeline.new(story, report), saved: story }
-  var app = app_for(screen.timeline), session = ui.Session.new((140, 40))  // Every variable fits.
+  var screen = ModelScreen { timeline: ModelTimeline.new(story, report), saved: story }
+  var driver = Driver.sized(app_for(screen.timeline), 140, 40)  // Every variable fits.
   screen.select_next_choice()
-  expect_same_screen(render(edit session, edit app), app, screen)
+  opening = driver.frame_after("")
+  expect_same_screen(opening, driver.app, screen)
 
   for stroke in [Stroke.key(:end)] + strokes {
     if stroke is :save(change, _) {
@@ -232,8 +229,8 @@ test "the keys and the screen agree with a plain model" (
 
     for key in stroke.keys() {
       screen.press(key)
-      session.send_keys(key.typed)
-      expect_same_screen(render(edit session, edit app, screen.saved), app, screen)
+      frame = driver.frame_after(key.typed, (edit app) => reload_from(edit app, screen.saved))
+      expect_same_screen(frame, driver.app, screen)
     }
   }
 }
@@ -244,20 +241,17 @@ test "every choice can be selected, and x never removes one that isn't" (
 ) {
   set_time_limit(120s)  // It draws two screens for each choice, and a list can have thousands.
   timeline = ModelTimeline.new(story, report)
-  var app = app_for(timeline), session = ui.Session.new((80, 24))
-  (choices, playable) = (copy app.timeline.choices.value, timeline.playable())
-  session.send_keys(back_tab.repeat(3))  // This goes from the lines to the choices.
+  var driver = Driver { app: app_for(timeline) }
+  (choices, playable) = (copy driver.app.timeline.choices.value, timeline.playable())
   for row, choice in timeline.choices {
-    highlighted = ui.highlighted_text(render(edit session, edit app))
-    expect " {highlighted}".ends_with(" {row + 1} {choice.name()}")
-    expect app.timeline.position() == min(row, playable)
+    // The first keys go from the lines to the choices.
+    frame = driver.frame_after(if row == 0 { back_tab.repeat(3) } else { down })
+    expect " {ui.highlighted_text(frame)}".ends_with(" {row + 1} {choice.name()}")
+    expect driver.app.timeline.position() == min(row, playable)
 
-    var other_app = copy app, other_session = copy session
-    other_session.send_keys(Key.remove.typed)
-    _ = render(edit other_session, edit other_app)
-    expect other_app.timeline.choices.value
+    var other = copy driver
+    _ = other.frame_after(Key.remove.typed)
+    expect other.app.timeline.choices.value
       == if row <= playable { choices[..row] + choices[row + 1..] } else { choices }
-
-    session.send_keys(Key.down.typed)
   }
 }

@@ -28,10 +28,6 @@ claim never uses files except [files.read]
 // How long the program has to finish after a signal such as SIGTERM.
 const time_to_stop = 5s
 
-// Keys that are typed while the program is busy arrive together, and Esc and the key after it would
-// be read as Alt with that key.
-const key_options = ui.Options { uses_alt: false }
-
 const input_is_redirected = "keys are read from standard input, which isn't a terminal."
   + " Name the files on the command line, and don't pipe them in"
 
@@ -71,7 +67,7 @@ fn run_on_screen(edit app: App, story: cli.File) -> ui.Ending {
   }
 
   (ending, received) = terminal.full_screen(time_to_stop, screen => with ScreenIo = screen.io() {
-    ui.run(edit app, key_options, (edit draft, edit provider) => with ui.View = edit provider {
+    ui.run(edit app, view.key_options, (edit draft, edit provider) => with ui.View = edit provider {
       view.show(edit draft, (edit current) => reload(edit current, story))
     })
   }) catch e {

@@ -5,7 +5,7 @@ import system { FakeDisk, FakeEnv, FakeLog, FakeStdin, FakeStdout }
 import unix { FakeTerminal }
 import extra/tui
 import ./samples { crowded_ferryman, to_midstream }
-import ./screens { panel_rows }
+import ./screens { Driver, panel_rows }
 import /test/key_codes {
   back_tab, click, ctrl_c, down, end, escape, home, left, page_down, page_up, right, up, wheel_down,
 }
@@ -181,17 +181,17 @@ const leave_screen = "\x1b[?1049l"
 const confession = `"You can tell me what happened."`
 
 // The program on a terminal of 80 by 24, where a test can edit the files between keys.
-data Desk { terminal: screens.Terminal, story: cli.File }
+data Desk { driver: Driver, story: cli.File }
 
 fn Desk.open(names: Str) -> Desk {
   Fs.files["a.story"] = copy ferryman
   Fs.files["a.choices"] = copy names.replace(" ", "\n").bytes
   options = cli.read<Options>("whylocked")
-  Desk { terminal: screens.Terminal { app: open(options) }, story: options.story }
+  Desk { driver: Driver { app: open(options) }, story: options.story }
 }
 
 fn Desk.press(edit self, keys: Str) -> Text {
-  @terminal.press(keys, (edit app) => reload(edit app, @story))
+  @driver.press(keys, (edit app) => reload(edit app, @story))
 }
 
 // The tester's report, after choice 8, with the confession selected.
@@ -210,11 +210,11 @@ test "l shows the edited story at the same place and line, and nothing does befo
   var desk = at_the_confession()
   edit_story("if trust >= 4 and not lied", "if trust >= 3")
   expect desk.press("{left}{right}{up}{up}").contains("if trust >= 4 and not lied")
-  expect desk.terminal.place() == "8 of 9: midstream.confession locked"
+  expect desk.driver.place() == "8 of 9: midstream.confession locked"
 
   screen = desk.press("l")
-  expect desk.terminal.place() == "8 of 9: midstream.confession offered"
-  expect desk.terminal.highlighted() == confession
+  expect desk.driver.place() == "8 of 9: midstream.confession offered"
+  expect desk.driver.highlighted() == confession
   expect panel_rows(screen, "Variables")[0] == "trust 3" and screen.contains("╭ Choices ─")
   expect screen.contains("Story reloaded.") and screen.contains("Every choice replays.")
   expect not screen.contains("trust >= 4")
@@ -226,7 +226,7 @@ test "the explanation and the ways come from the edited story" {
   _ = desk.press("ww")
   edit_story("set trust -= 2", "set trust -= 4")
   screen = desk.press("l")
-  expect desk.terminal.place() == "8 of 9: midstream.confession locked"
+  expect desk.driver.place() == "8 of 9: midstream.confession locked"
   expect screen.contains("trust >= 4 (trust is 1)") and screen.contains("trust 0 → 1")
   expect panel_rows(desk.press("w"), "What would open it")[3..]
     == ["replace 6 toll.plead with toll.pay"]
@@ -242,14 +242,14 @@ test "altered choices are kept, and u undoes the change that came before the rel
 
   undone = desk.press("u")
   expect undone.contains("╭ Choices ─") and undone.contains("✓ 6 toll.plead")
-  expect desk.terminal.place() == "8 of 9: midstream.confession locked"
+  expect desk.driver.place() == "8 of 9: midstream.confession locked"
   expect panel_rows(undone, "Variables")[..2] == ["fear 7", "trust 4"]
 }
 
 test "a reload that fails says why, and changes nothing else, from any panel" {
   var desk = at_the_confession()
   before = desk.press("\r" + "\t".repeat(each(0..5)))
-  (app, focus) = (copy desk.terminal.app, desk.terminal.session.focused_name())
+  (app, focus) = (copy desk.driver.app, desk.driver.session.focused_name())
 
   edit_story("go toll", "go tol")
   screen = desk.press("l")
@@ -258,8 +258,8 @@ test "a reload that fails says why, and changes nothing else, from any panel" {
 
   _ = Fs.files.swap_remove("a.story")
   expect desk.press("l").contains(`Not reloaded: "a.story": no such file or folder`)
-  expect desk.terminal.app.selection == app.selection
-  expect desk.terminal.session.focused_name() == focus
+  expect desk.driver.app.selection == app.selection
+  expect desk.driver.session.focused_name() == focus
   expect desk.press("z") == before  // This key does nothing else.
 
   Fs.files["a.story"] = copy ferryman
@@ -271,7 +271,7 @@ test "once its message has gone, a failed reload has left the lists where they w
   if each(false, true) {
     Fs.files["a.story"] = copy crowded_ferryman().bytes
     _ = desk.press("l{right.repeat(7)}{down.repeat(4)}")
-    expect desk.terminal.highlighted() == "Look at the stars."
+    expect desk.driver.highlighted() == "Look at the stars."
   } else {
     _ = desk.press(right.repeat(7))
   }
@@ -289,7 +289,7 @@ test "a replay that had stopped goes on in the edited story" {
   expect desk.press("e").contains("The replay stops at choice 9")
   edit_story("if trust >= 4 and not lied", "if trust >= 3")
   screen = desk.press("l")
-  expect desk.terminal.place() == "8 of 10: midstream.confession offered"
+  expect desk.driver.place() == "8 of 10: midstream.confession offered"
   expect not screen.contains("✗") and screen.contains("Every choice replays.")
 
   ending = desk.press("e")
@@ -308,9 +308,9 @@ test "l works from any panel but not on a page, and doesn't read the tester's li
 
   screen = desk.press("\t".repeat(each(0..5)) + "l")
   expect screen.contains("Keep quiet.") and not screen.contains("Say nothing.")
-  expect desk.terminal.place() == "8 of 9: midstream.confession locked"
+  expect desk.driver.place() == "8 of 9: midstream.confession locked"
   _ = desk.press(down)
-  expect desk.terminal.place() == "8 of 9: midstream.haggle offered"
+  expect desk.driver.place() == "8 of 9: midstream.haggle offered"
 }
 
 test "a story that came through a pipe isn't waited for again" {

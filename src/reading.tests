@@ -1,10 +1,10 @@
 // Checks that long names and text can be read to their ends, on the smallest terminal.
 import ./samples { app_of, crowded_ferryman, ferryman, to_midstream }
-import ./screens { Terminal, name_of, panel_rows }
+import ./screens { Driver, name_of, panel_rows }
 import /test/key_codes { back_tab, down, end, escape, right }
 
 // Presses down until the panel stops scrolling, and returns each row that it showed.
-fn Terminal.scroll_through(edit self, title: Str) -> List<Text> {
+fn Driver.scroll_through(edit self, title: Str) -> List<Text> {
   var shown = panel_rows(@press(""), title), rows = copy shown
   loop {
     next = panel_rows(@press(down), title)
@@ -18,17 +18,17 @@ test "names that begin alike are shown whole, and a step is still one choice" {
   scene = "act2_river_crossing_midstream"
   rows = "score relationship_ferryman_trust = 1 / score relationship_ferryman_fear = 7"
     + " / scene {scene}: Midstream / line ask_about_daughter: Daughter? / line ask_about_weir: Weir?"
-  var terminal = Terminal { app: app_of(rows, "{scene}.ask_about_daughter {scene}.ask_about_weir") }
+  var driver = Driver { app: app_of(rows, "{scene}.ask_about_daughter {scene}.ask_about_weir") }
 
-  screen = terminal.press("")
+  screen = driver.press("")
   expect panel_rows(screen, "Choices").join("")
     == "1 {scene}.ask_about_daughter2 {scene}.ask_about_weir(end)"
   expect panel_rows(screen, "Variables")[..4]
     == ["relationship_ferryman_t 1", "rust", "relationship_ferryman_f 7", "ear"]
 
-  expect panel_rows(terminal.press(right), "Choices").join("")
+  expect panel_rows(driver.press(right), "Choices").join("")
     == "✓ 1 {scene}.ask_about_daughter2 {scene}.ask_about_weir(end)"
-  expect terminal.app.timeline.position() == 1
+  expect driver.app.timeline.position() == 1
 }
 
 type ScoreSize = Int where 1 <= it <= 300
@@ -43,9 +43,9 @@ test "every variable's name can be read with its value, on one row if they fit" 
   story = expected.map(((name, value)) => "score {name} = {value} / ").join("") + "scene s: S"
   expected.push(("visits(s)", "1"))
 
-  var terminal = Terminal { app: app_of(story + " / line x: X") }
-  _ = terminal.press("\t\t")  // This goes from the lines to the variables.
-  rows = terminal.scroll_through("Variables")
+  var driver = Driver { app: app_of(story + " / line x: X") }
+  _ = driver.press("\t\t")  // This goes from the lines to the variables.
+  rows = driver.scroll_through("Variables")
 
   var read = List<(Text, Text)>()
   for row in rows {
@@ -74,19 +74,19 @@ test "each choice's name can be read with its mark and number, on one row if the
     names.push("s.{name}")
   }
 
-  var terminal = Terminal { app: app_of(story + " / line x: X", names.join(" ")) }
-  _ = terminal.press(back_tab.repeat(3))  // This goes from the lines to the choices.
+  var driver = Driver { app: app_of(story + " / line x: X", names.join(" ")) }
+  _ = driver.press(back_tab.repeat(3))  // This goes from the lines to the choices.
   for at, name in names {
     mark = if at < stop { "" } else if at == stop { "✗ " } else { "· " }
-    rows = panel_rows(terminal.press(""), "Choices")
+    rows = panel_rows(driver.press(""), "Choices")
     expect rows.join("").contains("{mark}{at + 1} {name}")
     if "  {at + 1} {name}".size <= 25 { expect rows.has("{mark}{at + 1} {name}") }
-    _ = terminal.press(down)
+    _ = driver.press(down)
   }
 }
 
 // The rows that README.md's keys bring into view: r, and then down to the end.
-fn Terminal.read_in_full(edit self) -> List<Text> {
+fn Driver.read_in_full(edit self) -> List<Text> {
   _ = @press("r")
   @scroll_through("In full")
 }
@@ -97,17 +97,17 @@ test "a long line and its many conditions can be read, without making a choice" 
   for number in 11..=22 { conditions.push("if visits(a) < {number}") }
   story = "scene a: A / line x: {words.join(" ")} / {conditions.join(" / ")}"
 
-  var terminal = Terminal { app: app_of(story) }
-  expect terminal.read_in_full().join(" ").contains((words + conditions).join(" "))
-  expect terminal.app.timeline.choices.value.is_empty()
+  var driver = Driver { app: app_of(story) }
+  expect driver.read_in_full().join(" ").contains((words + conditions).join(" "))
+  expect driver.app.timeline.choices.value.is_empty()
 }
 
 test "a name that's taller than the screen can be read, and doesn't crowd the panels out" {
   name = name_of("x", 3000)
   story = "flag key / scene a: A / line {name}: Open. / if key"
-  var terminal = Terminal { app: app_of(story, "a.{name}") }
-  expect panel_rows(terminal.press(""), "Variables") == ["key false", "visits(a) 1"]
-  expect terminal.read_in_full().join("").contains("✗ 1 a.{name}")
+  var driver = Driver { app: app_of(story, "a.{name}") }
+  expect panel_rows(driver.press(""), "Variables") == ["key false", "visits(a) 1"]
+  expect driver.read_in_full().join("").contains("✗ 1 a.{name}")
 }
 
 type Count = Int where 1 <= it <= 150
@@ -134,23 +134,23 @@ test "any line and all its conditions can be read from any panel, and nothing el
 
   long_line = (["line long: {words.join(" ")}"] + conditions).join(" / ")
   story = "score n / flag key / scene a: A / line wait: Wait. / {long_line}"
-  var terminal = Terminal { app: app_of(story, "a.wait a.wait") }
-  screen = terminal.press(right + down + "\t".repeat(tabs))
-  (app, focus) = (copy terminal.app, terminal.session.focused_name())
+  var driver = Driver { app: app_of(story, "a.wait a.wait") }
+  screen = driver.press(right + down + "\t".repeat(tabs))
+  (app, focus) = (copy driver.app, driver.session.focused_name())
 
-  expect without_spaces(terminal.read_in_full().join(""))
+  expect without_spaces(driver.read_in_full().join(""))
     .contains(without_spaces((words + conditions).join("")))
-  expect terminal.press(each("r", escape)) == screen
-  expect terminal.session.focused_name() == focus and terminal.app.selection == app.selection
-  expect terminal.app.timeline.position() == 1 and terminal.app.change_count() == 0
+  expect driver.press(each("r", escape)) == screen
+  expect driver.session.focused_name() == focus and driver.app.selection == app.selection
+  expect driver.app.timeline.position() == 1 and driver.app.change_count() == 0
 }
 
 const report = "{to_midstream} midstream.silence"
 
 test "the page ends with the text that six lines leave one row for" {
-  var terminal = Terminal { app: app_of(crowded_ferryman(), report) }
-  before = terminal.press(right.repeat(7))
-  expect terminal.read_in_full().last_items(6) == [
+  var driver = Driver { app: app_of(crowded_ferryman(), report) }
+  before = driver.press(right.repeat(7))
+  expect driver.read_in_full().last_items(6) == [
     "8 midstream.mara",
     "Scene: Midstream",
     "› Offer to take an oar.",
@@ -159,20 +159,20 @@ test "the page ends with the text that six lines leave one row for" {
     "Both banks are gone. He ships the oars, and lets the boat turn.",
   ]
 
-  expect terminal.press(escape) == before
+  expect driver.press(escape) == before
 }
 
 test "a scene with no lines has its text on the page too, and End shows the last of it" {
-  var terminal = Terminal { app: app_of(ferryman, report) }
-  expect panel_rows(terminal.press("er"), "In full").last_items(3) == [
+  var driver = Driver { app: app_of(ferryman, report) }
+  expect panel_rows(driver.press("er"), "In full").last_items(3) == [
     "Scene: The Far Bank",
     "› Say nothing.",
     "The keel grates on shingle. When you look back, there's only mist.",
   ]
 
   more = List.filled_by(100, at => "> Paragraph {at + 1}.").join("\n")
-  terminal = Terminal { app: app_of(ferryman + more, report) }
-  expect panel_rows(terminal.press("er{end}"), "In full").last() == "Paragraph 100."
+  driver = Driver { app: app_of(ferryman + more, report) }
+  expect panel_rows(driver.press("er{end}"), "In full").last() == "Paragraph 100."
 }
 
 // Numbered words, then one that may be wider than the screen. No two parts have a word in common.
@@ -199,9 +199,8 @@ test "all of a scene's title and text, and of the last reply, can be read in ord
     + prose.map(text => "> {text}")
     + List.filled_by(line_count, at => "line x{at}: Wait.")
 
-  var terminal = Terminal { app: app_of(rows.join(" / "), "a.on") }
-  _ = terminal.press("e")
+  var driver = Driver { app: app_of(rows.join(" / "), "a.on") }
+  _ = driver.press("e")
   expected = ["Scene: {title}", "› {choice}"] + reply + ["n 0 → 2, key false → true"] + prose
-  expect without_spaces(terminal.read_in_full().join(""))
-    .ends_with(without_spaces(expected.join("")))
+  expect without_spaces(driver.read_in_full().join("")).ends_with(without_spaces(expected.join("")))
 }

@@ -1,11 +1,11 @@
 // Reloads on the smallest terminal, after edits that move or take out what's on the screen. The
 // tests that read a file are in main.tests.
 import ./samples { app_of, overflowing_app, story_of }
-import ./screens { Terminal, name_of, panel_rows, pick_event }
+import ./screens { Driver, name_of, panel_rows }
 import /test/key_codes { back_tab, down, end, escape, right }
 
 // Presses l with these rows saved as the story, and returns the screen.
-fn Terminal.reload(edit self, rows: Str) -> Text {
+fn Driver.reload(edit self, rows: Str) -> Text {
   story = story_of(rows)
   @press("l", (edit app) => app.reload(story))
 }
@@ -13,35 +13,35 @@ fn Terminal.reload(edit self, rows: Str) -> Text {
 const door = "flag key / scene a: A / line open: Open. / if key / line look: Look. / set key = true"
 
 // The second of three choices names a line that has just been taken out.
-fn after_a_deletion() -> Terminal {
+fn after_a_deletion() -> Driver {
   rows = "{door} / line wait: Wait. / line sing: Old words."
-  var terminal = Terminal { app: app_of(rows, "a.wait a.sing a.wait") }
-  _ = terminal.press("e")
-  _ = terminal.reload("{door} / line wait: Wait. / line hum: Hum.")
-  terminal
+  var driver = Driver { app: app_of(rows, "a.wait a.sing a.wait") }
+  _ = driver.press("e")
+  _ = driver.reload("{door} / line wait: Wait. / line hum: Hum.")
+  driver
 }
 
 test "the replay stops at a choice whose line is gone, and doesn't take the one in its place" {
-  var terminal = after_a_deletion()
-  screen = terminal.press("e")
+  var driver = after_a_deletion()
+  screen = driver.press("e")
   expect panel_rows(screen, "Choices") == ["✓ 1 a.wait", "✗ 2 a.sing", "· 3 a.wait", "(end)"]
   expect screen.contains("The replay stops at choice 2 of 3: a.sing is no longer in the story.")
   expect not screen.contains(each("Old words.", "▸"))
-  expect terminal.press("r").contains("✗ 2 a.sing")
+  expect driver.press("r").contains("✗ 2 a.sing")
 }
 
 test "a choice whose line is gone can be removed or replaced, and undo brings it back" {
-  var terminal = after_a_deletion()
-  before = terminal.press("e")
-  expect terminal.press(each("x", "{down.repeat(3)}\r")).contains("Every choice replays.")
-  expect terminal.press("u") == before
+  var driver = after_a_deletion()
+  before = driver.press("e")
+  expect driver.press(each("x", "{down.repeat(3)}\r")).contains("Every choice replays.")
+  expect driver.press("u") == before
 }
 
 test "a way says if it would stop at a choice whose line is gone" {
-  var terminal = after_a_deletion()
-  _ = terminal.press("w")
-  expect terminal.highlighted() == "insert a.look after 1 a.wait (then stops at a.sing)"
-  expect terminal.press("\r").contains("✗ 3 a.sing")
+  var driver = after_a_deletion()
+  _ = driver.press("w")
+  expect driver.highlighted() == "insert a.look after 1 a.wait (then stops at a.sing)"
+  expect driver.press("\r").contains("✗ 3 a.sing")
 }
 
 // The lines that a scene has, in order, and whether each leads to the other scene.
@@ -70,7 +70,7 @@ fn Draft.rows(self, edition: Int) -> Text {
 }
 
 // All but the Choices panel and the rows below the panels, with this line selected.
-fn Terminal.story_panels(edit self, row: Size) -> List<Text> {
+fn Driver.story_panels(edit self, row: Size) -> List<Text> {
   @app.select(row)
   screen = @press("z")  // This key only clears the message.
   panel_rows(screen, "Variables")
@@ -82,29 +82,29 @@ test "after lines are moved, added and taken out, the panels are as a new start 
   picks: Picks,
   later: Drafts,
 ) {
-  var terminal = Terminal { app: app_of(first.rows(0)) }, names = List<Text>()
+  var driver = Driver { app: app_of(first.rows(0)) }, names = List<Text>()
   for pick in picks {
-    offered = terminal.app.scene().lines.filter(id => terminal.app.is_offered(id))
+    offered = driver.app.scene().lines.filter(id => driver.app.is_offered(id))
     if offered.is_empty() { break }
-    names.push(terminal.app.line(offered[pick % offered.size]).name)
-    terminal.app.choose(offered[pick % offered.size])
+    names.push(driver.app.line(offered[pick % offered.size]).name)
+    driver.app.choose(offered[pick % offered.size])
   }
 
   for at, draft in later + [first] {
     rows = draft.rows(at + 1)
-    _ = terminal.reload(rows)
-    expect panel_rows(terminal.press("e"), "Choices (altered)").filter_map(row => {
+    _ = driver.reload(rows)
+    expect panel_rows(driver.press("e"), "Choices (altered)").filter_map(row => {
       row.words().first_where(word => word.has('.')).map(word => copy word)
     }) == names
 
     // A new start refuses a list that names a missing line, so it gets the choices before that.
     known = story_of(rows).line_ids()
     count = names.find_where(name => not known.has(name)) else names.size
-    var fresh = Terminal { app: app_of(rows, names[..count].join(" ")) }
+    var fresh = Driver { app: app_of(rows, names[..count].join(" ")) }
     _ = fresh.press("e")
-    expect terminal.app.timeline.position() == fresh.app.timeline.position()
+    expect driver.app.timeline.position() == fresh.app.timeline.position()
     for row in 0..max(fresh.app.scene().lines.size, 1) {
-      expect terminal.story_panels(row) == fresh.story_panels(row)
+      expect driver.story_panels(row) == fresh.story_panels(row)
     }
   }
 }
@@ -116,66 +116,66 @@ fn tall_story(lines: Str) -> Text {
 }
 
 test "the scene's text stays scrolled through a reload, unless the scene changes" {
-  var terminal = Terminal { app: app_of(tall_story("line old: Old."), "a.wait") }
-  expect terminal.press("{each("", right)}{back_tab}{end}").lines()[1].contains("Paragraph 25.")
-  screen = terminal.reload(tall_story("line one: One. / line two: Two."))
+  var driver = Driver { app: app_of(tall_story("line old: Old."), "a.wait") }
+  expect driver.press("{each("", right)}{back_tab}{end}").lines()[1].contains("Paragraph 25.")
+  screen = driver.reload(tall_story("line one: One. / line two: Two."))
   expect screen.lines()[1].contains("Paragraph 25.")
 
   renamed = tall_story("line old: Old.").replace("scene a", "scene b")
-  expect terminal.reload(renamed).contains("Paragraph 0.")
+  expect driver.reload(renamed).contains("Paragraph 0.")
 }
 
 test "panels that were scrolled past the end of the edited story still show it" {
-  var terminal = Terminal { app: app_of(tall_story("line old: Old.")) }
-  expect terminal.press("{end}{back_tab}{end}{back_tab}{end}").contains("n29")
-  screen = terminal.reload("scene a: A / > Short. / line new: New.")
+  var driver = Driver { app: app_of(tall_story("line old: Old.")) }
+  expect driver.press("{end}{back_tab}{end}{back_tab}{end}").contains("n29")
+  screen = driver.reload("scene a: A / > Short. / line new: New.")
   expect panel_rows(screen, "Variables") == ["visits(a) 1"] and screen.contains("Short.")
-  expect terminal.highlighted() == "New."
+  expect driver.highlighted() == "New."
 }
 
 test "a long message wraps, and hides neither the one about the replay nor the help" {
   name = name_of("x", each(1, 3000))
   story = "flag key / scene a: A / line {name}: Open. / if key"
-  var terminal = Terminal { app: app_of(story, "a.{name}") }
-  before = terminal.press("\t".repeat(each(0..5)))
+  var driver = Driver { app: app_of(story, "a.{name}") }
+  before = driver.press("\t".repeat(each(0..5)))
 
   size = each(300, 3000)
-  screen = terminal.press("l", (edit app) => app.refuse_reload(name_of("r", size)))
+  screen = driver.press("l", (edit app) => app.refuse_reload(name_of("r", size)))
   expect screen.replace("\n", "").contains(name_of("r", 300))
   expect screen.contains("The replay stops at choice 1") and screen.contains("l reload")
-  expect terminal.press("z") == before
+  expect driver.press("z") == before
 }
 
 type ReasonSize = Int where 1 <= it <= 600
 type Steps = List<(u8, ReasonSize?)> where it.size <= 30
 
 test "each screen is as it would be if no failed reload had come before it" (steps: Steps) {
-  var undisturbed = Terminal { app: overflowing_app() }
+  var undisturbed = Driver { app: overflowing_app() }
   _ = undisturbed.press("")
-  var terminal = copy undisturbed
+  var driver = copy undisturbed
   for (pick, reason_size) in steps {
-    event = pick_event(undisturbed.session, pick)
+    event = undisturbed.pick_event(pick)
     if reason_size is some(size) {
       _ = undisturbed.press("z")  // This key does nothing.
-      _ = terminal.press("l", (edit app) => app.refuse_reload(name_of("r", size)))
-      if event is :mouse(_) { _ = terminal.press("z") }  // Only a key clears the message.
+      _ = driver.press("l", (edit app) => app.refuse_reload(name_of("r", size)))
+      if event is :mouse(_) { _ = driver.press("z") }  // Only a key clears the message.
     }
 
-    expect terminal.send(event) == undisturbed.send(event)
+    expect driver.send(event) == undisturbed.send(event)
   }
 }
 
 test "the message stays until a key, whichever that is" {
-  var terminal = Terminal { app: app_of(door, "a.look") }
-  expect terminal.press("{down}l").contains("Story reloaded.")
-  terminal.session.advance(1h)
-  terminal.session.resize((100, 30))
-  expect terminal.press("").contains("Story reloaded.")
-  expect not terminal.press(each("z", "\t", escape, "\r", down, right, "rr")).contains("reloaded")
+  var driver = Driver { app: app_of(door, "a.look") }
+  expect driver.press("{down}l").contains("Story reloaded.")
+  driver.session.advance(1h)
+  driver.session.resize((100, 30))
+  expect driver.press("").contains("Story reloaded.")
+  expect not driver.press(each("z", "\t", escape, "\r", down, right, "rr")).contains("reloaded")
 }
 
 test "the help names l, even beside the most that it ever has" {
-  var terminal = Terminal { app: app_of(door.replace("= true", "= false"), "a.look a.open") }
-  expect terminal.press("i\r")
+  var driver = Driver { app: app_of(door.replace("= true", "= false"), "a.look a.open") }
+  expect driver.press("i\r")
     .contains("enter rewind to it  x remove  u undo  w what would open it  l reload")
 }

@@ -24,6 +24,10 @@ const text_rows = 6
 // panels need their room.
 const message_rows = 6
 
+// Keys that are typed while the program is busy arrive together, and Esc and the key after it would
+// be read as Alt with that key.
+pub const key_options = ui.Options { uses_alt: false }
+
 // This runs again after every key, so the state changes only inside a handler. `reload` reads the
 // story's file again, and leaves a notice in the app.
 pub fn show(edit app: App, reload: fn(edit App)) {

@@ -1,7 +1,7 @@
-// A Session runs the view with no terminal.
+// What the panels show, and what the keys do in them.
 import extra/tui
 import ./samples { app_of, boat_story, gift_story, lines_named }
-import ./screens { pick_event, reload_unedited }
+import ./screens { Driver, squeezed }
 import ./story_file
 import ./timeline { Timeline }
 import /test/key_codes { back_tab, down, left, right, up }
@@ -10,17 +10,10 @@ fn app_with(names: Str) -> App {
   App.new(Timeline.new(boat_story(), lines_named(boat_story(), names)))
 }
 
-fn render(edit session: ui.Session, edit app: App) -> Text {
-  session
-    .render((edit provider) => with ui.View = edit provider { show(edit app, reload_unedited) })
-    .text()
-}
-
 // Returns the screen after these keys are typed, with each run of spaces made into one.
 fn screen_after(take app: App, keys: Str) -> Text {
-  var session = ui.Session.new((100, 30))
-  session.send_keys(keys)
-  render(edit session, edit app).words().map(word => copy word).join(" ")
+  var driver = Driver.sized(app, 100, 30)
+  squeezed(driver.press(keys))
 }
 
 test "it opens on the first scene, with the tester's choice marked" {
@@ -45,14 +38,9 @@ test "a step shows its own choice and changes, and the text of the scene that it
 }
 
 test "the variables that the latest choice set stand out" {
-  var app = app_with("dock.lie dock.leave"), session = ui.Session.new((100, 30))
-  session.send_keys("e")
-  frame = session.render((edit provider) => with ui.View = edit provider {
-    show(edit app, reload_unedited)
-  })
-
-  runs = frame.runs().flat_map(row => row.filter(run => run.style == changed))
-  names = app.watched.value.map(id => app.story().variables.all[id].name)
+  var driver = Driver.sized(app_with("dock.lie dock.leave"), 100, 30)
+  runs = driver.frame_after("e").runs().flat_map(row => row.filter(run => run.style == changed))
+  names = driver.app.watched.value.map(id => driver.app.story().variables.all[id].name)
   expect names.filter(name => runs.any(run => run.text.trim() == name)) == ["trust", "visits(boat)"]
 }
 
@@ -215,18 +203,16 @@ test "no keys or clicks cause a panic, on a screen of any size" (
   rows: u8,
   picks: List<u8>,
 ) {
-  var app = app_with("dock.greet dock.lie dock.leave boat.confess boat.leave")
-  var session = ui.Session.new((Int(columns) / 2, Int(rows) / 4))
-  _ = render(edit session, edit app)
+  app = app_with("dock.greet dock.lie dock.leave boat.confess boat.leave")
+  var driver = Driver.sized(app, Int(columns) / 2, Int(rows) / 4)
+  _ = driver.press("")
   for pick in picks.first_items(40) {
-    session.send_event(pick_event(session, pick))
-    _ = render(edit session, edit app)
-    expect app.scene().lines.is_empty() or app.selected_line() is not none
+    _ = driver.send(driver.pick_event(pick))
+    expect driver.app.scene().lines.is_empty() or driver.app.selected_line() is not none
   }
 
-  session.send_keys("q")
-  _ = render(edit session, edit app)
-  expect session.has_quit()
+  _ = driver.press("q")
+  expect driver.session.has_quit()
 }
 
 // The control that should have the keys after this event, which doesn't pick one by Tab or a click.
@@ -247,18 +233,18 @@ test "the keys stay in their panel, except on the way into an explanation or bac
   start: u8,
   picks: List<u8>,
 ) {
-  var app = app_with("dock.greet dock.lie dock.leave boat.confess boat.leave")
-  var session = ui.Session.new((80, 24)), focus = ""
-  app.go_to(start % 4)
-  _ = render(edit session, edit app)
+  names = "dock.greet dock.lie dock.leave boat.confess boat.leave"
+  var driver = Driver { app: app_with(names) }, focus = ""
+  driver.app.go_to(start % 4)
+  _ = driver.press("")
   for pick in picks.first_items(40) {
-    (before, event) = (copy app, pick_event(session, pick))
-    if not app.is_reading and not shows_ways(app) {
-      focus = session.focused_name() else panic("a control has the keys")
+    (before, event) = (copy driver.app, driver.pick_event(pick))
+    if not before.is_reading and not shows_ways(before) {
+      focus = driver.session.focused_name() else panic("a control has the keys")
     }
 
-    session.send_event(event)
-    _ = render(edit session, edit app)
+    _ = driver.send(event)
+    Driver { app, session } = driver
     if before.is_reading or app.is_reading {
       // The reading page has the keys while it's open, and then gives them back.
       expect session.focused_name() == if app.is_reading { "page" } else { focus }
