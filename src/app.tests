@@ -108,7 +108,7 @@ fn App.summary(self) -> Text {
   "{@timeline.position()} of {names}: {selected}"
 }
 
-const door = "flag key / scene a: A / line wait: W / line look: L / set key = true"
+const waiting_room = "flag key / scene a: A / line wait: W / line look: L / set key = true"
   + " / line open: O / if key"
 
 test "the same line is selected after a reload, or else the next choice's" {
@@ -123,7 +123,7 @@ test "the same line is selected after a reload, or else the next choice's" {
     ("line wait: W / go b / line open: O / scene b: B", "1 of a.wait a.wait: none"),
   )
 
-  var app = app_of(door, "a.wait a.wait")
+  var app = app_of(waiting_room, "a.wait a.wait")
   app.step_forward()
   app.select(2)
   app.reload(story_of("scene a: A / {lines}"))
@@ -132,7 +132,7 @@ test "the same line is selected after a reload, or else the next choice's" {
 
 // The way that replaces a.wait has been taken.
 fn with_door_opened() -> App {
-  var app = app_of(door, "a.wait")
+  var app = app_of(waiting_room, "a.wait")
   app.step_forward()
   app.select(2)
   app.show_ways(() => false)
@@ -160,7 +160,7 @@ test "an edit that's taken back loses nothing that undo would restore" {
   var app = with_door_opened()
   app.reload(story_of("scene b: B"))
   expect app.summary() == "0 of a.look: none"
-  app.reload(story_of(door))
+  app.reload(story_of(waiting_room))
   app.undo()
   expect app.summary() == "1 of a.wait: a.open"
 }

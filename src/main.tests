@@ -4,13 +4,12 @@ import sockets { FakeSignals }
 import system { FakeDisk, FakeEnv, FakeLog, FakeStdin, FakeStdout }
 import unix { FakeTerminal }
 import extra/tui
-import ./samples { crowded_ferryman, to_midstream }
+import ./samples { crowded_ferryman, report_with_confession }
 import ./screens { Driver, panel_rows }
 import /test/key_codes {
   back_tab, click, ctrl_c, down, end, escape, home, left, page_down, page_up, right, up, wheel_down,
 }
-
-const ferryman: [u8] = embed "../examples/ferryman.story"
+import /test/examples { ferryman, report }
 
 fn disk_with_story() -> FakeDisk {
   var disk = FakeDisk.new()
@@ -86,13 +85,13 @@ test "it says the same if there's no terminal at all" {
 test "a file that has a mistake or can't be read is reported before redirected input is" {
   Terminal.has_piped_input = true
   save_rows("b.story", "scene a: A / line x: X / go tol")
-  (names, report) = each(
+  (names, message) = each(
     ("b.story", "b.story:3: the story has no scene `tol`"),
     ("a.story b.choices", `"b.choices": no such file or folder`),
   )
 
   Env.arguments = names.words().map(name => copy name)
-  expect main() == 1 and Log.lines == ["whylocked: {report}"]
+  expect main() == 1 and Log.lines == ["whylocked: {message}"]
 }
 
 test "a mistake in the story is reported with its file and row" {
@@ -113,18 +112,18 @@ fn save_rows(name: Str, rows: Str) {
 }
 
 test "a row that isn't UTF-8 is a faulty row like any other" {
-  (rows, report) = each(
+  (rows, message) = each(
     ("scene a: A / > Mist. / > It<92>s cold.", "3: it isn't UTF-8 text"),
     ("score trust = high / scene a: A / > It<92>s cold.", "1: expected a whole number"),
     ("scene a: A / line x: X / go boat / scene boat: Mara<92>s Boat", "4: it isn't UTF-8 text"),
   )
 
   save_rows("a.story", rows)
-  expect main() == 1 and Log.lines == ["whylocked: a.story:{report}"]
+  expect main() == 1 and Log.lines == ["whylocked: a.story:{message}"]
 }
 
 test "a comment in the list that isn't UTF-8 is reported with its row" {
-  Fs.files["a.story"] = copy ferryman
+  Fs.files["a.story"] = copy ferryman.bytes
   save_rows("a.choices", "landing.greet / # he<92>s rude")
   expect main() == 1 and Log.lines == ["whylocked: a.choices:2: it isn't UTF-8 text"]
 }
@@ -183,9 +182,9 @@ const confession = `"You can tell me what happened."`
 // The program on a terminal of 80 by 24, where a test can edit the files between keys.
 data Desk { driver: Driver, story: cli.File }
 
-fn Desk.open(names: Str) -> Desk {
-  Fs.files["a.story"] = copy ferryman
-  Fs.files["a.choices"] = copy names.replace(" ", "\n").bytes
+fn Desk.open(choices: Str) -> Desk {
+  Fs.files["a.story"] = copy ferryman.bytes
+  Fs.files["a.choices"] = copy choices.bytes
   options = cli.read<Options>("whylocked")
   Desk { driver: Driver { app: open(options) }, story: options.story }
 }
@@ -196,7 +195,7 @@ fn Desk.press(edit self, keys: Str) -> Text {
 
 // The tester's report, after choice 8, with the confession selected.
 fn at_the_confession() -> Desk {
-  var desk = Desk.open("{to_midstream} midstream.silence")
+  var desk = Desk.open(report)
   _ = desk.press("e{left}{up}{up}")
   desk
 }
@@ -262,12 +261,12 @@ test "a reload that fails says why, and changes nothing else, from any panel" {
   expect desk.driver.session.focused_name() == focus
   expect desk.press("z") == before  // This key does nothing else.
 
-  Fs.files["a.story"] = copy ferryman
+  Fs.files["a.story"] = copy ferryman.bytes
   expect desk.press("l").contains("Story reloaded.")
 }
 
 test "once its message has gone, a failed reload has left the lists where they were" {
-  var desk = Desk.open("{to_midstream} midstream.silence")
+  var desk = Desk.open(report)
   if each(false, true) {
     Fs.files["a.story"] = copy crowded_ferryman().bytes
     _ = desk.press("l{right.repeat(7)}{down.repeat(4)}")
@@ -285,7 +284,7 @@ test "once its message has gone, a failed reload has left the lists where they w
 }
 
 test "a replay that had stopped goes on in the edited story" {
-  var desk = Desk.open("{to_midstream} midstream.confession confession.forgive")
+  var desk = Desk.open(report_with_confession())
   expect desk.press("e").contains("The replay stops at choice 9")
   edit_story("if trust >= 4 and not lied", "if trust >= 3")
   screen = desk.press("l")
@@ -335,8 +334,8 @@ data Outcome { exit_code: u8, screen: tui.Frame }
 // pause. If they haven't ended the program, q does a minute later.
 fn type_bursts(bursts: [(Duration, Text)]) -> Outcome {
   run_as_written()
-  Fs.files["a.story"] = copy ferryman
-  save_rows("a.choices", "{to_midstream} midstream.silence".replace(" ", "\n"))
+  Fs.files["a.story"] = copy ferryman.bytes
+  save_rows("a.choices", report)
   Stdout.out = []
 
   var time = 1s

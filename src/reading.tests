@@ -1,7 +1,8 @@
 // Checks that long names and text can be read to their ends, on the smallest terminal.
-import ./samples { app_of, crowded_ferryman, ferryman, to_midstream }
+import ./samples { app_from, app_of, crowded_ferryman }
 import ./screens { Driver, name_of, panel_rows }
 import /test/key_codes { back_tab, down, end, escape, right }
+import /test/examples { ferryman, report }
 
 // Presses down until the panel stops scrolling, and returns each row that it showed.
 fn Driver.scroll_through(edit self, title: Str) -> List<Text> {
@@ -145,10 +146,8 @@ test "any line and all its conditions can be read from any panel, and nothing el
   expect driver.app.timeline.position() == 1 and driver.app.change_count() == 0
 }
 
-const report = "{to_midstream} midstream.silence"
-
 test "the page ends with the text that six lines leave one row for" {
-  var driver = Driver { app: app_of(crowded_ferryman(), report) }
+  var driver = Driver { app: app_from(crowded_ferryman(), report) }
   before = driver.press(right.repeat(7))
   expect driver.read_in_full().last_items(6) == [
     "8 midstream.mara",
@@ -163,7 +162,7 @@ test "the page ends with the text that six lines leave one row for" {
 }
 
 test "a scene with no lines has its text on the page too, and End shows the last of it" {
-  var driver = Driver { app: app_of(ferryman, report) }
+  var driver = Driver { app: app_from(ferryman, report) }
   expect panel_rows(driver.press("er"), "In full").last_items(3) == [
     "Scene: The Far Bank",
     "› Say nothing.",
@@ -171,7 +170,7 @@ test "a scene with no lines has its text on the page too, and End shows the last
   ]
 
   more = List.filled_by(100, at => "> Paragraph {at + 1}.").join("\n")
-  driver = Driver { app: app_of(ferryman + more, report) }
+  driver = Driver { app: app_from(ferryman + more, report) }
   expect panel_rows(driver.press("er{end}"), "In full").last() == "Paragraph 100."
 }
 

@@ -5,6 +5,7 @@ import ./model { ModelTimeline }
 import ./story { LineId, Story }
 import ./story_file
 import ./timeline { Timeline }
+import /test/examples { ferryman, report }
 
 pub fn boat_story() -> Story {
   story_file.parse("""
@@ -38,11 +39,10 @@ pub fn boat_story() -> Story {
     """)
 }
 
-pub const ferryman: Str = embed "../examples/ferryman.story"
-
-// The first eight choices of the tester's report, which end in Midstream.
-pub const to_midstream = "landing.greet landing.chapel chapel.plaque chapel.leave landing.board"
-  + " toll.plead shallows.row midstream.mara"
+// The tester's report, but asking for the confession at choice 9, where the replay stops.
+pub fn report_with_confession() -> Text {
+  report.replace("midstream.silence", "midstream.confession\nconfession.forgive")
+}
 
 // The ferryman with six lines in Midstream, which leave one row for its text at 80 by 24.
 pub fn crowded_ferryman() -> Text {
@@ -85,15 +85,18 @@ pub fn lines_named(story: Story, names: Str) -> List<LineId> {
 // Takes a story with ` / ` between its rows.
 pub fn story_of(rows: Str) -> Story { story_file.parse(rows.replace(" / ", "\n")) }
 
-// Takes such rows, and the names of the choices.
+// Takes the text of the two files.
+pub fn app_from(story_text: Str, choices_text: Str) -> App {
+  story = story_file.parse(story_text)
+  App.new(Timeline.new(story, choices_file.parse(choices_text, story)))
+}
+
+// Takes a story with ` / ` between its rows, and the names of the choices.
 pub fn app_of(rows: Str, names: Str = "") -> App {
-  story = story_of(rows)
-  App.new(Timeline.new(story, lines_named(story, names)))
+  app_from(rows.replace(" / ", "\n"), names.replace(" ", "\n"))
 }
 
 // The app gets a generated story and its choices as the text of their files.
 pub fn app_for(model: ModelTimeline) -> App {
-  story = story_file.parse(model.story.written())
-  choices = choices_file.parse(model.choices.map(choice => choice.name()).join("\n"), story)
-  App.new(Timeline.new(story, choices))
+  app_from(model.story.written(), model.choices.map(choice => choice.name()).join("\n"))
 }

@@ -1,7 +1,8 @@
 import ./app { App }
 import ./model { Choice, ModelStory, ModelTimeline, Report, Slot }
-import ./samples { app_for, app_of, ferryman, lines_named, to_midstream }
+import ./samples { app_for, app_from, app_of, lines_named, report_with_confession }
 import ./wording
+import /test/examples { ferryman }
 
 // The ways to open the named line from this position, in words. Time runs out after `steps`.
 fn ways(take app: App, position: Size, name: Str, steps: Int = Int.max_value()) -> List<Text> {
@@ -16,7 +17,7 @@ fn ways(take app: App, position: Size, name: Str, steps: Int = Int.max_value()) 
   if findings.outcome is :all_found { words } else { words + [findings.outcome.name] }
 }
 
-fn report() -> App { app_of(ferryman, "{to_midstream} midstream.silence") }
+fn reported_app() -> App { app_from(ferryman, examples.report) }
 
 const ways_to_confession: List<Text> = [
   "insert midstream.haggle after 8 midstream.mara",
@@ -25,16 +26,16 @@ const ways_to_confession: List<Text> = [
 ]
 
 test "only the smallest ways are listed, with the latest first" {
-  expect ways(report(), 8, "midstream.confession") == ways_to_confession
+  expect ways(reported_app(), 8, "midstream.confession") == ways_to_confession
 }
 
 test "a choice can be removed or replaced" {
-  expect ways(report(), 8, "midstream.mara")
+  expect ways(reported_app(), 8, "midstream.mara")
     == ["remove 8 midstream.mara", "replace 8 midstream.mara with midstream.haggle"]
 }
 
 test "a way counts even if a later choice would then be unavailable" {
-  expect ways(report(), 7, "midstream.confession") == [
+  expect ways(reported_app(), 7, "midstream.confession") == [
     "insert midstream.mara, midstream.haggle after 7 shallows.row (then stops at midstream.mara)",
     "insert midstream.haggle, midstream.mara after 7 shallows.row (then stops at midstream.mara)",
   ]
@@ -51,7 +52,7 @@ test "a way can be a detour of three lines, but no more" {
 }
 
 test "a way can let a replay that had stopped go on" {
-  app = app_of(ferryman, "{to_midstream} midstream.confession confession.forgive")
+  app = app_from(ferryman, report_with_confession())
   expect ways(app, 8, "midstream.confession") == ways_to_confession
 }
 
@@ -108,7 +109,7 @@ test "200 choices take a few steps for each way, whether it's the line or a choi
 }
 
 test "whenever time runs out, the ways so far are the first of them all, and it says so" {
-  (app, position) = (report(), each(7, 8))
+  (app, position) = (reported_app(), each(7, 8))
   all = ways(app, position, "midstream.confession")
   var counts = List<Int>(), steps = 0
   loop {

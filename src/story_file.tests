@@ -1,3 +1,5 @@
+import /test/examples { ferryman }
+
 // Returns the row and the message of the file's first mistake.
 fn mistake_in(file: [u8]) -> Text {
   _ = parse(file) catch e { return "{e.row_number}: {e.message}" }
@@ -158,8 +160,6 @@ test "of several rows that use the same undeclared name, the first is reported" 
   expect mistake_among("scene a: A / line x: X / go boat / scen boat: The Boat")
     == "4: a row can't begin with `scen`. If it's prose, put `>` before it"
 }
-
-const ferryman: [u8] = embed "../examples/ferryman.story"
 
 test "a score that's been renamed is missed where it's first used" {
   expect mistake_in(ferryman.replace("score trust = 1", "score faith = 1"))

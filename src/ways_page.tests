@@ -1,15 +1,16 @@
 // Looks at the ways to open a line, and takes them, on the smallest terminal.
 import ./pieces
-import ./samples { app_of, ferryman, overflowing_app, to_midstream }
+import ./samples { app_from, app_of, overflowing_app, report_with_confession }
 import ./screens { Driver, name_of, panel_rows }
 import /test/key_codes { click, down, escape, left, page_down, page_up, right, up, wheel_down }
+import /test/examples { ferryman, report }
 
 const title = "What would open it"
 const confession = `"You can tell me what happened."`
 
 // The tester's report, after choice 8, with "Say nothing." selected.
 fn in_midstream() -> Driver {
-  var driver = Driver { app: app_of(ferryman, "{to_midstream} midstream.silence") }
+  var driver = Driver { app: app_from(ferryman, report) }
   _ = driver.press("e{left}")
   driver
 }
@@ -81,8 +82,7 @@ test "the later choices stay in the list, even if a way stops them" {
 }
 
 test "a way can be taken where the replay has stopped" {
-  names = "{to_midstream} midstream.confession confession.forgive"
-  var driver = Driver { app: app_of(ferryman, names) }
+  var driver = Driver { app: app_from(ferryman, report_with_confession()) }
   expect driver.press("e").contains("The replay stops at choice 9")
   expect driver.press("w\r").contains("Every choice replays.")
   expect driver.place() == "9 of 11: midstream.confession offered"

@@ -4,9 +4,7 @@ import io
 import settings
 import ./playing { play }
 import ./key_codes { down, end, escape, left, up }
-
-const ferryman: Str = embed "../examples/ferryman.story"
-const report: [u8] = embed "../examples/report.choices"
+import ./examples { ferryman, report }
 
 // This is the walk-through in README.md.
 fn find_the_confession() {
