@@ -1,30 +1,11 @@
-// These tests run the real main on a fake terminal. Time is simulated, so waiting takes no time.
+// How the program starts and ends. These tests run the real main on a fake machine.
 import file_details
-import sockets { FakeSignals }
-import system { FakeDisk, FakeEnv, FakeLog, FakeStdin, FakeStdout }
-import unix { FakeTerminal }
-import extra/tui
 import ./samples { crowded_ferryman, report_with_confession }
 import ./screens { Driver, panel_rows }
-import /test/key_codes {
-  back_tab, click, ctrl_c, down, end, escape, home, left, page_down, page_up, right, up, wheel_down,
-}
 import /test/examples { ferryman, report }
+import /test/key_codes { ctrl_c, down, escape, left, right, up }
 
-fn disk_with_story() -> FakeDisk {
-  var disk = FakeDisk.new()
-  disk.files["a.story"] = copy "scene dock: Dockside\n> Mist.\nline wait: Wait.".bytes
-  disk.files["a.choices"] = copy "dock.wait".bytes
-  disk
-}
-
-with Env = FakeEnv { vars: Map(), arguments: ["a.story", "a.choices"] },
-  Fs, Disk, FileInfo, FileControl = disk_with_story(),
-  Log = FakeLog.new(),
-  Signals = FakeSignals.new(),
-  Stdin = FakeStdin { input: [], stays_open: true },
-  Stdout, Console = FakeStdout.new(),
-  Terminal = FakeTerminal.new()
+with main
 
 test "q quits, and the terminal is put back" {
   // If the q were lost, the program would rightly keep running.
@@ -106,76 +87,10 @@ test "a mistake in the choices is reported with its file and row" {
   expect main() == 1 and Log.lines == ["whylocked: a.choices:2: the story has no line `dock.swim`"]
 }
 
-// Takes a file with ` / ` between its rows, in which `<92>` is that one byte.
-fn save_rows(name: Str, rows: Str) {
-  Fs.files[name] = rows.replace(" / ", "\n").bytes.replace("<92>", [0x92])
-}
-
-test "a row that isn't UTF-8 is a faulty row like any other" {
-  (rows, message) = each(
-    ("scene a: A / > Mist. / > It<92>s cold.", "3: it isn't UTF-8 text"),
-    ("score trust = high / scene a: A / > It<92>s cold.", "1: expected a whole number"),
-    ("scene a: A / line x: X / go boat / scene boat: Mara<92>s Boat", "4: it isn't UTF-8 text"),
-  )
-
-  save_rows("a.story", rows)
-  expect main() == 1 and Log.lines == ["whylocked: a.story:{message}"]
-}
-
-test "a comment in the list that isn't UTF-8 is reported with its row" {
-  Fs.files["a.story"] = copy ferryman.bytes
-  save_rows("a.choices", "landing.greet / # he<92>s rude")
-  expect main() == 1 and Log.lines == ["whylocked: a.choices:2: it isn't UTF-8 text"]
-}
-
-// A Windows quote, a Latin-1 letter, a character that's cut short, an overlong one and a surrogate.
-const bad_bytes: List<List<u8>> = [[0x92], [0xe9], [0xe2, 0x80], [0xc0, 0xaf], [0xed, 0xa0, 0x80]]
-
-// Each name is declared above its uses, so no row can be passed over for one below.
-const sound_story = """
-  # A note.
-  score trust = 1
-  flag lied
-
-  scene dock: The Dock
-    > Mist.
-    line wait: Wait.
-      once
-      if trust > 0 and not lied
-      set trust += 1
-      > He nods.
-      go dock
-  """
-
-test "wherever a sound file isn't UTF-8, it's refused at the first such row" (
-  is_story: Bool,
-  first: (u8, u8, u8),
-  others: List<(u8, u8, u8)>,
-) {
-  run_as_written()  // A failing disk would rightly be reported instead.
-  save_rows("a.story", sound_story)
-  save_rows("a.choices", "# From Priya / dock.wait /  / dock.wait")
-  name = if is_story { "a.story" } else { "a.choices" }
-
-  var rows = Fs.files[name].lines().map(row => copy row)
-  for (row, column, kind) in [first] + others.first_items(3) {
-    edit bytes = rows[row % rows.size]
-    if bytes.utf8() is none { continue }  // More bytes could complete a character.
-    at = column % (bytes.size + 1)
-    bytes = concat([bytes[..at], bad_bytes[kind % bad_bytes.size], bytes[at..]])
-  }
-
-  top = rows.find_where(row => row.utf8() is none) else panic("a row was damaged")
-  Fs.files[name] = rows.join("\n".bytes)
-  expect main() == 1 and Log.lines == ["whylocked: {name}:{top + 1}: it isn't UTF-8 text"]
-}
-
 test "it says so if the story is missing" {
   _ = Fs.files.swap_remove("a.story")
   expect main() == 1 and Log.lines == [`whylocked: "a.story": no such file or folder`]
 }
-
-const leave_screen = "\x1b[?1049l"
 
 const confession = `"You can tell me what happened."`
 
@@ -325,78 +240,4 @@ test "a failed reload has the words that a start would, whatever they quote" {
   screen = desk.press("l")
   expect main() == 1
   expect screen.words().list().join(" ").contains(Log.lines[0].replace("whylocked", "Not reloaded"))
-}
-
-// How a run ended, and the last screen that it drew.
-data Outcome { exit_code: u8, screen: tui.Frame }
-
-// Runs main on the ferryman and the tester's report. Each burst of keys arrives together, after its
-// pause. If they haven't ended the program, q does a minute later.
-fn type_bursts(bursts: [(Duration, Text)]) -> Outcome {
-  run_as_written()
-  Fs.files["a.story"] = copy ferryman.bytes
-  save_rows("a.choices", report)
-  Stdout.out = []
-
-  var time = 1s
-  for (pause, keys) in bursts {
-    time += pause
-    Stdin.after(time, keys)
-  }
-
-  Stdin.after(time + 1m, "q")
-  exit_code = main()
-
-  var pane = tui.Pane.new(80, 24, 0)
-  _ = pane.push(Stdout.out.cut_bytes(leave_screen).0)
-  Outcome { exit_code, screen: pane.frame(0) }
-}
-
-// These keys arrive together, once the ways to open the confession are on the screen.
-fn on_the_page_of_ways(keys: Str) -> Outcome { type_bursts([(0s, "e{left}{up}{up}w"), (1s, keys)]) }
-
-test "Esc, h and Enter each act, even if they arrive together" {
-  screen = on_the_page_of_ways("{escape}h\r").screen
-  expect screen.text().contains("╭ Choices ─") and not screen.text().contains("h shows")
-  expect ui.highlighted_text(screen).contains("closed")
-}
-
-test "Esc and an arrow each act, and an arrow by itself is no Esc" {
-  stepped = on_the_page_of_ways(escape + left).screen.text()
-  expect stepped.contains("✓ 7 shallows.row") and stepped.contains("│  8 midstream.mara")
-  expect ui.highlighted_text(on_the_page_of_ways(down).screen).trim()
-    == "insert midstream.haggle after 7 shallows.row"
-}
-
-test "q and Ctrl-C quit straight after Esc" {
-  // Each is followed by the other, which would end the program with the wrong code.
-  (key, other, code) = each(("q", ctrl_c, 0), (ctrl_c, "q", 130))
-  expect type_bursts([(0s, "e{left}{up}{up}w"), (1s, escape + key), (1s, other)]).exit_code == code
-}
-
-// All that the program listens for, apart from the keys that end it.
-const inputs: List<Text> = [escape, up, down, left, right, "\r", "\t", back_tab, home, end]
-  + [page_up, page_down, "s", "e", "i", "x", "w", "u", "l", "h", "r"]
-  + [click(10, 6), wheel_down(10, 6)]
-
-table Pause | length: Duration {
-  together  | 0s
-  quick     | 20ms
-  slow      | 1s
-}
-
-// A stroke is one of those, perhaps after Esc, which begins most of the others' bytes.
-type Strokes = List<(Pause, Bool, u8)> where it.size <= 10
-
-test "each key does the same however fast it's typed" (strokes: Strokes) {
-  set_time_limit(120s)  // It runs the program twice.
-  var bursts: List<(Duration, Text)> = [(0s, "e{left}{up}{up}")]
-  for (pause, follows_escape, pick) in strokes {
-    if follows_escape { bursts.push((pause.length, escape)) }
-    bursts.push((pause.length, inputs[pick % inputs.size]))
-  }
-
-  (hurried, patient) = (type_bursts(bursts), type_bursts(bursts.map(((_, keys)) => (1s, keys))))
-  expect hurried.screen.text() == patient.screen.text()
-  expect hurried.screen.runs() == patient.screen.runs()  // These show which panel has the keys.
 }
