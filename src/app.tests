@@ -1,6 +1,6 @@
 // Compares the app with a plain model on generated stories.
 import ./model { Choice, Edit, ModelClue, ModelStory, ModelTimeline, Report, Slot, World }
-import ./samples { app_for, app_of, story_of }
+import ./samples { app_for, story_of }
 
 fn expect_same_lines(take app: App, model: ModelStory, world: World) {
   for is_full in [false, true] {
@@ -99,68 +99,4 @@ test "the app agrees with a plain model" (story: ModelStory, report: Report, act
 
     expect_same_lines(app, model.story, world)
   }
-}
-
-// Such as `1 of a.x a.y: a.y`, for the place, the choices and the selected line.
-fn App.summary(self) -> Text {
-  names = @timeline.choices.value.map(id => @timeline.name(id)).join(" ")
-  selected = if @selected_line() is some(id) { @line(id).name } else { "none" }
-  "{@timeline.position()} of {names}: {selected}"
-}
-
-const waiting_room = "flag key / scene a: A / line wait: W / line look: L / set key = true"
-  + " / line open: O / if key"
-
-test "the same line is selected after a reload, or else the next choice's" {
-  (lines, summary) = each(
-    ("line open: O / line new: N / line wait: W", "1 of a.wait a.wait: a.open"),
-    ("line look: L / line wait: W / line shut: S", "1 of a.wait a.wait: a.wait"),
-    ("line look: L / line new: N / line open: O", "0 of a.wait a.wait: a.open"),
-    (
-      "line wait: W / go b / line open: O / scene b: B / line open: O",
-      "1 of a.wait a.wait: b.open",
-    ),
-    ("line wait: W / go b / line open: O / scene b: B", "1 of a.wait a.wait: none"),
-  )
-
-  var app = app_of(waiting_room, "a.wait a.wait")
-  app.step_forward()
-  app.select(2)
-  app.reload(story_of("scene a: A / {lines}"))
-  expect app.summary() == summary
-}
-
-// The way that replaces a.wait has been taken.
-fn with_door_opened() -> App {
-  var app = app_of(waiting_room, "a.wait")
-  app.step_forward()
-  app.select(2)
-  app.show_ways(() => false)
-  app.select_way(2)
-  app.take_way()
-  expect app.summary() == "1 of a.look: a.open"
-  app
-}
-
-test "undoing a way after a reload goes back to its line, as far as the story now allows" {
-  (lines, summary) = each(
-    ("line look: L / line open: O / line wait: W", "1 of a.wait: a.open"),
-    ("line look: L / line wait: W / line shut: S", "1 of a.wait: a.look"),
-    ("line look: L / line open: O / line wait: W / if key", "0 of a.wait: a.open"),
-    ("line look: L / line open: O", "0 of a.wait: a.open"),
-  )
-
-  var app = with_door_opened()
-  app.reload(story_of("flag key / scene a: A / {lines}"))
-  app.undo()
-  expect app.summary() == summary and app.change_count() == 0
-}
-
-test "an edit that's taken back loses nothing that undo would restore" {
-  var app = with_door_opened()
-  app.reload(story_of("scene b: B"))
-  expect app.summary() == "0 of a.look: none"
-  app.reload(story_of(waiting_room))
-  app.undo()
-  expect app.summary() == "1 of a.wait: a.open"
 }

@@ -3,6 +3,7 @@
 import sockets { FakeSignals }
 import system { FakeDisk, FakeEnv, FakeLog, FakeStdin, FakeStdout }
 import unix { FakeTerminal }
+import ./screens { Driver }
 
 pub fn disk_with_story() -> FakeDisk {
   var disk = FakeDisk.new()
@@ -25,4 +26,18 @@ pub fn run_program() -> u8 { main() }
 // Takes a file with ` / ` between its rows, in which `<92>` is that one byte.
 pub fn save_rows(name: Str, rows: Str) {
   Fs.files[name] = rows.replace(" / ", "\n").bytes.replace("<92>", [0x92])
+}
+
+// The program on a terminal of 80 by 24, where a test can edit the files between keys.
+pub data Desk { driver: Driver, story: cli.File }
+
+pub fn Desk.open(story: Str, choices: Str) -> Desk {
+  Fs.files["a.story"] = copy story.bytes
+  Fs.files["a.choices"] = copy choices.bytes
+  options = cli.read<Options>("whylocked")
+  Desk { driver: Driver { app: open(options) }, story: options.story }
+}
+
+pub fn Desk.press(edit self, keys: Str) -> Text {
+  @driver.press(keys, (edit app) => reload(edit app, @story))
 }
