@@ -40,7 +40,10 @@ fn main() {
     Log.line("filling {place} with {filling}")
     var story = outline.replace(place, filling.repeat(bulk_size / filling.size))
     for (other, _) in fillings { story = story.replace(other, "") }
-    steps = [("", "Choices"), ("e", "✓ 1 a.said"), ("w", "What would open it")]
-    play(story, "a.said\n", steps, time_for_ways: 1s)
+    play(story, "a.said\n", [
+      :press("", "Choices"),
+      :press("e", "✓ 1 a.said"),
+      :press_within(1s, "w", "What would open it"),
+    ])
   }
 }
