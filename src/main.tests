@@ -26,6 +26,11 @@ test "a story can be given with no list" {
   expect main() == 0 and Stdout.out.contains("There are no choices yet.")
 }
 
+test "a story has to be named" {
+  Env.arguments = []
+  expect main() == 2 and Log.lines.any(line => line.contains("too few arguments"))
+}
+
 test "Ctrl-C isn't a success" {
   run_as_written()
   Stdin.after(1s, ctrl_c)
@@ -75,6 +80,11 @@ test "a mistake in the story is reported with its file and row" {
   Fs.files["a.story"] = copy "scene a: A\nscene a: B".bytes
   Stdin.after(1s, "q")
   expect main() == 1 and Log.lines == ["whylocked: a.story:2: there's already a scene `a`"]
+}
+
+test "a flag can't be named true" {
+  save_rows("a.story", "flag true / scene a: A")
+  expect main() == 1 and Log.lines == ["whylocked: a.story:1: `true` can't be the name of a flag"]
 }
 
 test "a mistake in the choices is reported with its file and row" {

@@ -12,7 +12,7 @@ import ./screens { Driver, name_of, panel_rows }
 import ./timeline { Timeline }
 import ./wording
 import /test/examples { ferryman, report }
-import /test/key_codes { back_tab, down, end, escape, left, right, up }
+import /test/key_codes { back_tab, click, down, end, escape, left, right, up }
 
 with main
 
@@ -108,6 +108,32 @@ test "once its message has gone, a failed reload has left the lists where they w
   Fs.files["a.story"].extend(row)
   expect desk.press("l").contains("Not reloaded: ")
   expect desk.press("z") == before
+}
+
+test "a click does its work, but only a key clears the message of a failed reload" {
+  var desk = Desk.open(ferryman, report)
+  _ = desk.press("e{left}")
+  edit_story("go toll", "go tol")
+  rows = desk.press("l").lines().map(row => copy row)
+  row = rows.find_where(it => it.contains("3 chapel.plaque")) else panic("the choice is in view")
+
+  expect desk.press(click(10, row + 1))
+    .contains("Not reloaded: a.story:19: the story has no scene `tol`")
+  expect desk.driver.app.timeline.position() == 2
+  expect not desk.press("z").contains("Not reloaded")
+}
+
+test "mending a line's name lets the choices replay, but doesn't bring the old place back" {
+  var desk = at_the_confession()
+  edit_story("line plaque", "line plaqe")
+  expect desk.press("l")
+    .contains("The replay stops at choice 3 of 9: chapel.plaque is no longer in the story.")
+  expect desk.driver.app.timeline.position() == 2
+
+  edit_story("line plaqe", "line plaque")
+  expect desk.press("l").contains("Every choice replays.")
+  expect desk.driver.place() == "2 of 9: chapel.plaque offered"
+  expect desk.driver.highlighted() == "▸ Read the plaque under the candle."
 }
 
 test "a replay that had stopped goes on in the edited story" {

@@ -1,10 +1,11 @@
 // What the panels show, and what the keys do in them.
 import extra/tui
-import ./samples { app_of, boat_story, gift_story, lines_named }
-import ./screens { Driver, squeezed }
+import ./samples { app_from, app_of, boat_story, gift_story, lines_named }
+import ./screens { Driver, panel_rows, squeezed }
 import ./story_file
 import ./timeline { Timeline }
 import /test/key_codes { back_tab, down, left, right, up }
+import /test/examples { ferryman, report }
 
 fn app_with(names: Str) -> App {
   App.new(Timeline.new(boat_story(), lines_named(boat_story(), names)))
@@ -35,6 +36,24 @@ test "a step shows its own choice and changes, and the text of the scene that it
   screen = screen_after(app_with("dock.greet dock.leave"), "e")
   expect screen.contains("│› Cast off. │") and screen.contains("│trust 3 → 4 │")
   expect not screen.contains(each("He nods.", "trust 1 → 3", "Mist lies"))
+}
+
+test "an effect below a scene's last line belongs to that line, however it's indented" {
+  story = ferryman.replace("\n\nscene confession", "\n  set trust += 5\n\nscene confession")
+  var driver = Driver { app: app_from(story, report) }
+  expect panel_rows(driver.press("e{left}"), "Variables")[0] == "trust 3"
+  screen = driver.press(right)
+  expect screen.contains("› Say nothing.") and screen.contains("trust 3 → 8")
+}
+
+test "a score can grow past 32 bits" {
+  rows = "score n = 2147483647 / scene a: A / line y: Y / if n < 0"
+    + " / line x: X / set n += 2147483647"
+  var driver = Driver { app: app_of(rows, "a.x a.x") }
+  screen = driver.press("e")
+  expect panel_rows(screen, "Variables")[0] == "n 6442450941"
+  expect driver.place() == "2 of 2: a.y locked"
+  expect screen.contains("✗ n < 0 (n is 6442450941)") and not screen.contains("closed")
 }
 
 test "the variables that the latest choice set stand out" {
@@ -113,6 +132,37 @@ test "of two choices that closed a line, Enter picks the one that's shown first"
   expect screen.contains("closed in The Dock by choice 7, dock.lie: trust 3 → 1")
   expect screen.contains("closed in The Dock by choice 1, dock.lie: lied")
   expect screen_after(app, "e\r\r") == screen_after(app, right.repeat(6))
+}
+
+test "each side of an or has the choice that closed it, and Enter picks the first" {
+  rows = "flag key = true / flag pass = true / scene a: A / line y: Y / if key or pass"
+    + " / line k: K / set key = false / line p: P / set pass = false"
+  var driver = Driver { app: app_of(rows, "a.k a.p") }
+  _ = driver.press("e")
+  by_first = "closed and last set in A by choice 1, a.k: key true → false"
+  expect driver.app.selection.clues.value.map(clue => clue.text)[1..] == [
+    "key (key is false)",
+    by_first,
+    "pass (pass is false)",
+    "closed and last set in A by choice 2, a.p: pass true → false",
+  ]
+
+  _ = driver.press("\r")
+  expect squeezed(driver.highlighted()) == "! {by_first}"
+  _ = driver.press("\r")
+  expect driver.place() == "0 of 2: a.k offered" and driver.highlighted() == "▸ K"
+}
+
+test "a go to the same scene enters it again, which can close a line" {
+  rows = "score n / scene a: A / set n += 1 / line y: Y / if visits(a) == 1"
+    + " / line again: Again. / go a / line stay: Stay."
+  var driver = Driver { app: app_of(rows, "a.stay a.again a.stay") }
+  screen = driver.press("e")
+  expect panel_rows(screen, "Variables") == ["n 2", "visits(a) 2"]
+  expect screen.contains("h shows 1 more change")
+  _ = driver.press("\r")
+  expect squeezed(driver.highlighted())
+    == "! closed and last set on entering A after choice 2: visits(a) 1 → 2"
 }
 
 test "after a choice is changed, the rest replay, and can open a line" {
