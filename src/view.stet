@@ -3,7 +3,8 @@ import extra/term_ui as ui
 import extra/tui { Style }
 import ./app { App }
 import ./explanation { Clue, ClueKind }
-import ./pieces
+import ./view/long_text { Extent }
+import ./ledger { Change }
 import ./search { Finding, Findings }
 import ./story { LineId }
 import ./wording
@@ -19,6 +20,9 @@ const time_to_search = 4s
 
 // How much of that page a long line's text gets. At 80 by 24, the ways get more.
 const text_rows = 6
+
+// How far Page Up and Page Down scroll there. Any further, and they'd skip some of that text.
+const scroll_step = text_rows
 
 // How many rows a message below the panels gets. It may quote a name, and however long that is, the
 // panels need their room.
@@ -98,15 +102,11 @@ fn choice_row(app: App, row: Size, extent: Extent) {
   marked_text("{mark} {row + 1} ", app.timeline.name(id), style, extent)
 }
 
-// How much of a text can come into view. A list shows only the ends of an item that's taller than
-// it.
-type Extent = whole | ends
-
 // Text that doesn't fit continues on the next row, clear of its mark.
 fn marked_text(mark: Str, text: Str, style: Style, extent: Extent) {
   ui.row(() => {
     ui.label(mark, style: style, width: :fixed(mark.char_count()))
-    ui.text(if extent is :whole { text } else { pieces.ends(text) }, style: style, width: :fill)
+    ui.text(extent.of(text), style: style, width: :fill)
   })
 }
 
@@ -114,26 +114,24 @@ fn variables_panel(app: App) {
   latest = app.timeline.now.value.latest_changes()
   ui.panel("Variables", height: :fill, () => {
     ui.scroll_list("variables", app.watched.value.size, row => {
-      if app.has_page_open() { return stand_in() }
-      variable = app.watched.value[row]
-      style = if latest.any(change => change.variable == variable) { changed } else { plain }
-      value = wording.value(app.story(), variable, app.timeline.now.ledger.values[variable])
-      ui.row(gap: 1, () => {
-        ui.text(app.story().variables.all[variable].name, style: style, width: :fill)
-        ui.label(value, style: style, width: :fixed(value.size))
-      })
+      long_text.unless_covered(app.has_page_open(), () => variable_row(app, row, latest))
     })
   })
 }
 
-// Takes the place of text that a page covers, which could take seconds to lay out. It's taller than
-// any text, so the panel stays scrolled as it was.
-fn stand_in() {
-  ui.column(height: :fixed(i32.max_value()), () => {})
+// A variable stands out if it's among the latest changes.
+fn variable_row(app: App, row: Size, latest: [Change]) {
+  variable = app.watched.value[row]
+  style = if latest.any(change => change.variable == variable) { changed } else { plain }
+  value = wording.value(app.story(), variable, app.timeline.now.ledger.values[variable])
+  ui.row(gap: 1, () => {
+    ui.text(app.story().variables.all[variable].name, style: style, width: :fill)
+    ui.label(value, style: style, width: :fixed(value.size))
+  })
 }
 
 fn scene_panel(edit app: App) {
-  title = pieces.ends(app.scene().title)
+  title = long_text.ends(app.scene().title)
   ui.panel(title, height: :fill, () => {
     // Each step's text starts at its top. A new control for each would do that, but lose the focus.
     // A step is known by its names, since a reload can change the ids.
@@ -142,7 +140,7 @@ fn scene_panel(edit app: App) {
       ui.scroll_by("prose", i32.min_value())
     }
 
-    ui.scroll("prose", () => if app.has_page_open() { stand_in() } else { prose(app) })
+    ui.scroll("prose", () => long_text.unless_covered(app.has_page_open(), () => prose(app)))
     ui.separator()
 
     lines = app.scene().lines
@@ -178,7 +176,7 @@ fn line_keys(edit app: App, id: LineId) {
 fn prose(app: App) {
   if app.timeline.now.made.last() is some(id) {
     ui.text("› {app.line(id).text}", style: muted)
-    paragraphs(app.line(id).reply)
+    long_text.paragraphs(app.line(id).reply)
   }
 
   changes = app.timeline.now.value.latest_changes()
@@ -186,13 +184,7 @@ fn prose(app: App) {
     .map(change => wording.change(app.story(), change))
   if not changes.is_empty() { ui.text(changes.join(", "), style: changed) }
 
-  paragraphs(app.scene().prose)
-}
-
-// A widget for each would take seconds, and gigabytes, in a long scene or reply.
-// The final newline keeps the row of a last paragraph that's empty.
-fn paragraphs(texts: [Text]) {
-  if not texts.is_empty() { ui.text(texts.join("\n") + "\n") }
+  long_text.paragraphs(app.scene().prose)
 }
 
 fn line_row(app: App, id: LineId) {
@@ -200,7 +192,7 @@ fn line_row(app: App, id: LineId) {
   style = if is_offered { plain } else { failing }
   ui.row(gap: 1, () => {
     ui.label(if id == app.timeline.next_choice() { "▸" } else { " " }, width: :fixed(1))
-    ui.text(pieces.ends(app.line(id).text), style: style, width: :fill)
+    ui.text(long_text.ends(app.line(id).text), style: style, width: :fill)
     if not is_offered { ui.label("locked", style: style, width: :fixed(6)) }
   })
 }
@@ -276,7 +268,10 @@ fn ways_page(edit app: App, findings: Findings) {
     ways = findings.ways
     keys = if ways.is_empty() { "" } else { "↑↓ select  enter take it  " }
     ui.label("{keys}pgup pgdn scroll  esc or w back  q quit", style: muted)
-    if app.selected_line() is some(id) { long_text("text", app.line(id).text, text_rows, heading) }
+    if app.selected_line() is some(id) {
+      long_text.scrolling("text", app.line(id).text, text_rows, heading)
+    }
+
     ui.separator()
     if not ways.is_empty() { ways_list(edit app, ways) }
     if wording.search_outcome(findings) is some(text) { ui.text(text, style: changed) }
@@ -299,17 +294,12 @@ fn ways_list(edit app: App, ways: [Finding]) {
     width = max(columns - 2, 1)  // The list and the item each have a scrollbar.
     app.select_way(ui.list("ways", ways.size, app.selection.way_row, row => {
       text = wording.way(app.timeline, ways[row])
-      fits = pieces.count(text) == 1 and tui.wrap([tui.Run { text }], width).size <= rows
-      if fits { ui.text(text) } else { long_text("way {row}", text, rows, plain) }
+      if long_text.fits(text, width, rows) {
+        ui.text(text)
+      } else {
+        long_text.scrolling("way {row}", text, rows, plain)
+      }
     }))
-  })
-}
-
-// Text that scrolls if it needs more than these rows. Only the pieces that are in view are laid
-// out.
-fn long_text(name: Str, text: Str, rows: Size, style: Style) {
-  ui.scroll_list(name, pieces.count(text), takes_focus: false, height: :at_most(rows), index => {
-    ui.text(pieces.piece(text, index), style: style)
   })
 }
 
@@ -317,8 +307,8 @@ fn long_text(name: Str, text: Str, rows: Size, style: Style) {
 fn scroll_keys(way_row: Size) {
   ui.intercept_keys(event => {
     rows = match event {
-      :key(:page_up, _) => -text_rows
-      :key(:page_down, _) => text_rows
+      :key(:page_up, _) => -scroll_step
+      :key(:page_down, _) => scroll_step
       else => return false
     }
 
@@ -363,5 +353,5 @@ fn status_row(app: App) {
 }
 
 fn message(text: Str, style: Style) {
-  ui.column(height: :at_most(message_rows), () => ui.text(pieces.ends(text), style: style))
+  ui.column(height: :at_most(message_rows), () => ui.text(long_text.ends(text), style: style))
 }

@@ -314,29 +314,3 @@ test "the keys stay in their panel, except on the way into an explanation or bac
     }
   }
 }
-
-type Paragraphs = List<(Text, u8)> where it.size <= 8
-
-test "a scene's paragraphs are drawn as each would be by itself" (parts: Paragraphs, scrolls: u8) {
-  rows = parts.map(((part, count)) => "\n>" + " {part}".repeat(count % 9).replace("\n", "\n>"))
-  story = story_file.parse("scene a: A" + rows.join("").replace("\r", "\r>"))
-  texts = story.scenes[0].prose
-  frames = [true, false].map(is_joined => {
-    var session = ui.Session.new((30, 6))
-    session.send_keys(down.repeat(scrolls % 20))
-    session
-      .render((edit provider) => with ui.View = edit provider {
-        ui.scroll("prose", () => {
-          ui.text("Above.")
-          if is_joined {
-            paragraphs(texts)
-          } else {
-            for text in texts { ui.text(text) }
-          }
-        })
-      })
-      .text()
-  })
-
-  expect frames[0] == frames[1]
-}

@@ -1,5 +1,5 @@
 // Looks at the ways to open a line, and takes them, on the smallest terminal.
-import ./pieces
+import ./view/long_text
 import ./samples { app_from, app_of, overflowing_app, report_with_confession }
 import ./screens { Driver, name_of, panel_rows }
 import /test/key_codes { click, down, escape, left, page_down, page_up, right, up, wheel_down }
@@ -211,9 +211,9 @@ test "each way can be read to its end, however long its names and the line's tex
 }
 
 test "a line's text can be read across the pieces that it's laid out in" {
-  words = List.filled_by(pieces.piece_size / 5, at => "w{at}")
+  words = List.filled_by(long_text.piece_size / 5, at => "w{at}")
   text = words.join(" ")
-  expect pieces.count(text) == 2
+  expect long_text.piece_count(text) == 2
   var driver = Driver { app: app_of("flag key / scene a: A / line y: {text} / if key") }
   page = driver.press("w")
   expect driver.page_through((edit it) => panel_rows(it.press(""), title)[1..7]) == words.join("")
