@@ -4,6 +4,7 @@ import ./samples { app_from, app_of, boat_story, gift_story, lines_named }
 import ./screens { Driver, panel_rows, squeezed }
 import ./story_file
 import ./timeline { Timeline }
+import ./view/styles { changed }
 import /test/key_codes { back_tab, down, left, right, up }
 import /test/examples { ferryman, report }
 

@@ -1,7 +1,6 @@
 // Looks at the ways to open a line, and takes them, on the smallest terminal.
-import ./view/long_text
-import ./samples { app_from, app_of, overflowing_app, report_with_confession }
-import ./screens { Driver, name_of, panel_rows }
+import ../samples { app_from, app_of, overflowing_app, report_with_confession }
+import ../screens { Driver, name_of, panel_rows }
 import /test/key_codes { click, down, escape, left, page_down, page_up, right, up, wheel_down }
 import /test/examples { ferryman, report }
 

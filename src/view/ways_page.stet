@@ -1,0 +1,76 @@
+// The page that `w` opens, which lists the ways to open the selected line.
+import extra/term_ui as ui
+import ../app { App }
+import ../search { Finding, Findings }
+import ../wording
+import ./long_text
+import ./styles { changed, heading, muted, plain }
+
+// The page has to be ready in five seconds, and this leaves time to draw it.
+const time_to_search = 4s
+
+// How much of the page a long line's text gets. At 80 by 24, the ways get more.
+const text_rows = 6
+
+// How far Page Up and Page Down scroll. Any further, and they'd skip some of that text.
+const scroll_step = text_rows
+
+// The search's time is counted from `began`, so that it includes what was drawn before it.
+pub fn open(edit app: App, began: MonotonicTime) {
+  app.show_ways(() => Clock.monotonic() >= began + time_to_search)
+}
+
+pub fn show(edit app: App, findings: Findings) {
+  ui.dialog("opening", "What would open it", width: :fill, height: :fill, () => {
+    ways = findings.ways
+    keys = if ways.is_empty() { "" } else { "↑↓ select  enter take it  " }
+    ui.label("{keys}pgup pgdn scroll  esc or w back  q quit", style: muted)
+    if app.selected_line() is some(id) {
+      long_text.scrolling("text", app.line(id).text, text_rows, heading)
+    }
+
+    ui.separator()
+    if not ways.is_empty() { ways_list(edit app, ways) }
+    if wording.search_outcome(findings) is some(text) { ui.text(text, style: changed) }
+
+    scroll_keys(app.selection.way_row)
+    if ui.is_pressed(:enter) and not ways.is_empty() {
+      app.take_way()
+      ui.focus("lines")
+    }
+
+    if ui.is_pressed(:escape) or ui.is_pressed(:char('w')) { app.hide_ways() }
+    if ui.is_pressed(:char('q')) { ui.quit() }
+  })
+}
+
+// A list moves by whole items, so a way that's taller than the list scrolls inside its item. The
+// others don't, since they'd take the wheel from the list.
+fn ways_list(edit app: App, ways: [Finding]) {
+  ui.with_size((columns, rows) => {
+    width = max(columns - 2, 1)  // The list and the item each have a scrollbar.
+    app.select_way(ui.list("ways", ways.size, app.selection.way_row, row => {
+      text = wording.way(app.timeline, ways[row])
+      if long_text.fits(text, width, rows) {
+        ui.text(text)
+      } else {
+        long_text.scrolling("way {row}", text, rows, plain)
+      }
+    }))
+  })
+}
+
+// Page Up and Page Down scroll the line's text and the selected way, and the list never gets them.
+fn scroll_keys(way_row: Size) {
+  ui.intercept_keys(event => {
+    rows = match event {
+      :key(:page_up, _) => -scroll_step
+      :key(:page_down, _) => scroll_step
+      else => return false
+    }
+
+    ui.scroll_by("text", rows)
+    ui.scroll_by("way {way_row}", rows)
+    true
+  })
+}
