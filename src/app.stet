@@ -12,6 +12,10 @@ import ./way { Way }
 // a locked line, `opened` is that line.
 type Version { choices: Frozen<List<LineId>>, position: Size, opened: LineId? }
 
+// A page covers the panels, so only one can be open. Each is about the selection: it shows that in
+// full, or what would open the selected line.
+pub type Page = reading | ways(Frozen<Findings>)
+
 pub data Selection {
   // A position in the list of choices.
   choice_row: Size = 0,
@@ -21,8 +25,9 @@ pub data Selection {
   clues: Frozen<List<Clue>> = Frozen.of([]),
   clue_row: Size = 0,
   has_full_history: Bool = false,
-  // What would open that line, while the page that shows it covers the panels.
-  findings: Frozen<Findings>? = none,
+  // This closes whenever the explanation is made again, so that it's never out of date either.
+  page: Page? = none,
+  // A position among the ways, while they're shown.
   way_row: Size = 0,
 }
 
@@ -34,8 +39,6 @@ pub type App {
   // The variables that are listed beside the scene.
   pub readonly watched: Frozen<List<VariableId>>,
   pub readonly selection: Selection,
-  // Whether the panels are covered by the page that shows the selection in full.
-  pub readonly is_reading: Bool = false,
   // This lasts from a reload until the next key.
   pub readonly notice: Notice? = none,
   earlier_versions: List<Version> = [],
@@ -45,7 +48,7 @@ pub type App {
   claim @selection.clues.value == clues_for(@timeline, @selection.row, @selection.has_full_history)
 
   // The ways that are shown are for the selected line, the choices and the place as they are now.
-  claim if @selection.findings is some(findings) {
+  claim if @selection.page is some(:ways(findings)) {
     line_at(@timeline, @selection.row) is some(id)
       and not @can_choose(id)
       and findings.value.are_true(@timeline.story.value, @timeline.now.made, id)
@@ -186,10 +189,6 @@ pub fn App.toggle_full_history(edit self) {
   @selection.explain(@timeline)
 }
 
-pub fn App.toggle_reading(edit self) { @is_reading = not @is_reading }
-
-pub fn App.has_page_open(self) -> Bool { @is_reading or @selection.findings is not none }
-
 // Goes as far toward this position as the choices can be played.
 pub fn App.go_to(edit self, position: Size) {
   claim @timeline.position() == min(position, @timeline.playable) and @has_same_choices(old self)
@@ -262,25 +261,39 @@ pub fn App.remove_next(edit self) {
   @selection.move_to_next_choice(@timeline)
 }
 
-// Whether nothing differs but the page of ways.
+// Whether nothing differs but the open page, and the way that's selected there.
 pub spec fn App.has_only_looked_since(self, earlier: App) -> Bool {
   identical(@timeline, earlier.timeline)
     and @earlier_versions == earlier.earlier_versions
     and identical(@selection, Selection {
       ..earlier.selection,
-      findings: @selection.findings,
+      page: @selection.page,
       way_row: @selection.way_row,
     })
 }
 
-pub fn App.show_ways(edit self, is_late: fn() -> Bool) {
+pub fn App.has_page_open(self) -> Bool { @selection.page is not none }
+
+pub fn App.open_reading_page(edit self) {
+  claim @selection.page is some(:reading) and @has_only_looked_since(old self)
+
+  @selection.page = :reading
+}
+
+pub fn App.open_ways_page(edit self, is_late: fn() -> Bool) {
   require @is_line_locked()
 
-  claim @selection.findings is not none and @has_only_looked_since(old self)
+  claim @selection.page is some(:ways(_)) and @has_only_looked_since(old self)
 
   line = @scene().lines[@selection.row]
-  @selection.findings = Frozen.of(search.find_ways(@timeline, line, is_late))
+  @selection.page = :ways(Frozen.of(search.find_ways(@timeline, line, is_late)))
   @selection.way_row = 0
+}
+
+pub fn App.close_page(edit self) {
+  claim @selection.page is none and @has_only_looked_since(old self)
+
+  @selection.page = none
 }
 
 pub fn App.select_way(edit self, row: Size) {
@@ -289,14 +302,8 @@ pub fn App.select_way(edit self, row: Size) {
   @selection.way_row = row
 }
 
-pub fn App.hide_ways(edit self) {
-  claim @selection.findings is none and @has_only_looked_since(old self)
-
-  @selection.findings = none
-}
-
 pub fn App.selected_way(self) -> Way? {
-  findings = try @selection.findings
+  some(:ways(findings)) = @selection.page else return none
   (try findings.ways.get(@selection.way_row)).way
 }
 
@@ -413,7 +420,7 @@ fn Selection.move_to_line(edit self, timeline: Timeline, row: Size) {
 fn Selection.explain(edit self, timeline: Timeline) {
   @clues = Frozen.of(clues_for(timeline, @row, @has_full_history))
   @clue_row = 0
-  @findings = none
+  @page = none
 }
 
 fn clues_for(timeline: Timeline, row: Size, has_full_history: Bool) -> List<Clue> {

@@ -71,7 +71,7 @@ test "the app agrees with a plain model" (story: ModelStory, report: Report, act
         if not app.is_line_locked() { continue }
         ways = model.ways(Choice { place: model.world().place, slot })
         row = pick % ways.size.clamp(1, 20)
-        app.show_ways(() => false)
+        app.open_ways_page(() => false)
         app.select_way(row)
         app.take_way()
         if ways.get(row) is some(way) { model.take_way(way) }

@@ -394,7 +394,7 @@ fn with_door_opened() -> App {
   var app = app_of(waiting_room, "a.wait")
   app.step_forward()
   app.select(2)
-  app.show_ways(() => false)
+  app.open_ways_page(() => false)
   app.select_way(2)
   app.take_way()
   expect app.summary() == "1 of a.look: a.open"

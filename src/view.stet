@@ -24,8 +24,11 @@ pub fn show(edit app: App, reload: fn(edit App)) {
   other_keys(edit app, began, reload)
 
   messages.show(app)
-  if app.is_reading { reading_page.show(edit app) }
-  if copy app.selection.findings is some(findings) { ways_page.show(edit app, findings.value) }
+  match copy app.selection.page {
+    some(:reading) => reading_page.show(edit app)
+    some(:ways(findings)) => ways_page.show(edit app, findings.value)
+    none => {}
+  }
 }
 
 fn moving_keys(edit app: App) {
@@ -55,6 +58,6 @@ fn other_keys(edit app: App, began: MonotonicTime, reload: fn(edit App)) {
   }
 
   if ui.is_pressed(:char('h')) { app.toggle_full_history() }
-  if ui.is_pressed(:char('r')) { app.toggle_reading() }
+  if ui.is_pressed(:char('r')) { app.open_reading_page() }
   if ui.is_pressed(:char('q')) { ui.quit() }
 }

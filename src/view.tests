@@ -1,5 +1,6 @@
 // What the panels show, and what the keys do in them.
 import extra/tui
+import ./app { Selection }
 import ./samples { app_from, app_of, boat_story, gift_story, lines_named }
 import ./screens { Driver, panel_rows, squeezed }
 import ./story_file
@@ -278,7 +279,8 @@ fn focus_after(event: tui.Event, focus: Str, before: App, after: App) -> Text {
 
 fn is_locked(app: App) -> Bool { app.selected_line() is some(id) and not app.is_offered(id) }
 
-fn shows_ways(app: App) -> Bool { app.selection.findings is not none }
+fn is_reading(app: App) -> Bool { app.selection.page is some(:reading) }
+fn shows_ways(app: App) -> Bool { app.selection.page is some(:ways(_)) }
 
 test "the keys stay in their panel, except on the way into an explanation or back to the lines" (
   start: u8,
@@ -290,16 +292,18 @@ test "the keys stay in their panel, except on the way into an explanation or bac
   _ = driver.press("")
   for pick in picks.first_items(40) {
     (before, event) = (copy driver.app, driver.pick_event(pick))
-    if not before.is_reading and not shows_ways(before) {
+    if not before.has_page_open() {
       focus = driver.session.focused_name() else panic("a control has the keys")
     }
 
     _ = driver.send(event)
     Driver { app, session } = driver
-    if before.is_reading or app.is_reading {
+    if is_reading(before) or is_reading(app) {
       // The reading page has the keys while it's open, and then gives them back.
-      expect session.focused_name() == if app.is_reading { "page" } else { focus }
-      expect app.selection == before.selection and app.change_count() == before.change_count()
+      expect session.focused_name() == if is_reading(app) { "page" } else { focus }
+      expect not shows_ways(before) and not shows_ways(app)
+      expect Selection { ..app.selection, page: before.selection.page } == before.selection
+      expect app.change_count() == before.change_count()
     } else if shows_ways(before)
         and event is :key(:enter, _)
         and before.selected_way() is not none {

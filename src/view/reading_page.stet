@@ -21,7 +21,7 @@ pub fn show(edit app: App) {
       show_part(app, part_at(index, clue_count))
     })
 
-    if ui.is_pressed(:escape) or ui.is_pressed(:char('r')) { app.toggle_reading() }
+    if ui.is_pressed(:escape) or ui.is_pressed(:char('r')) { app.close_page() }
     if ui.is_pressed(:char('q')) { ui.quit() }
   })
 }

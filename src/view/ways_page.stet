@@ -17,7 +17,7 @@ const scroll_step = text_rows
 
 // The search's time is counted from `began`, so that it includes what was drawn before it.
 pub fn open(edit app: App, began: MonotonicTime) {
-  app.show_ways(() => Clock.monotonic() >= began + time_to_search)
+  app.open_ways_page(() => Clock.monotonic() >= began + time_to_search)
 }
 
 pub fn show(edit app: App, findings: Findings) {
@@ -39,7 +39,7 @@ pub fn show(edit app: App, findings: Findings) {
       ui.focus("lines")
     }
 
-    if ui.is_pressed(:escape) or ui.is_pressed(:char('w')) { app.hide_ways() }
+    if ui.is_pressed(:escape) or ui.is_pressed(:char('w')) { app.close_page() }
     if ui.is_pressed(:char('q')) { ui.quit() }
   })
 }

@@ -66,7 +66,7 @@ test "w works, and is in the help, only with a locked line selected" {
   screen = driver.press("")
   expect driver.press("w") == screen and not screen.contains("what would open it")
   expect driver.press(up + up).contains("w what would open it")
-  expect driver.press("rw").contains("In full") and driver.app.selection.findings is none
+  expect driver.press("rw").contains("In full") and driver.app.selection.page is some(:reading)
 }
 
 test "the later choices stay in the list, even if a way stops them" {
@@ -124,7 +124,7 @@ test "it says that there's no way only if the search has finished" {
   expect way_rows(driver.press("w"))
     == ["No change to three neighbouring choices or fewer opens it."]
 
-  driver.app.show_ways(() => true)
+  driver.app.open_ways_page(() => true)
   expect way_rows(driver.press("")) == ["The search was cut short."]
 }
 
