@@ -4,7 +4,7 @@ import ./explanation { Clue }
 import ./playthrough { is_available }
 import ./renumbering { Renumbering }
 import ./search { Findings }
-import ./story { Line, LineId, Scene, Story, keeps_count, lists_its_lines }
+import ./story { Line, LineId, Scene, Story, has_unique_names, keeps_count, lists_its_lines }
 import ./timeline { Timeline }
 import ./way { Way }
 
@@ -328,7 +328,7 @@ pub fn App.take_way(edit self) {
 
   // The line is offered here, so this is its scene again, and its row still selects it.
   prove @timeline.now.scene == old @timeline.now.scene
-  @selection.move_to_line(@timeline, @selection.row)
+  @selection.move_to_row(@timeline, @selection.row)
 }
 
 pub fn App.change_count(self) -> Size { @earlier_versions.size }
@@ -351,8 +351,7 @@ pub fn App.undo(edit self) {
   version = @earlier_versions.pop() else return
   @timeline.replay_with(version.choices.value)
   @timeline.seek(min(version.position, @timeline.playable))
-  row = row_of(@timeline, version.opened)
-  @selection.move_to_line(@timeline, row else next_choice_row(@timeline))
+  @selection.return_to_line(@timeline, version.opened)
 }
 
 fn App.remember_version(edit self, opened: LineId? = none) {
@@ -362,7 +361,7 @@ fn App.remember_version(edit self, opened: LineId? = none) {
 
 // Goes on with an edited story, from the same place and line as far as that story allows.
 pub fn App.reload(edit self, take story: Story) {
-  proved require keeps_count(story), lists_its_lines(story)
+  proved require keeps_count(story), lists_its_lines(story), has_unique_names(story)
 
   claim identical(@timeline.story.value, old story) and @has_same_names(old self)
   claim @timeline.position() == min(old @timeline.position(), @timeline.playable)
@@ -374,13 +373,12 @@ pub fn App.reload(edit self, take story: Story) {
       and @timeline.name_of(now) == (old @timeline).name_of(was)
   }
 
-  name = @selected_line().map(id => copy @line(id).name)
+  selected = @selected_line()
   renumbering = @timeline.reload(story)
   for edit version in @earlier_versions { version.renumber(renumbering) }
 
   @watched = Frozen.of(watched_variables(@timeline.story.value))
-  row = row_named(@timeline, name)
-  @selection.move_to_line(@timeline, row else next_choice_row(@timeline))
+  @selection.return_to_line(@timeline, selected.map(id => renumbering.line(id)))
   @notice = :reloaded
 }
 
@@ -401,17 +399,18 @@ fn row_of(timeline: Timeline, line: LineId?) -> Size? {
   timeline.story.scenes[timeline.now.scene].lines.find_where(id => id == line)
 }
 
-fn row_named(timeline: Timeline, name: Text?) -> Size? {
-  timeline.story.scenes[timeline.now.scene].lines.find_where(id => timeline.name(id) == name)
-}
-
 fn next_choice_row(timeline: Timeline) -> Size { row_of(timeline, timeline.next_choice()) else 0 }
 
 fn Selection.move_to_next_choice(edit self, timeline: Timeline) {
-  @move_to_line(timeline, next_choice_row(timeline))
+  @move_to_row(timeline, next_choice_row(timeline))
 }
 
-fn Selection.move_to_line(edit self, timeline: Timeline, row: Size) {
+// Selects the line if this scene has it, and otherwise what a step to here would.
+fn Selection.return_to_line(edit self, timeline: Timeline, line: LineId?) {
+  @move_to_row(timeline, row_of(timeline, line) else next_choice_row(timeline))
+}
+
+fn Selection.move_to_row(edit self, timeline: Timeline, row: Size) {
   @choice_row = timeline.position()
   @row = row
   @explain(timeline)

@@ -54,6 +54,13 @@ pub fn Story.line_ids(self) -> Map<Text, LineId> {
   ids
 }
 
+// Whether no two lines have the same name.
+pub spec fn has_unique_names(story: Story) -> Bool {
+  every at, line in story.lines {
+    every other in 0..at { story.lines[other].name != line.name }
+  }
+}
+
 // Whether each scene lists all of its own lines, and no others.
 pub spec fn lists_its_lines(story: Story) -> Bool {
   (every id: LineId, line in story.lines {

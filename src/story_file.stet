@@ -3,7 +3,9 @@ import ./condition { Test }
 import ./expressions { Use }
 import ./faults { Fault }
 import ./source { Mistake, Row }
-import ./story { Effect, Line, LineId, Scene, SceneId, Story, keeps_count, lists_its_lines }
+import ./story {
+  Effect, Line, LineId, Scene, SceneId, Story, has_unique_names, keeps_count, lists_its_lines,
+}
 import ./variables { Kind, Variable }
 
 // Each row begins with one of these.
@@ -33,15 +35,27 @@ type Reader {
   lines_with_go: Set<LineId> = Set(),
 }
 
+// The name of the variable that says whether a line has been heard.
+fn heard_name(line_name: Str) -> Text { "heard({line_name})" }
+
+// Whether no two lines have the same name, and the variables would refuse a later one that did.
+spec fn guards_its_names(story: Story) -> Bool {
+  has_unique_names(story)
+    and every line in story.lines { story.variables.find(heard_name(line.name)) is not none }
+}
+
 // All the names are declared first, so that a row can use one from further down. So mistakes aren't
 // found in the order of their rows, and every row is read before one is reported.
 pub fn parse(file: [u8]) -> Story {
-  claim if succeeds { keeps_count(result) and lists_its_lines(result) }
+  claim if succeeds {
+    keeps_count(result) and lists_its_lines(result) and has_unique_names(result)
+  }
 
   rows = source.rows(file)
   var reader = Reader {}, details = List<(Owner, Statement)>(), found = List<Fault>()
   for row in rows {
     invariant if found.is_empty() { keeps_count(reader.story) and lists_its_lines(reader.story) }
+    invariant if found.is_empty() { guards_its_names(reader.story) }
 
     {
       statement = to_statement(row)
@@ -61,6 +75,7 @@ pub fn parse(file: [u8]) -> Story {
 
   for (owner, statement) in details {
     invariant if found.is_empty() { keeps_count(reader.story) and lists_its_lines(reader.story) }
+    invariant if found.is_empty() { guards_its_names(reader.story) }
 
     reader.add_detail(owner, statement) catch mistake {
       undeclared = reader.undeclared_names(statement)
@@ -106,6 +121,7 @@ fn Statement.name_and_text(self) -> (Str, Str) {
 fn Reader.declare_variable(edit self, statement: Statement, kind: Kind) {
   claim if succeeds and keeps_count(old @story) { keeps_count(@story) }
   claim if succeeds and lists_its_lines(old @story) { lists_its_lines(@story) }
+  claim if succeeds and guards_its_names(old @story) { guards_its_names(@story) }
 
   statement.row.check_encoding()
   (before, value) = statement.rest.cut('=')
@@ -145,6 +161,7 @@ fn Reader.begin_line(edit self, statement: Statement) {
 fn Reader.declare_scene(edit self, statement: Statement) {
   claim if succeeds and keeps_count(old @story) { keeps_count(@story) }
   claim if succeeds and lists_its_lines(old @story) { lists_its_lines(@story) }
+  claim if succeeds and guards_its_names(old @story) { guards_its_names(@story) }
 
   (name, title) = statement.name_and_text()
   visits = @story.variables.add(Variable { name: "visits({name})", kind: :visits })
@@ -157,10 +174,11 @@ fn Reader.declare_scene(edit self, statement: Statement) {
 fn Reader.declare_line(edit self, scene: SceneId, statement: Statement) {
   claim if succeeds and keeps_count(old @story) { keeps_count(@story) }
   claim if succeeds and lists_its_lines(old @story) { lists_its_lines(@story) }
+  claim if succeeds and guards_its_names(old @story) { guards_its_names(@story) }
 
   (short_name, text) = statement.name_and_text()
   name = "{@story.scenes[scene].name}.{short_name}"
-  heard = @story.variables.add(Variable { name: "heard({name})", kind: :heard })
+  heard = @story.variables.add(Variable { name: heard_name(name), kind: :heard })
     else fail statement.row.mistake("there's already a line `{name}`")
   @story.scenes[scene].lines.push(LineId(@story.lines.size))
   mark_heard = Effect { variable: heard, operation: :set(1) }
@@ -181,6 +199,7 @@ fn Reader.add_detail(edit self, owner: Owner, statement: Statement) {
 fn Reader.add_to_scene(edit self, id: SceneId, statement: Statement) {
   claim if succeeds and keeps_count(old @story) { keeps_count(@story) }
   claim if succeeds and lists_its_lines(old @story) { lists_its_lines(@story) }
+  claim if succeeds and guards_its_names(old @story) { guards_its_names(@story) }
 
   Statement { row, keyword, rest } = statement
   edit scene = @story.scenes[id]
@@ -194,6 +213,7 @@ fn Reader.add_to_scene(edit self, id: SceneId, statement: Statement) {
 fn Reader.add_to_line(edit self, id: LineId, statement: Statement) {
   claim if succeeds and keeps_count(old @story) { keeps_count(@story) }
   claim if succeeds and lists_its_lines(old @story) { lists_its_lines(@story) }
+  claim if succeeds and guards_its_names(old @story) { guards_its_names(@story) }
   claim if succeeds {
     @story.lines[id].is_once == ((old @story).lines[id].is_once or statement.keyword is :once)
   }
@@ -209,7 +229,7 @@ fn Reader.add_to_line(edit self, id: LineId, statement: Statement) {
     }
     :once => {
       if not rest.is_empty() { fail row.mistake("didn't expect `{rest}`") }
-      line.condition.add(:negated(:test(Test.of_flag(line.heard, "heard({line.name})"))))
+      line.condition.add(:negated(:test(Test.of_flag(line.heard, heard_name(line.name)))))
       line.condition_rows.push(row.text)
       line.is_once = true
     }
@@ -233,7 +253,7 @@ fn Reader.undeclared_names(self, statement: Statement) -> List<Text> {
   used.filter_map(use => match use {
     :variable(name) if @story.variables.find(name) is none => name
     :scene(name) if not @scene_ids.has(name) => name
-    :line(scene, name) if @story.variables.find("heard({scene}.{name})") is none => name
+    :line(scene, name) if @story.variables.find(heard_name("{scene}.{name}")) is none => name
     else => none
   })
 }
