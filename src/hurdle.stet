@@ -4,7 +4,7 @@
 import ./condition { Condition, VariableId, is_true }
 import ./ledger { after_effects }
 import ./playthrough { after_choices, can_be_played }
-import ./shifts { ExactShift, effects_of, shift_by }
+import ./proofs/shifts { ExactShift, effects_of, shift_by }
 import ./story { Effect, LineId, Story }
 
 // A variable ends up as `amount`, plus the value that it had unless something sets it.

@@ -1,7 +1,7 @@
 // Plays a story: which lines are offered, what choosing one does, and replaying a list of choices.
-import ./closers
 import ./condition { is_true }
 import ./ledger { Change, ExactChange, ExactOrigin, Ledger, Origin, after_effects, changes_by }
+import ./proofs/records
 import ./story { LineId, SceneId, Story, opening_scene }
 
 pub type Playthrough {
@@ -169,7 +169,7 @@ pub fn Playthrough.take_back(edit self, story: Story) {
   on_entering = if line.next is some(next) { story.scenes[next].effects.size } else { 0 }
   @ledger.rewind(@ledger.changes.size - line.effects.size - on_entering)
   @scene = line.scene
-  proof closers.true_record_has_true_values(story, @made, @ledger)
+  proof records.true_record_has_true_values(story, @made, @ledger)
 }
 
 fn Playthrough.enter(edit self, story: Story, id: SceneId) {

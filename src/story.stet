@@ -3,6 +3,9 @@ import ./condition { Condition, VariableId }
 import ./variables { Kind, Variable, Variables }
 
 pub type SceneId = index of Story.scenes
+
+// A choice's id may lie past the end of the lines, if a reload has taken its line out of the story
+// (see renumbering.stet). So use `get`, unless the line is in a scene or has been played.
 pub type LineId = index of Story.lines
 
 pub type Operation = set(i32) | add(i32) | subtract(i32)

@@ -1,15 +1,12 @@
 // A list of choices, and a position in it that can move forward and back.
 //
-// Nothing is ever undone. Each move replays the story from its start, so there's no kind of state
-// that a rewind could forget to restore.
-import ./blame { Requirement, is_met }
-import ./closers { is_met_before_step }
-import ./condition { VariableId }
-import ./counts
+// Each move replays the story from its start, so there's no kind of state that a rewind could
+// forget to restore. `Playthrough.take_back` is for the search, which has its own playthrough.
+//
+// What follows from a timeline's claims is in proofs/theorems.stet.
 import ./playthrough { Playthrough, after_choices, can_be_played, is_available, replay }
 import ./renumbering { Renumbering, lacks_all, names_of }
-import ./setters
-import ./story { LineId, SceneId, Story, keeps_count, lists_its_lines }
+import ./story { LineId, Story, keeps_count, lists_its_lines }
 import ./way { Way }
 
 // The fields are frozen because the interface copies its state for each key.
@@ -41,82 +38,6 @@ pub spec fn stops_after(story: Story, choices: [LineId], count: Int) -> Bool {
     } else {
       true
     }
-}
-
-// However we got here, only the choices before the position count as visits and hearings.
-pub proof fn counts_follow_the_position(timeline: Timeline) {
-  spec story = timeline.story.value
-  spec made = timeline.choices.value[..timeline.position()]
-  spec values = timeline.now.ledger.values
-
-  claim every id: SceneId, scene in story.scenes {
-    values.get(scene.visits) == counts.entries(story, made, id)
-  } by {
-    counts.each_entry_is_one_visit(story, made, id)
-  }
-
-  claim every id: LineId, line in story.lines {
-    values.get(line.heard) == if made.has(id) { 1 } else { 0 }
-  } by {
-    counts.heard_means_chosen(story, made, id)
-  }
-
-  // A line that may be heard only once is locked if it has been.
-  claim every id in made {
-    if story.lines.get(Int(id)) is some(line) and line.is_once {
-      not is_available(story, timeline.now.value.situation(), id)
-    }
-  } by {
-    counts.once_locks_a_heard_line(story, made, id)
-  }
-}
-
-// However we got here, the change that's found to have last set a value is credited to the scene
-// and choice that did. None is found only if none did.
-pub proof fn last_change_names_the_last_setter(timeline: Timeline, variable: VariableId) {
-  require variable < timeline.now.ledger.values.size
-
-  spec ledger = timeline.now.ledger
-  spec setter = setters.last_setter(
-    timeline.story.value,
-    timeline.choices.value[..timeline.position()],
-    variable,
-  )
-  claim if ledger.last_change(variable) is some(at) {
-    setter == ledger.changes[at].origin.exact()
-  } else {
-    setter is none
-  }
-
-  setters.last_setter_is_credited(timeline.story.value, timeline.now.made, variable)
-}
-
-// However we got here, a failing comparison is blamed on the latest step that began with it met. If
-// there's no such step, nothing is blamed.
-pub proof fn the_blamed_step_closed_it(timeline: Timeline, requirement: Requirement) {
-  require not is_met(requirement, timeline.now.ledger.values)
-
-  spec story = timeline.story.value
-  spec made = timeline.now.made
-  spec ledger = timeline.now.ledger
-
-  claim if blame.closing_change(requirement, ledger) is some(at) {
-    is_met_before_step(requirement, story, made, ledger.changes[at].origin.step)
-  } by {
-    if blame.closing_change(requirement, ledger) is some(at) {
-      closers.step_of_change(story, made, ledger, requirement, at)
-    }
-  }
-
-  claim every step in 0..=made.size + 1 {
-    if blame.closing_change(requirement, ledger) returns closing {
-      if is_met_before_step(requirement, story, made, step) {
-        closing is some(at) and step <= ledger.changes[at].origin.step
-      }
-    }
-  } by {
-    closers.step_begins_there(story, made, ledger, requirement, step)
-  }
 }
 
 // Begins before the first choice.

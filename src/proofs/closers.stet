@@ -1,10 +1,9 @@
-// Proves that the ledger's steps begin with the values between choices. There's no code here.
-import ./blame { Requirement, is_met, step_start, was_met }
-import ./ledger {
-  Change, ExactChange, ExactOrigin, Ledger, after_effects, changes_by, values_after,
-}
-import ./playthrough { after_choices, changes_after, initial_values }
-import ./story { Effect, LineId, Story }
+// Proves that the ledger's steps begin with the values between choices.
+import ../blame { Requirement, is_met, step_start, was_met }
+import ../ledger { ExactChange, Ledger }
+import ../playthrough { after_choices, changes_after, initial_values }
+import ../story { LineId, Story }
+import ./records
 
 // Whether a new playthrough of these choices meets the requirement as this step begins. Step 0 is
 // the opening scene's, and step 1 is the first choice. It doesn't use the ledger.
@@ -63,21 +62,11 @@ pub proof fn step_begins_there(
   if step > 0 {
     later_steps_come_later(story, made, step - 1)
     steps_are_counted(story, made[..step - 1])
-    record_gives_the_values(story, made[..step - 1])
+    records.record_gives_the_values(story, made[..step - 1])
     prove ledger.changes[..first].map(change => change.exact())
       == changes_after(story, made[..step - 1])
-    exact_changes_agree(ledger.initial, ledger.changes[..first])
+    records.exact_changes_agree(ledger.initial, ledger.changes[..first])
   }
-}
-
-// A ledger that has the record of these choices has the values that they leave.
-pub proof fn true_record_has_true_values(story: Story, made: [LineId], ledger: Ledger) {
-  require ledger.initial == initial_values(story), ledger.record() == changes_after(story, made)
-
-  claim ledger.values == after_choices(story, made).values
-
-  record_gives_the_values(story, made)
-  exact_changes_agree(ledger.initial, ledger.changes)
 }
 
 // The rest are steps of those proofs.
@@ -99,46 +88,4 @@ proof fn later_steps_come_later(story: Story, choices: [LineId], count: Int) {
   if count < choices.size {
     later_steps_come_later(story, choices[..choices.size - 1], count)
   }
-}
-
-// The values that a record leaves.
-spec fn values_from(values: [Int], record: [ExactChange]) -> [Int] {
-  last = record.last() else return values
-  earlier = values_from(values, record[..record.size - 1])
-  if last.variable < earlier.size {
-    earlier.with_item_at(last.variable, last.after)
-  } else {
-    earlier
-  }
-}
-
-proof fn record_gives_the_values(story: Story, choices: [LineId]) {
-  claim values_from(initial_values(story), changes_after(story, choices))
-    == after_choices(story, choices).values
-
-  if not choices.is_empty() { record_gives_the_values(story, choices[..choices.size - 1]) }
-}
-
-proof fn exact_changes_agree(values: [Int], changes: [Change]) {
-  claim values_after(values, changes) == values_from(values, changes.map(change => change.exact()))
-
-  if not changes.is_empty() { exact_changes_agree(values, changes[..changes.size - 1]) }
-}
-
-proof fn record_of_effects(values: [Int], effects: [Effect], origin: ExactOrigin) {
-  about values_from(values, changes_by(values, effects, origin))
-
-  claim values_from(values, changes_by(values, effects, origin)) == after_effects(values, effects)
-
-  if not effects.is_empty() {
-    record_of_effects(values, effects[..effects.size - 1], origin)
-  }
-}
-
-proof fn records_add_up(values: [Int], earlier: [ExactChange], later: [ExactChange]) {
-  about values_from(values, earlier + later)
-
-  claim values_from(values, earlier + later) == values_from(values_from(values, earlier), later)
-
-  if not later.is_empty() { records_add_up(values, earlier, later[..later.size - 1]) }
 }

@@ -1,8 +1,8 @@
-// Proves that a value's last change is credited to what really set it last. There's no code here.
-import ./condition { VariableId }
-import ./ledger { ExactChange, ExactOrigin, after_effects, changes_by }
-import ./playthrough { after_choices, changes_after, initial_values }
-import ./story { Effect, LineId, SceneId, Story, opening_scene }
+// Proves that a value's last change is credited to what really set it last.
+import ../condition { VariableId }
+import ../ledger { ExactChange, ExactOrigin, after_effects, changes_by }
+import ../playthrough { after_choices, changes_after, initial_values }
+import ../story { Effect, LineId, SceneId, Story, opening_scene }
 
 // What last set a variable, as the writer would find it: by reading back through the choices, and
 // looking at each one's rows in the story. It doesn't use the ledger.

@@ -1,8 +1,8 @@
-// Proves that a run of choices sets each variable or adds a number to it. There's no code here.
-import ./condition { VariableId }
-import ./ledger { after_effects }
-import ./playthrough { after_choices }
-import ./story { Effect, LineId, Story }
+// Proves that a run of choices sets each variable or adds a number to it.
+import ../condition { VariableId }
+import ../ledger { after_effects }
+import ../playthrough { after_choices }
+import ../story { Effect, LineId, Story }
 
 // The effects of making these choices, and of the scenes that they enter.
 pub spec fn effects_of(story: Story, choices: [LineId]) -> [Effect] {

@@ -1,8 +1,8 @@
-// Proves what visit counts, heard lines and `once` mean in a playthrough. There's no code here.
-import ./condition { VariableId }
-import ./ledger { after_effects }
-import ./playthrough { after_choices, after_entering, initial_values, is_available }
-import ./story { Effect, LineId, SceneId, Story, is_declared, keeps_count, opening_scene }
+// Proves what visit counts, heard lines and `once` mean in a playthrough.
+import ../condition { VariableId }
+import ../ledger { after_effects }
+import ../playthrough { after_choices, after_entering, initial_values, is_available }
+import ../story { Effect, LineId, SceneId, Story, is_declared, keeps_count, opening_scene }
 
 // How many times these choices enter the scene. The story's opening enters one too.
 pub spec fn entries(story: Story, choices: [LineId], id: SceneId) -> Int {
