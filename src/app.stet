@@ -8,6 +8,8 @@ import ./story { Line, LineId, Scene, Story, has_unique_names, keeps_count, list
 import ./timeline { Timeline }
 import ./way { Way }
 
+part proofs/app_comparisons
+
 // The choices as they were before a change, and where that change was made. If it was made to open
 // a locked line, `opened` is that line.
 type Version { choices: Frozen<List<LineId>>, position: Size, opened: LineId? }
@@ -63,59 +65,6 @@ pub type App {
     @has_same_story(old self)
       and (@has_same_choices(old self) or @is_one_change_after(old self) or @is_undo_of(old self))
   }
-
-pub spec fn App.has_same_story(self, other: App) -> Bool {
-  identical(@timeline.story, other.timeline.story)
-    and identical(@timeline.missing, other.timeline.missing)
-}
-
-pub spec fn App.has_same_choices(self, other: App) -> Bool {
-  @timeline.choices.value == other.timeline.choices.value
-    and @earlier_versions == other.earlier_versions
-}
-
-// Whether the versions to go back to are those of `earlier`, and then its own choices and position.
-pub spec fn App.is_one_change_after(self, earlier: App) -> Bool {
-  @earlier_versions.last() is some(version)
-    and version.choices.value == earlier.timeline.choices.value
-    and version.position == earlier.timeline.position()
-    and @earlier_versions[..@earlier_versions.size - 1] == earlier.earlier_versions
-}
-
-// Whether it has the latest version that `later` could go back to, and is as near to that version's
-// position as the story now allows.
-pub spec fn App.is_undo_of(self, later: App) -> Bool {
-  later.earlier_versions.last() is some(version)
-    and @timeline.choices.value == version.choices.value
-    and @timeline.position() == min(version.position, @timeline.playable)
-    and @earlier_versions == later.earlier_versions[..later.earlier_versions.size - 1]
-}
-
-// Unless the story is edited in between, undo gets back to just where a change was made.
-pub proof fn undo_reverses_a_change(before: App, changed: App, undone: App) {
-  require changed.is_one_change_after(before), undone.is_undo_of(changed)
-  require undone.has_same_story(before)
-
-  claim undone.has_same_choices(before) and undone.timeline.position() == before.timeline.position()
-
-  // So if the change opened a line, that's in the scene for undo to select.
-  claim undone.timeline.now.scene == before.timeline.now.scene
-}
-
-// Whether the choices, and each version to go back to, are those of `earlier` apart from their ids.
-pub spec fn App.has_same_names(self, earlier: App) -> Bool {
-  @timeline.names_alike(@timeline.choices.value, earlier.timeline, earlier.timeline.choices.value)
-    and @earlier_versions.size == earlier.earlier_versions.size
-    and every at, version in @earlier_versions {
-      version.is_alike(@timeline, earlier.earlier_versions[at], earlier.timeline)
-    }
-}
-
-spec fn Version.is_alike(self, timeline: Timeline, other: Version, earlier: Timeline) -> Bool {
-  timeline.names_alike(@choices.value, earlier, other.choices.value)
-    and @position == other.position
-    and @opened.map(id => timeline.name_of(id)) == other.opened.map(id => earlier.name_of(id))
-}
 
 pub fn App.new(take timeline: Timeline) -> App {
   claim identical(result.timeline, timeline) and result.change_count() == 0
@@ -261,17 +210,6 @@ pub fn App.remove_next(edit self) {
   @selection.move_to_next_choice(@timeline)
 }
 
-// Whether nothing differs but the open page, and the way that's selected there.
-pub spec fn App.has_only_looked_since(self, earlier: App) -> Bool {
-  identical(@timeline, earlier.timeline)
-    and @earlier_versions == earlier.earlier_versions
-    and identical(@selection, Selection {
-      ..earlier.selection,
-      page: @selection.page,
-      way_row: @selection.way_row,
-    })
-}
-
 pub fn App.has_page_open(self) -> Bool { @selection.page is not none }
 
 pub fn App.open_reading_page(edit self) {
@@ -385,10 +323,6 @@ pub fn App.reload(edit self, take story: Story) {
 pub fn App.refuse_reload(edit self, take reason: Text) { @notice = :not_reloaded(reason) }
 
 pub fn App.clear_notice(edit self) { @notice = none }
-
-pub spec fn App.differs_only_in_notice(self, other: App) -> Bool {
-  identical(self, App { ..other, notice: @notice })
-}
 
 fn Version.renumber(edit self, renumbering: Renumbering) {
   @choices = Frozen.of(renumbering.choices(@choices.value))

@@ -1,5 +1,6 @@
 // The theorems that README.md relies on, beyond the claims on the program's own types and
 // functions. Nothing in this folder runs. Its other files have the terms and steps of the proofs.
+import ../app { App }
 import ../blame { Requirement, is_met }
 import ../condition { VariableId }
 import ../playthrough { is_available }
@@ -83,4 +84,15 @@ pub proof fn the_blamed_step_closed_it(timeline: Timeline, requirement: Requirem
   } by {
     closers.step_begins_there(story, made, ledger, requirement, step)
   }
+}
+
+// Unless the story is edited in between, undo gets back to just where a change was made.
+pub proof fn undo_reverses_a_change(before: App, changed: App, undone: App) {
+  require changed.is_one_change_after(before), undone.is_undo_of(changed)
+  require undone.has_same_story(before)
+
+  claim undone.has_same_choices(before) and undone.timeline.position() == before.timeline.position()
+
+  // So if the change opened a line, that's in the scene for undo to select.
+  claim undone.timeline.now.scene == before.timeline.now.scene
 }
