@@ -218,13 +218,14 @@ pub fn App.open_reading_page(edit self) {
   @selection.page = :reading
 }
 
-pub fn App.open_ways_page(edit self, is_late: fn() -> Bool) {
+// The caller provides the search's Deadline.
+pub fn App.open_ways_page(edit self) {
   require @is_line_locked()
 
   claim @selection.page is some(:ways(_)) and @has_only_looked_since(old self)
 
   line = @scene().lines[@selection.row]
-  @selection.page = :ways(Frozen.of(search.find_ways(@timeline, line, is_late)))
+  @selection.page = :ways(Frozen.of(search.find_ways(@timeline, line)))
   @selection.way_row = 0
 }
 

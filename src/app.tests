@@ -1,6 +1,7 @@
 // Compares the app with a plain model on generated stories.
 import ./model { Choice, Edit, ModelClue, ModelStory, ModelTimeline, Report, Slot, World }
 import ./samples { app_for, story_of }
+import ./search { Deadline, StepLimit }
 
 fn expect_same_lines(take app: App, model: ModelStory, world: World) {
   for is_full in [false, true] {
@@ -71,7 +72,7 @@ test "the app agrees with a plain model" (story: ModelStory, report: Report, act
         if not app.is_line_locked() { continue }
         ways = model.ways(Choice { place: model.world().place, slot })
         row = pick % ways.size.clamp(1, 20)
-        app.open_ways_page(() => false)
+        with Deadline = StepLimit {} { app.open_ways_page() }
         app.select_way(row)
         app.take_way()
         if ways.get(row) is some(way) { model.take_way(way) }

@@ -9,6 +9,7 @@ import ./samples {
   story_of,
 }
 import ./screens { Driver, name_of, panel_rows }
+import ./search { Deadline, StepLimit }
 import ./timeline { Timeline }
 import ./wording
 import /test/examples { ferryman, report }
@@ -394,7 +395,7 @@ fn with_door_opened() -> App {
   var app = app_of(waiting_room, "a.wait")
   app.step_forward()
   app.select(2)
-  app.open_ways_page(() => false)
+  with Deadline = StepLimit {} { app.open_ways_page() }
   app.select_way(2)
   app.take_way()
   expect app.summary() == "1 of a.look: a.open"

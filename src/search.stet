@@ -1,16 +1,41 @@
 // Finds the smallest changes to the choices that would open a locked line.
+//
+// The *route* is the choices that have been made, and then the locked line. A way works if the
+// whole route replays once it's changed in that way. The search tries every way of size 1, then 2,
+// then 3, and stops after the first size that has any. Within a size, its loops go in the order
+// that the ways are listed in, so a search that ends early has the first of them:
+//
+// 1. `try_starts` goes by where the way starts, from the user's place back to the story's start.
+// 2. For each start, it goes by how many choices are taken out, from none up.
+// 3. `try_runs` goes by the lines that are put in, in the story's order, with a shorter run before
+//    one that it begins.
+//
+// Replaying the whole route for each way would be too slow, so it saves the work on both sides:
+//
+// - Before the way, there's one playthrough, the *trial*, which is rewound to each start in turn.
+//   A way's lines are played on it, and then taken back.
+// - After the way, the route is played only up to the *horizon*, a position that no way from this
+//   start reaches past. So from there on, they all have the same choices to make, and most fail at
+//   the same few. A choice there that has stopped a replay becomes a *hurdle*, which tells from the
+//   values at the horizon whether its condition will hold (see hurdle.stet). Only a way that clears
+//   every hurdle is played any further. The horizon moves back as the start does.
 import ./hurdle { Hurdle }
 import ./playthrough { Playthrough, after_choices, can_be_played, is_available, replay }
 import ./story { LineId, Story, lists_its_lines }
 import ./timeline { Timeline }
 import ./way { Way, working_is_opening, works }
 
-// These limits come from the ticket.
+// README.md gives the user these two limits, and wording.stet spells out the first.
 const max_size = 3
 const max_shown = 20
 
 // Each hurdle costs time and memory at every step. Forgetting one only means another replay.
 const max_hurdles = 16
+
+// The search asks this before each choice that it tries, and is cut short once it has passed.
+pub port Deadline {
+  has_passed() -> Bool
+}
 
 // `stops_at` is the first choice that would be unavailable, of those after the user's place.
 pub data Finding { way: Way, stops_at: LineId? }
@@ -34,18 +59,14 @@ pub spec fn Findings.are_true(self, story: Story, made: [LineId], line: LineId) 
 
 type Search {
   story: read Story,
-  // The choices that have been made, and then the locked line. A way has to let all of it replay.
   route: [LineId],
   // The choices after the user's place.
   later: [LineId],
-  // Every way is tried on this and then taken back, so the choices before it aren't played again.
   trial: Playthrough,
   // The size of the ways that are being tried.
   size: Size = 1,
-  // A position in the route that those ways don't reach past.
   horizon: Size = 0,
-  // The choices beyond the horizon that have stopped the latest replays. Most ways fail at the same
-  // few, so a way is only played past the horizon if it clears these from there.
+  // Those that have stopped the latest replays.
   hurdles: List<Hurdle> = [],
   found: List<Finding> = [],
 }
@@ -59,9 +80,8 @@ type Search {
     if 1 <= way.size() < @size { not works(way, @story, @route) }
   }
 
-// Returns the ways of the smallest size that has any, in the order that NOTES.md gives. It asks
-// `is_late` before each choice that it tries, and once that's true, returns those that it has.
-pub fn find_ways(timeline: Timeline, line: LineId, is_late: fn() -> Bool) -> Findings {
+// Returns the ways of the smallest size that has any, or those that it has by the deadline.
+pub fn find_ways(timeline: Timeline, line: LineId) -> Findings {
   claim result.are_true(timeline.story.value, timeline.now.made, line)
 
   story = timeline.story.value
@@ -76,13 +96,13 @@ pub fn find_ways(timeline: Timeline, line: LineId, is_late: fn() -> Bool) -> Fin
   var search = Search { story, route, later, trial: replay(story, []) }
 
   // The search fails in order to end early.
-  search.run(is_late) catch outcome { return Findings { ways: search.found, outcome } }
+  search.run() catch outcome { return Findings { ways: search.found, outcome } }
   Findings { ways: search.found, outcome: :all_found }
 }
 
 fn Search.position(self) -> Size { @route.size - 1 }
 
-fn Search.run(edit self, is_late: fn() -> Bool) {
+fn Search.run(edit self) {
   proved require @trial.made.is_empty()
 
   claim if @found.is_empty() and not fails Outcome.cut_short {
@@ -92,14 +112,14 @@ fn Search.run(edit self, is_late: fn() -> Bool) {
   }
 
   loop {
-    @try_starts(is_late)
+    @try_starts()
     if not @found.is_empty() or @size == max_size { return }
     @size += 1
   }
 }
 
 // Tries every way of this size.
-fn Search.try_starts(edit self, is_late: fn() -> Bool) {
+fn Search.try_starts(edit self) {
   proved require @trial.made.is_empty()
 
   claim @size == old @size and if fails { fails Outcome.cut_short or not @found.is_empty() }
@@ -109,7 +129,7 @@ fn Search.try_starts(edit self, is_late: fn() -> Bool) {
     }
   }
 
-  _ = @play(@route[..@position()], is_late)
+  _ = @play(@route[..@position()])
   (@horizon, @hurdles) = (@position(), [])
   for start in reverse 0..@route.size {
     invariant @trial.made == @route[..min(start, @position())]
@@ -133,7 +153,7 @@ fn Search.try_starts(edit self, is_late: fn() -> Bool) {
         }
       }
 
-      @try_runs(start, removed, is_late)
+      @try_runs(start, removed)
     }
   }
 }
@@ -144,7 +164,7 @@ spec fn is_branch(way: Way, start: Int, removed: Int, run: [LineId]) -> Bool {
 }
 
 // Tries the run of lines that the trial has played since `start`, and then each that it begins.
-fn Search.try_runs(edit self, start: Size, removed: Size, is_late: fn() -> Bool) {
+fn Search.try_runs(edit self, start: Size, removed: Size) {
   proved require start + removed < @route.size, @route[..start].is_prefix_of(@trial.made)
 
   claim if fails { fails Outcome.cut_short or not @found.is_empty() }
@@ -162,7 +182,7 @@ fn Search.try_runs(edit self, start: Size, removed: Size, is_late: fn() -> Bool)
 
   depth = @trial.made.size
   if max(removed, depth - start) == @size {
-    @try_way(Way { start, removed, inserted: @trial.made[start..] }, is_late)
+    @try_way(Way { start, removed, inserted: @trial.made[start..] })
   }
 
   if depth - start == @size { return }
@@ -182,15 +202,15 @@ fn Search.try_runs(edit self, start: Size, removed: Size, is_late: fn() -> Bool)
       }
     }
 
-    if @step(id, is_late) {
-      @try_runs(start, removed, is_late)
+    if @step(id) {
+      @try_runs(start, removed)
       @rewind(depth)
     }
   }
 }
 
 // The trial has just played the way's lines, and is left there.
-fn Search.try_way(edit self, take way: Way, is_late: fn() -> Bool) {
+fn Search.try_way(edit self, take way: Way) {
   proved require way.start + way.removed < @route.size, way.size() == @size
   proved require @trial.made == @route[..way.start] + way.inserted
 
@@ -204,10 +224,10 @@ fn Search.try_way(edit self, take way: Way, is_late: fn() -> Bool) {
   if not @found.is_empty() and @can_start_later(way) { return }
 
   depth = @trial.made.size
-  if @finish_route(way.start + way.removed, is_late) {
+  if @finish_route(way.start + way.removed) {
     if @found.size == max_shown { fail Outcome.more_exist }
     @trial.take_back(@story)  // The user's list goes on without the line.
-    played = @play(@later, is_late)
+    played = @play(@later)
     @found.push(Finding { way, stops_at: @later.get(played) })
   }
 
@@ -215,7 +235,7 @@ fn Search.try_way(edit self, take way: Way, is_late: fn() -> Bool) {
 }
 
 // Whether the trial can play the route from this position to its end. If it can, it has.
-fn Search.finish_route(edit self, from: Size, is_late: fn() -> Bool) -> Bool {
+fn Search.finish_route(edit self, from: Size) -> Bool {
   claim if fails { fails Outcome.cut_short }
   claim if succeeds {
     (old @trial.made).is_prefix_of(@trial.made)
@@ -224,11 +244,11 @@ fn Search.finish_route(edit self, from: Size, is_late: fn() -> Bool) -> Bool {
       and if result { @trial.made == old @trial.made + @route[from..] }
   }
 
-  if from + @play(@route[from..@horizon], is_late) < @horizon { return false }
+  if from + @play(@route[from..@horizon]) < @horizon { return false }
   if not @clears_hurdles() { return false }
 
-  stop = @horizon + @play(@route[@horizon..], is_late)
-  if @horizon < stop < @route.size { @add_hurdle(stop, is_late) }
+  stop = @horizon + @play(@route[@horizon..])
+  if @horizon < stop < @route.size { @add_hurdle(stop) }
   stop == @route.size
 }
 
@@ -245,7 +265,7 @@ fn Search.clears_hurdles(self) -> Bool {
   true
 }
 
-fn Search.add_hurdle(edit self, position: Size, is_late: fn() -> Bool) {
+fn Search.add_hurdle(edit self, position: Size) {
   proved require @horizon <= position
 
   claim if fails { fails Outcome.cut_short }
@@ -254,7 +274,7 @@ fn Search.add_hurdle(edit self, position: Size, is_late: fn() -> Bool) {
   for at in reverse @horizon..position {
     invariant hurdle.is_on(@story, @route[at..])
 
-    if is_late() { fail Outcome.cut_short }
+    if Deadline.has_passed() { fail Outcome.cut_short }
     hurdle.prepend(@story, @route[at])
   }
 
@@ -277,7 +297,7 @@ fn Search.can_start_later(self, way: Way) -> Bool {
 }
 
 // Makes these choices until one is unavailable, and returns how many it made.
-fn Search.play(edit self, choices: [LineId], is_late: fn() -> Bool) -> Size {
+fn Search.play(edit self, choices: [LineId]) -> Size {
   claim if fails { fails Outcome.cut_short }
   claim if succeeds {
     result <= choices.size
@@ -288,21 +308,21 @@ fn Search.play(edit self, choices: [LineId], is_late: fn() -> Bool) -> Size {
   for count, id in choices {
     invariant @trial.made == old @trial.made + choices[..count]
 
-    if not @step(id, is_late) { return count }
+    if not @step(id) { return count }
   }
 
   choices.size
 }
 
 // Makes this choice if it's offered.
-fn Search.step(edit self, id: LineId, is_late: fn() -> Bool) -> Bool {
+fn Search.step(edit self, id: LineId) -> Bool {
   claim if fails { fails Outcome.cut_short }
   claim if succeeds {
     result == is_available(@story, after_choices(@story, old @trial.made), id)
       and @trial.made == if result { old @trial.made + [id] } else { old @trial.made }
   }
 
-  if is_late() { fail Outcome.cut_short }
+  if Deadline.has_passed() { fail Outcome.cut_short }
   if not @trial.is_offered(@story, id) { return false }
   @trial.choose(@story, id)
   true

@@ -7,12 +7,8 @@ import /test/examples { ferryman }
 // The ways to open the named line from this position, in words. Time runs out after `steps`.
 fn ways(take app: App, position: Size, name: Str, steps: Int = Int.max_value()) -> List<Text> {
   app.go_to(position)
-  var taken = 0
-  findings = find_ways(app.timeline, lines_named(app.story(), name)[0], () => {
-    taken += 1
-    taken > steps
-  })
-
+  line = lines_named(app.story(), name)[0]
+  findings = with Deadline = StepLimit { steps } { find_ways(app.timeline, line) }
   words = findings.ways.map(finding => wording.way(app.timeline, finding))
   if findings.outcome is :all_found { words } else { words + [findings.outcome.name] }
 }

@@ -21,7 +21,8 @@ pub fn show(edit app: App, reload: fn(edit App)) {
   // The help lists keys in the order that they're tested for.
   moving_keys(edit app)
   changing_keys(edit app)
-  other_keys(edit app, began, reload)
+  ways_page.opening_key(edit app, began)
+  other_keys(edit app, reload)
 
   messages.show(app)
   match copy app.selection.page {
@@ -46,12 +47,7 @@ fn changing_keys(edit app: App) {
   if app.change_count() > 0 and ui.is_pressed(:char('u'), help: "undo") { app.undo() }
 }
 
-// `began` is when this run of the view did.
-fn other_keys(edit app: App, began: MonotonicTime, reload: fn(edit App)) {
-  if app.is_line_locked() and ui.is_pressed(:char('w'), help: "what would open it") {
-    ways_page.open(edit app, began)
-  }
-
+fn other_keys(edit app: App, reload: fn(edit App)) {
   if ui.is_pressed(:char('l'), help: "reload") {
     reload(edit app)
     if app.notice is some(:reloaded) { ui.focus("lines") }

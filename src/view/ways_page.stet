@@ -1,7 +1,7 @@
 // The page that `w` opens, which lists the ways to open the selected line.
 import extra/term_ui as ui
 import ../app { App }
-import ../search { Finding, Findings }
+import ../search { Deadline, Finding, Findings }
 import ../wording
 import ./long_text
 import ./styles { changed, heading, muted, plain }
@@ -15,9 +15,17 @@ const text_rows = 6
 // How far Page Up and Page Down scroll. Any further, and they'd skip some of that text.
 const scroll_step = text_rows
 
-// The search's time is counted from `began`, so that it includes what was drawn before it.
-pub fn open(edit app: App, began: MonotonicTime) {
-  app.open_ways_page(() => Clock.monotonic() >= began + time_to_search)
+type ClockDeadline { at: MonotonicTime }
+
+ClockDeadline is Deadline {
+  fn has_passed(self) -> Bool { Clock.monotonic() >= @at }
+}
+
+// The search's time is counted from `began`, so that it includes drawing the panels.
+pub fn opening_key(edit app: App, began: MonotonicTime) {
+  if app.is_line_locked() and ui.is_pressed(:char('w'), help: "what would open it") {
+    with Deadline = ClockDeadline { at: began + time_to_search } { app.open_ways_page() }
+  }
 }
 
 pub fn show(edit app: App, findings: Findings) {

@@ -1,6 +1,7 @@
 // Looks at the ways to open a line, and takes them, on the smallest terminal.
 import ../samples { app_from, app_of, overflowing_app, report_with_confession }
 import ../screens { Driver, name_of, panel_rows }
+import ../search { StepLimit }
 import /test/key_codes { click, down, escape, left, page_down, page_up, right, up, wheel_down }
 import /test/examples { ferryman, report }
 
@@ -124,7 +125,7 @@ test "it says that there's no way only if the search has finished" {
   expect way_rows(driver.press("w"))
     == ["No change to three neighbouring choices or fewer opens it."]
 
-  driver.app.open_ways_page(() => true)
+  with Deadline = StepLimit { steps: 0 } { driver.app.open_ways_page() }
   expect way_rows(driver.press("")) == ["The search was cut short."]
 }
 
