@@ -1,16 +1,31 @@
 # Why That Line Was Locked
-Replays a playthrough of a branching story with its variables in view, and traces an unavailable
-dialogue option back to the choices that closed it. It runs in a terminal of 80 by 24 or larger.
+This program helps the writer of a branching story find out why a line of dialogue wasn't offered.
 
-    stet release -o out/whylocked
+It reads two text files. The *story* has the scenes and their *lines*, which are the dialogue
+options that a player chooses among. A line can change the story's scores and flags, and it's
+*locked* while its condition on those doesn't hold. The *tester's list* names the lines that someone
+chose in one playthrough, in order. You step through that playthrough with the variables in view,
+and trace a locked line back to the choices that closed it. Then you can change a choice or edit the
+story, and see the rest replay. The program never changes either file.
+
+## Running it
+You need Stet's compiler, and a terminal of 80 by 24 or larger. From this folder, build the program
+and start it on the example:
+
+    stet build -o out/whylocked
     out/whylocked examples/ferryman.story examples/report.choices
 
-Leave out the second file to play the story from its start. Neither file is ever changed.
+Press `q` to quit. Leave out the second file to play the story yourself, from its start. To make a
+copy for other people, use `stet release` in place of `stet build`, which also proves and tests it.
 
 Keys are read from standard input, so a run whose input is piped or redirected is refused, with exit
-code 1. To play another program's output, write `whylocked <(cat a.story)`.
+code 1. To play another program's output, write `out/whylocked <(cat examples/ferryman.story)`.
 
 ## Why doesn't the ferryman confess?
+In the example, a tester reports that the ferryman never offers his confession. The tester's nine
+choices are on the left of the screen, above the variables. On the right are the scene and its
+lines, above the selected line's conditions.
+
 1. Press `e` for the end of the tester's choices, and `←` to step back to Midstream.
 2. Press `↑` twice to select the locked line. The panel below it says why it's locked:
 
@@ -25,7 +40,8 @@ code 1. To play another program's output, write `whylocked <(cat a.story)`.
 5. Press `←`. The confession is now offered.
 
 ## What would open it?
-In place of step 3, press `w`. A page lists what the tester could have done instead:
+In place of step 3, press `w`. A page lists the *ways* to open the line, which are what the tester
+could have done instead:
 
     insert midstream.haggle after 8 midstream.mara
     insert midstream.haggle after 7 shallows.row
@@ -40,14 +56,12 @@ three lines there. Either run may be empty. It counts if all the choices up to y
 replay, and the line is offered. The later choices stay in your list, and if one of them would be
 unavailable, the way ends with `(then stops at NAME)`.
 
-Its limits:
+The search for ways has these limits:
 - It doesn't look for a change to more than three choices, or for changes in two separate places.
 - A way's size is the length of its longer run, and only the smallest that has any is listed.
 - It shows 20 ways at most, with the latest first, and then `There are more.`
 - It searches for four seconds at most, so that the page is ready in five. Then it shows what it has
-  found, and `The search was cut short.` With six lines in each scene, 200 choices took 0.03 s, or
-  1.5 s if every line had 500 effects and 500 comparisons. With 2,000 of each, it was cut short.
-  20,000 choices took 2 s, and 200 in a scene of 30 lines took 2.6 s.
+  found, and `The search was cut short.`
 - That leaves a second to draw the page. That's enough for 10 MB of text, whether it's in the scene,
   a reply or a line. With more, it may be late.
 
@@ -102,7 +116,8 @@ removed that one. You can move down the list to read them. While one of them is 
 nothing, and `e` goes back.
 
 ## The files
-Both are UTF-8 text. Indentation, blank rows and rows that begin with `#` are ignored. A story:
+Both files are UTF-8 text. Indentation, blank rows and rows that begin with `#` are ignored. Here is
+a small story:
 
     score trust = 1
     flag lied
@@ -155,7 +170,9 @@ never causes another to be passed over. Of two `go boat` rows with no such scene
 reported.
 
 ## What's proved and what's tested
-These are proved, for any story and choices once they've been read.
+### Proved
+The compiler proves the following, for any story and choices once they've been read. Most of it is
+claimed beside the code, and the rest is in src/proofs/theorems.stet.
 
 Playing and rewinding:
 - A line is offered exactly when the story is in its scene and its condition holds. No other line
@@ -215,34 +232,24 @@ Mistakes in a story:
 
 The compiler checks that the program only reads files, and a write would be refused at run time too.
 
-The proofs don't rule out a crash or a long wait, and an explanation has no time limit. These are
-only tested:
-- Reading the files: which scene or line a row belongs to, what its names, conditions and effects
-  mean, and how deep a condition can be. Also which rows are faulty, that each has just one mistake
-  listed, which names decide whether it's passed over, and the message that you get.
-- Writing the explanation from what was found: that it's about the selected line and leaves nothing
-  out, its words and their order, the count of hidden changes, and the places that could set a
-  value.
-- That all the smallest ways are listed, up to 20, in order and without repeats, and their words,
-  including where they'd stop and whether there are more. That the search finishes, or is cut short
-  in time.
-- That `l` reads the story's file as it's now saved, when that fails, and the messages.
-  That a failed reload leaves the panels scrolled as they were.
-- That redirected input is refused.
-- The keys, including which choice Enter selects in an explanation and where it rewinds to, and
-  that they do the same at any speed. All that's drawn, including which variables are listed.
+### Only tested
+The proofs don't rule out a crash or a long wait, and an explanation has no time limit. The rest of
+the program is only tested:
+- Reading the files is tested: which scene or line a row belongs to, what its names, conditions and
+  effects mean, and how deep a condition can be. So is which rows are faulty, that each has just one
+  mistake listed, which names decide whether it's passed over, and the message that you get.
+- Writing the explanation from what was found is tested: that it's about the selected line and
+  leaves nothing out, its words and their order, the count of hidden changes, and the places that
+  could set a value.
+- It's tested that all the smallest ways are listed, up to 20, in order and without repeats, and
+  that the search finishes or is cut short in time. So are their words, including where they'd stop
+  and whether there are more.
+- It's tested that `l` reads the story's file as it's now saved, what it says, and that a failed
+  reload leaves the panels scrolled as they were.
+- The keys are tested, including which choice Enter selects in an explanation, where it rewinds to,
+  and that they do the same at any speed. So is all that's drawn, including which variables are
+  listed, and that redirected input is refused.
 
-Tests compare the program with a plain model on generated stories, whose lines have several effects
-and nested conditions. They check every variable and every word of every clue and every way, and
-type keys and read the screen, with edits and reloads in between. After generated edits that move,
-add and take out lines, the panels are compared with those of a new start.
-Another model says which mistake to report in generated drafts.
-Generated keys and clicks check which panel has the keys. They're also typed with and without
-pauses, failed reloads and looks at a page, and the screens are compared. Generated names, lines,
-conditions, replies and scenes are read back from a screen of 80 by 24.
-A script runs the built program on the examples above, a story of 10,000 scenes with 100,000
-choices, a condition that's 1,000 deep, a line of 100,000 words, and a draft with 100,000 faulty
-rows. It reloads the long story and the deep condition. It times `w` on 200 choices with 100 effects
-and comparisons each, on 100,000 choices, on scenes of 10,000 lines and of 2,400,000 paragraphs, and
-after a reply of 700,000. It types keys during a search. Another script times the page of ways with
-9.9 MB of text in a title, a scene, a reply, a line, a condition or a name.
+Besides fixed examples, the tests compare the program with plain models on generated stories and
+keys. The scripts in test/ run the built program on this page's examples and on very large stories.
+To check it all, run `stet prove --thorough` and then `stet test --thorough --scripts`.
