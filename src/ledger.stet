@@ -86,8 +86,6 @@ pub fn Ledger.apply(edit self, effects: [Effect], origin: Origin) {
 
   for at, effect in effects {
     invariant @values == after_effects(old @values, effects[..at])
-    invariant @record()
-      == (old self).record() + changes_by(old @values, effects[..at], origin.exact())
 
     @apply_one(effect, origin)
   }

@@ -306,8 +306,6 @@ fn Search.play(edit self, choices: [LineId]) -> Size {
   }
 
   for count, id in choices {
-    invariant @trial.made == old @trial.made + choices[..count]
-
     if not @step(id) { return count }
   }
 

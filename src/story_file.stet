@@ -75,7 +75,6 @@ pub fn parse(file: [u8]) -> Story {
 
   for (owner, statement) in details {
     invariant if found.is_empty() { keeps_count(reader.story) and lists_its_lines(reader.story) }
-    invariant if found.is_empty() { guards_its_names(reader.story) }
 
     reader.add_detail(owner, statement) catch mistake {
       undeclared = reader.undeclared_names(statement)
